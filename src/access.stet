@@ -1,0 +1,81 @@
+// Who is calling, and which tables they may change. A statement takes each table from one of these
+// functions, and those that allow writing ask for the caller whose job it is.
+
+import error
+import json { Json }
+import keys
+import sql { Row }
+import server/auth
+import server/http { SignedIn, Staff }
+import server/row_ids { Id }
+import server/tables
+import server/verbs { NoDatabase }
+
+// ## Callers
+
+// The jobs are kept apart, so no role includes another. The admin comes last because the library
+// takes the highest number to be its `Staff`.
+pub type Role = storekeeper | engineer | accountant | admin
+pub Role is Json
+pub Role is Row
+
+// The first migration adds this account, which is an admin.
+const admin_id: Str = "1"
+
+data TokenOwner is Row { id: Int, role: Role }
+
+// The admin's token is a setting. Every other is stored, as its hash.
+pub fn sign_in(request: http.SignInRequest, admin_token: keys.Key) -> auth.SignIn<Text> {
+  proof = auth.verify_key("ADMIN_TOKEN", request.bearer(), admin_token) catch e {
+    return auth.key_unavailable(e)
+  }
+
+  if proof is not none {
+    return auth.by_proof_lookup(proof, _ => :found(copy admin_id, Int(Role.admin)))
+  }
+
+  auth.by_hash(request.bearer(), hash => {
+    owner = Accounts.whole().find_by_token<TokenOwner>("token_hash", hash) else return :unknown
+    :found("{owner.id}", Int(owner.role))
+  })
+}
+
+// Returns the caller's account, or fails with 403 unless they have exactly this role.
+fn account_in_role(caller: SignedIn<Text>, role: Role) -> Int {
+  claim succeeds == (caller.role == Int(role))
+
+  if caller.role != Int(role) { fail error.forbidden("this needs the role {role}") }
+  caller.id.to_int() else panic("sign_in gives an account's number as the id")
+}
+
+pub check Storekeeper { pub account_id: Int }
+
+pub Storekeeper is verbs.Caller<Text> {
+  checks = ["storekeeper"]
+  fn admit(take by: SignedIn<Text>, _given: (), edit _tx: NoDatabase) -> Storekeeper {
+    Storekeeper { account_id: account_in_role(by, :storekeeper) }
+  }
+}
+
+// ## Tables
+
+pub type Accounts {}
+
+Accounts is tables.OfMember {
+  name = "account"
+  member_column = "id"
+}
+
+pub fn accounts_for_staff(staff: Staff<Text>) -> sql.Writable<Accounts, sql.Everyone> {
+  Accounts.whole().for_staff(staff)
+}
+
+pub type Parts {}
+Parts is tables.Shared { name = "part" }
+
+pub Parts is row_ids.Table {
+  Key = Int
+  fn column() -> row_ids.Column { Parts.whole().ids_in("id") }
+}
+
+pub fn parts_to_change(_: Storekeeper) -> sql.Writable<Parts, sql.Everyone> { Parts.rows() }

@@ -60,3 +60,17 @@ pub fn History.take_step(edit self, step: Step) {
 
   _ = @add(days[step.day], step.quantity, action, step.store_id)
 }
+
+// Returns a history of those steps that are possible.
+pub fn possible_history(steps: [Step]) -> History {
+  var history = History {}
+  history.receive("2021-06-15", 7, 100)
+  for step in steps { history.take_step_if_possible(step) }
+  history
+}
+
+pub fn History.take_step_if_possible(edit self, step: Step) {
+  size = @movements.size
+  @take_step(step)
+  if ledger.fault(@movements) is not none { @movements.truncate(size) }
+}

@@ -1,0 +1,152 @@
+// What the firm really holds of one part at a year end, and how much of it was really used.
+//
+// Stores play no part here, and a return is set against its issue on the issue's own date. So a
+// transfer or a reversed issue leaves no trace, even if it straddles the year end.
+import json { Json }
+import time { Date, Year }
+import ./ledger { Cost, Movement, Quantity }
+
+pub type UsageYears = Int where 1 <= it <= 30
+pub type YearsOfSupply = Decimal(1)
+
+pub data Receipt is Json { id: Int, date: Date, quantity: Quantity, cost: Cost }
+
+// The pieces that are left of one receipt.
+pub data Holding { receipt: Receipt, quantity: Quantity } where quantity <= receipt.quantity
+
+pub data Stock {
+  holdings: List<Holding>,  // The newest comes first.
+  used: Size,               // Pieces that were issued during usage_months, and not returned.
+  usage_months: Size,
+}
+
+// `history` may be in any order, and may go on past the year, but must have no `ledger.fault`.
+pub fn at_year_end(history: [Movement], year: Year, usage_years: UsageYears) -> Stock {
+  Totals { receipts, quantity, used } = totals(history, year, usage_years)
+  oldest_first = receipts.sorted_by(receipt => (receipt.date, receipt.id))
+
+  // A new part's usage isn't spread over the time before the firm first had it.
+  months_stocked = if oldest_first.first() is some(first) {
+    age_in_months(first.date, year) + 1
+  } else {
+    0
+  }
+
+  Stock {
+    holdings: newest_pieces(oldest_first, quantity),
+    used,
+    usage_months: min(months_stocked, usage_years * 12),
+  }
+}
+
+// All that `at_year_end` takes from the movements. The proofs at the end of this file are about
+// these.
+data Totals { receipts: List<Receipt>, quantity: Int, used: Int }
+
+fn totals(history: [Movement], year: Year, usage_years: UsageYears) -> Totals {
+  Totals {
+    receipts: history.filter_map(movement => receipt_through(movement, year)),
+    quantity: quantity_through(history, year),
+    used: history.sum(movement => use_between(movement, year - usage_years + 1, year)),
+  }
+}
+
+fn receipt_through(movement: Movement, year: Year) -> Receipt? {
+  :receipt(cost) = movement.action else return none
+  if movement.date.year > year { return none }
+  Receipt { id: movement.id, date: movement.date, quantity: movement.quantity, cost }
+}
+
+pub fn quantity_through(history: [Movement], year: Int) -> Int {
+  history.sum(movement => gain_through(movement, year))
+}
+
+fn gain_through(movement: Movement, year: Int) -> Int {
+  match movement.action {
+    :receipt(_) => if movement.date.year <= year { movement.quantity } else { 0 }
+    :issue | :scrap => if movement.date.year <= year { -movement.quantity } else { 0 }
+    :issue_return(_, issued_on) => if issued_on.year <= year { movement.quantity } else { 0 }
+    :transfer(_) => 0
+  }
+}
+
+fn use_between(movement: Movement, first: Int, last: Int) -> Int {
+  match movement.action {
+    :issue => if first <= movement.date.year <= last { movement.quantity } else { 0 }
+    :issue_return(_, issued_on) => if first <= issued_on.year <= last {
+      -movement.quantity
+    } else {
+      0
+    }
+    :receipt(_) | :transfer(_) | :scrap => 0
+  }
+}
+
+// The oldest pieces leave first, so those that remain are the newest.
+fn newest_pieces(oldest_first: [Receipt], quantity: Size) -> List<Holding> {
+  claim result.sum(holding => holding.quantity) == quantity
+
+  var holdings = List<Holding>(), left = quantity
+  for receipt in reverse oldest_first {
+    if left == 0 { break }
+    taken = min(left, receipt.quantity)
+    holdings.push(Holding { receipt, quantity: taken })
+    left -= taken
+  }
+
+  if left > 0 { panic("no more is in stock than was received") }
+  holdings
+}
+
+// Counts the whole months from `date` to 31 December.
+pub fn age_in_months(date: Date, year: Year) -> Size {
+  require date.year <= year
+
+  (year - date.year) * 12 + 12 - date.month
+}
+
+pub fn Stock.quantity(self) -> Size { @holdings.sum(holding => Int(holding.quantity)) }
+
+// Returns how long the stock would last at its rate of usage, or none if that's forever. It's
+// rounded down, so it reaches a band's threshold just when the exact figure does.
+pub fn Stock.years_of_supply(self) -> YearsOfSupply? {
+  if @used == 0 { return none }
+  YearsOfSupply.units(@quantity() * @usage_months * 10 / (@used * 12))
+}
+
+// Wherever a transfer comes in a history, it changes no piece's age and no figure for usage.
+pub proof fn transfer_leaves_no_trace(
+  plain: [Movement],
+  shuffled: [Movement],
+  before: [Movement],
+  transfer: Movement,
+  after: [Movement],
+  year: Year,
+  usage_years: UsageYears,
+) {
+  require transfer.action is :transfer(_)
+  require plain == before + after, shuffled == before + [transfer] + after
+
+  claim totals(shuffled, year, usage_years) == totals(plain, year, usage_years)
+}
+
+// Nor does an issue that's returned, whatever happens in between, and in whichever years and
+// stores.
+pub proof fn reversed_issue_leaves_no_trace(
+  plain: [Movement],
+  shuffled: [Movement],
+  before: [Movement],
+  issue: Movement,
+  between: [Movement],
+  back: Movement,
+  after: [Movement],
+  year: Year,
+  usage_years: UsageYears,
+) {
+  require issue.action is :issue
+  require back.action == :issue_return(issue.id, issue.date), back.quantity == issue.quantity
+  require plain == before + between + after
+  require shuffled == before + [issue] + between + [back] + after
+
+  claim totals(shuffled, year, usage_years) == totals(plain, year, usage_years)
+}

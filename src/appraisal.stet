@@ -1,0 +1,104 @@
+// What one part's stock is worth, receipt by receipt.
+import json { Json }
+import time { Year }
+import ./bands { Percent, Policy }
+import ./ledger { Cost, Euros, Movement, Quantity }
+import ./stock { Holding, Receipt, YearsOfSupply }
+
+// The pieces that are left of one receipt, and how far they're written down.
+pub type Lot {
+  pub readonly receipt: Receipt,
+  pub readonly quantity: Quantity,
+  pub readonly age_months: Size,
+  pub readonly percent: Percent,
+  pub readonly needed_quantity: Size,  // These take needed_percent instead.
+  pub readonly needed_percent: Percent,
+  pub readonly cost: Cost,
+  pub readonly reduction: Cost,
+}
+  claim @reduction <= @cost <= @receipt.cost
+  claim @needed_quantity <= @quantity <= @receipt.quantity
+
+pub Lot is Json
+
+pub data Appraisal {
+  quantity: Size,
+  used: Size,
+  usage_months: Size,
+  years_of_supply: YearsOfSupply?,
+  needed_by_machines: Size,
+  lots: List<Lot>,  // The newest comes first.
+}
+
+pub Appraisal is Json {
+  is_saved = true
+  writes_null = true
+}
+
+// `needed` is how many pieces the machines that are still in service need. It protects the newest
+// pieces, which is prudent, and leaves the protection in place as the oldest are used up.
+pub fn appraise(history: [Movement], year: Year, policy: Policy, needed: Size) -> Appraisal {
+  held = stock.at_year_end(history, year, policy.usage_years)
+  years_of_supply = held.years_of_supply()
+  var lots = List<Lot>(), still_needed = needed
+  for holding in held.holdings {
+    age_months = stock.age_in_months(holding.receipt.date, year)
+    percent = bands.percent(policy.bands, age_months, years_of_supply)
+    lot = Lot.new(holding, age_months, percent, still_needed, policy.max_percent_if_needed)
+    still_needed -= lot.needed_quantity
+    lots.push(lot)
+  }
+
+  Appraisal {
+    quantity: held.quantity(),
+    used: held.used,
+    usage_months: held.usage_months,
+    years_of_supply,
+    needed_by_machines: needed,
+    lots,
+  }
+}
+
+fn Lot.new(
+  holding: Holding,
+  age_months: Size,
+  percent: Percent,
+  needed: Size,
+  cap: Percent,
+) -> Lot {
+  // The cost is the pieces' share of what the receipt cost, to the nearest cent.
+  claim (
+    2 * (
+      result.cost.units * holding.receipt.quantity - holding.receipt.cost.units * holding.quantity
+    )
+  ).abs() <= holding.receipt.quantity
+
+  Holding { receipt, quantity } = holding
+  (needed_quantity, needed_percent) = (min(needed, quantity), min(percent, cap))
+  points = needed_quantity * needed_percent + (quantity - needed_quantity) * percent
+  Lot {
+    receipt,
+    quantity,
+    age_months,
+    percent,
+    needed_quantity,
+    needed_percent,
+    cost: share_of_cost(receipt, quantity * 100),
+    reduction: share_of_cost(receipt, points),
+  }
+}
+
+// A point is one percent of one piece. The result is rounded just once, with half a cent going up.
+fn share_of_cost(receipt: Receipt, points: Size) -> Cost {
+  require points <= receipt.quantity * 100
+
+  Euros.units((receipt.cost.units * points + receipt.quantity * 50) / (receipt.quantity * 100))
+}
+
+pub fn Appraisal.cost(self) -> Euros { @lots.sum(lot => Euros(lot.cost)) }
+
+pub fn Appraisal.reduction(self) -> Euros {
+  claim 0 <= result <= @cost()
+
+  @lots.sum(lot => Euros(lot.reduction))
+}

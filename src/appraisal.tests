@@ -1,0 +1,54 @@
+import ./bands { Band }
+import ./histories { History, Step, possible_history }
+
+const policy = Policy {
+  bands: [Band { min_age_months: 12, percent: 50 }, Band { min_age_months: 60, percent: 100 }],
+  max_percent_if_needed: 10,
+}
+
+fn three_receipts() -> History {
+  var history = History {}
+  history.receive("2019-05-01", 10, 100)
+  history.receive("2024-05-01", 4, 80)
+  history.receive("2026-05-01", 1, 30)
+  history
+}
+
+test "each receipt is written down by its own age and at its own cost" {
+  appraisal = appraise(three_receipts().movements, 2026, policy, 0)
+  expect appraisal.lots.map(lot => lot.reduction) == [0, 40, 100]
+  expect appraisal.cost() == 210 and appraisal.reduction() == 140
+}
+
+test "a need caps the reduction on the newest pieces, and never raises it" {
+  history = three_receipts().movements
+  expect appraise(history, 2026, policy, 3).lots.map(lot => lot.reduction) == [0, 24, 100]
+  expect appraise(history, 2026, policy, 999).lots.map(lot => lot.reduction) == [0, 8, 10]
+}
+
+test "a cost that doesn't divide evenly is rounded once, and can be written off in full" {
+  var history = History {}
+  history.receive("2021-05-01", 3, 0.05)
+  history.issue("2021-06-01", 1)
+  expect appraise(history.movements, 2022, policy, 0).reduction() == 0.02
+  appraisal = appraise(history.movements, 2026, policy, 0)
+  expect appraisal.cost() == 0.03 and appraisal.reduction() == 0.03
+}
+
+test "the largest receipt doesn't overflow" {
+  var history = History {}
+  history.receive("2019-05-01", 1_000_000, 100_000_000)
+  expect appraise(history.movements, 2026, policy, 1).reduction() == 99_999_910
+}
+
+test "shuffling doesn't change an appraisal" (steps: List<Step>, any_policy: Policy, needed: u8) {
+  plain = possible_history(steps)
+  var shuffled = copy plain
+  _ = shuffled.add("2021-06-15", 7, :transfer(9))
+  issue = shuffled.add("2021-06-15", 7, :issue, store_id: 9)
+  shuffled.give_back("2021-06-15", 7, issue)
+  for year in 2021..=2026 {
+    expect appraise(shuffled.movements, year, any_policy, needed)
+      == appraise(plain.movements, year, any_policy, needed)
+  }
+}

@@ -75,7 +75,6 @@ fn Lot.new(
 
   Holding { receipt, quantity } = holding
   (needed_quantity, needed_percent) = (min(needed, quantity), min(percent, cap))
-  points = needed_quantity * needed_percent + (quantity - needed_quantity) * percent
   Lot {
     receipt,
     quantity,
@@ -84,15 +83,21 @@ fn Lot.new(
     needed_quantity,
     needed_percent,
     cost: share_of_cost(receipt, quantity * 100),
-    reduction: share_of_cost(receipt, points),
+    reduction: share_of_cost(receipt, points(quantity, percent, needed_quantity, needed_percent)),
   }
 }
 
-// A point is one percent of one piece. The result is rounded just once, with half a cent going up.
-fn share_of_cost(receipt: Receipt, points: Size) -> Cost {
-  require points <= receipt.quantity * 100
+// Returns the reduction on a lot's newest `pieces` in points, each of which is 1% of one piece.
+fn points(pieces: Size, percent: Percent, needed_quantity: Size, needed_percent: Percent) -> Size {
+  needed = min(pieces, needed_quantity)
+  needed * needed_percent + (pieces - needed) * percent
+}
 
-  Euros.units((receipt.cost.units * points + receipt.quantity * 50) / (receipt.quantity * 100))
+// The result is rounded just once, with half a cent going up.
+fn share_of_cost(receipt: Receipt, in_points: Size) -> Cost {
+  require in_points <= receipt.quantity * 100
+
+  Euros.units((receipt.cost.units * in_points + receipt.quantity * 50) / (receipt.quantity * 100))
 }
 
 pub fn Appraisal.cost(self) -> Euros { @lots.sum(lot => Euros(lot.cost)) }
@@ -101,4 +106,20 @@ pub fn Appraisal.reduction(self) -> Euros {
   claim 0 <= result <= @cost()
 
   @lots.sum(lot => Euros(lot.reduction))
+}
+
+// Returns what the reduction would be, at the same rates, if only the newest `pieces` were left.
+pub fn Appraisal.reduction_on_newest(self, pieces: Size) -> Euros {
+  var total: Euros = 0, left = pieces
+  for lot in @lots {
+    if left == 0 { break }
+    taken = min(left, lot.quantity)
+    total += share_of_cost(
+      lot.receipt,
+      points(taken, lot.percent, lot.needed_quantity, lot.needed_percent),
+    )
+    left -= taken
+  }
+
+  total
 }

@@ -78,4 +78,16 @@ pub Parts is row_ids.Table {
   fn column() -> row_ids.Column { Parts.whole().ids_in("id") }
 }
 
+pub fn parts() -> sql.Rows<Parts> { Parts.rows().read_only() }
 pub fn parts_to_change(_: Storekeeper) -> sql.Writable<Parts, sql.Everyone> { Parts.rows() }
+
+pub type Stores {}
+Stores is tables.Shared { name = "store" }
+
+pub Stores is row_ids.Table {
+  Key = Int
+  fn column() -> row_ids.Column { Stores.whole().ids_in("id") }
+}
+
+pub fn stores() -> sql.Rows<Stores> { Stores.rows().read_only() }
+pub fn stores_to_change(_: Storekeeper) -> sql.Writable<Stores, sql.Everyone> { Stores.rows() }

@@ -1,14 +1,24 @@
-// The parts that the firm stocks.
+// The parts that the firm stocks, and the stores that hold them.
 import error
 import json { Json }
 import sql { Row }
-import server/db { Tx }
-import server/http { Created }
+import server/db { Page, Tx }
+import server/http { Created, SignedIn }
+import server/owned
 import server/row_ids { Id }
 import server/verbs { Verbs }
-import ./access { Parts, Storekeeper }
+import ./access { Parts, Storekeeper, Stores }
 
-pub fn add_routes(edit router: http.Router<Text>) { router.change("POST /parts", add_part) }
+pub fn add_routes(edit router: http.Router<Text>) {
+  router.read("GET /parts", list_parts)
+  router.change("POST /parts", add_part)
+  router.change("PUT /parts/:id", rename_part)
+  router.read("GET /stores", list_stores)
+  router.change("POST /stores", add_store)
+}
+
+// Reads a list's `after` and `limit` from the query string.
+pub type Paging = owned.Wanted<100>
 
 pub type Name = Text where 1 <= it.char_count() <= 200
 
@@ -23,4 +33,36 @@ fn add_part(keeper: Storekeeper, edit tx: Tx, new: NewPart) -> Created<Part> {
       """)
       else fail error.conflict("another part has that number", code: "number_taken")
   )
+}
+
+fn rename_part(keeper: Storekeeper, edit tx: Tx, id: Int, new: NewPart) -> Part {
+  error.found(tx.execute_one<Part>("""
+    update {access.parts_to_change(keeper)} set number = {new.number}, name = {new.name}
+    where id = {id} returning *
+    """))
+}
+
+data PartFilter is http.Query { number: Text? = none }
+
+fn list_parts(_: SignedIn<Text>, filter: PartFilter, paging: Paging) -> Page<Part> {
+  var rows = access.parts()
+  if filter.number is some(number) { rows = rows.where("number = {number}") }
+  db.page<Part>(rows, "id", paging.page())
+}
+
+data NewStore is Json { name: Name }
+pub data Store is Json, Row { id: Id<Stores>, name: Text }
+
+fn add_store(keeper: Storekeeper, edit tx: Tx, new: NewStore) -> Created<Store> {
+  Created(
+    tx.execute_one<Store>("""
+      insert into {access.stores_to_change(keeper)} (name) values ({new.name})
+      on conflict (name) do nothing returning *
+      """)
+      else fail error.conflict("another store has that name", code: "name_taken")
+  )
+}
+
+fn list_stores(_: SignedIn<Text>, paging: Paging) -> Page<Store> {
+  db.page<Store>(access.stores(), "id", paging.page())
 }

@@ -13,3 +13,25 @@ test "a storekeeper adds a part, and its number is its own" {
     expect sam.post("/parts", pump).text_at("code") == "number_taken"
   })
 }
+
+test "a part is found by its number, and can be renamed" {
+  with_server(() => {
+    sam = hire("sam", "storekeeper")
+    _ = sam.post("/parts", `{"number":"P-1","name":"Pump"}`)
+    _ = sam.post("/parts", `{"number":"W/2","name":"Wele"}`)
+    expect sam.put("/parts/2", `{"number":"W/2","name":"Welle"}`).status() == 200
+    expect sam.put("/parts/2", `{"number":"P-1","name":"Welle"}`).status() == 409
+    expect sam.put("/parts/3", `{"number":"X","name":"X"}`).status() == 404
+    expect sam.get("/parts?number=W%2F2").json_at("items")
+      == `[{"id":2,"number":"W/2","name":"Welle"}]`
+  })
+}
+
+test "stores have different names" {
+  with_server(() => {
+    sam = hire("sam", "storekeeper")
+    expect sam.post("/stores", `{"name":"Ulm"}`).status() == 201
+    expect sam.post("/stores", `{"name":"Ulm"}`).text_at("code") == "name_taken"
+    expect sam.get("/stores").int_at("items.size") == 1
+  })
+}

@@ -27,5 +27,9 @@ pub Migrations is db.Schema {
       "create_part",
       "create table part (id bigserial primary key, number text not null unique, name text not null)",
     ),
+    db.step(
+      "create_store",
+      "create table store (id bigserial primary key, name text not null unique)",
+    ),
   ]
 }

@@ -5,8 +5,11 @@ import error
 import json { Json }
 import keys
 import sql { Row }
+import time { Year }
 import server/auth
+import server/db { Tx }
 import server/http { SignedIn, Staff }
+import server/row
 import server/row_ids { Id }
 import server/tables
 import server/verbs { NoDatabase }
@@ -57,6 +60,30 @@ pub Storekeeper is verbs.Caller<Text> {
   }
 }
 
+// ## The books
+
+type Books {}
+Books is tables.Shared { name = "books" }
+
+data BooksRow is Row { id: Int, closed_through: Year? }
+
+// Every table that a valuation reads or saves needs this before it can be changed. So those writes
+// take turns across all copies of the server, and what one has read is still true when it commits.
+pub check LockedBooks { pub closed_through: Year? }
+
+pub fn lock_books(edit tx: Tx) -> LockedBooks {
+  books = row.required(tx.find_for_update<BooksRow>(Books.rows(), 1))
+  LockedBooks { closed_through: books.closed_through }
+}
+
+pub fn LockedBooks.refuse_if_closed(self, year: Year) {
+  claim fails == (@closed_through is some(closed) and year <= closed)
+
+  if @closed_through is some(closed) and year <= closed {
+    fail error.conflict("the books are closed through {closed}", code: "year_closed")
+  }
+}
+
 // ## Tables
 
 pub type Accounts {}
@@ -91,3 +118,20 @@ pub Stores is row_ids.Table {
 
 pub fn stores() -> sql.Rows<Stores> { Stores.rows().read_only() }
 pub fn stores_to_change(_: Storekeeper) -> sql.Writable<Stores, sql.Everyone> { Stores.rows() }
+
+pub type Movements {}
+Movements is tables.Shared { name = "movement" }
+
+pub Movements is row_ids.Table {
+  Key = Int
+  fn column() -> row_ids.Column { Movements.whole().ids_in("id") }
+}
+
+pub fn movements() -> sql.Rows<Movements> { Movements.rows().read_only() }
+
+pub fn movements_to_change(
+  _: Storekeeper,
+  _: LockedBooks,
+) -> sql.Writable<Movements, sql.Everyone> {
+  Movements.rows()
+}

@@ -66,3 +66,6 @@ fn add_store(keeper: Storekeeper, edit tx: Tx, new: NewStore) -> Created<Store> 
 fn list_stores(_: SignedIn<Text>, paging: Paging) -> Page<Store> {
   db.page<Store>(access.stores(), "id", paging.page())
 }
+
+// Fails with 404 if there's no such part.
+pub fn find_part(edit tx: Tx, id: Int) -> Part { error.found(tx.find<Part>(access.parts(), id)) }

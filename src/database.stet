@@ -31,5 +31,38 @@ pub Migrations is db.Schema {
       "create_store",
       "create table store (id bigserial primary key, name text not null unique)",
     ),
+    db.step(
+      "create_books",
+      """
+        create table books (id int primary key check (id = 1), closed_through int);
+        insert into books (id) values (1)
+        """,
+    ),
+    db.step(
+      "create_movement",
+      """
+        create table movement (
+          id bigserial primary key,
+          part_id bigint not null references part,
+          kind text not null,
+          date date not null,
+          store_id bigint not null references store,
+          quantity int not null check (quantity > 0),
+          cost numeric(11, 2) check (cost >= 0),
+          to_store_id bigint references store check (to_store_id <> store_id),
+          issue_id bigint,
+          reference text,
+          recorded_by bigint not null references account,
+          recorded_at timestamptz not null default now(),
+          canceled_by bigint references account,
+          canceled_at timestamptz,
+          unique (part_id, id),
+          foreign key (part_id, issue_id) references movement (part_id, id),
+          check (kind in ('receipt', 'issue', 'issue_return', 'transfer', 'scrap')),
+          check ((kind = 'receipt') = (cost is not null)),
+          check ((kind = 'transfer') = (to_store_id is not null)),
+          check ((kind = 'issue_return') = (issue_id is not null)))
+        """,
+    ),
   ]
 }

@@ -3,7 +3,7 @@
 import json
 import keys { FakeKeys }
 import server/db { Schema }
-import server/scenarios { TestClient, as_user }
+import server/scenarios { Reply, TestClient, as_user }
 import server/test_db
 import ./database
 import ./main
@@ -27,4 +27,27 @@ pub fn hire(name: Str, role: Str) -> TestClient {
   body = json.object().put("name", name).put("role", role).finish()
   id = admin().post("/accounts", body).int_at("id")
   with_token(name, admin().post("/accounts/{id}/token", "").text_at("token"))
+}
+
+// A storekeeper, who has added stores 1 and 2, and parts 1 and 2.
+pub fn storekeeper() -> TestClient {
+  sam = hire("sam", "storekeeper")
+  for name in ["Ulm", "Kiel"] {
+    expect sam.post("/stores", json.object().put("name", name).finish()).status() == 201
+  }
+
+  for name in ["Pump", "Shaft"] {
+    expect sam.post("/parts", json.object().put("number", name).put("name", name).finish()).status()
+      == 201
+  }
+
+  sam
+}
+
+// Posts to a path such as "1/issues", in store 1. `more` has any other fields, each after a comma.
+pub fn record(keeper: TestClient, path: Str, date: Str, quantity: Int, more: Str = "") -> Reply {
+  keeper.post(
+    "/parts/{path}",
+    "\{\"store_id\":1,\"date\":\"{date}\",\"quantity\":{quantity}{more}}",
+  )
 }

@@ -1,0 +1,160 @@
+// Storekeepers record what comes in, goes out and moves between stores.
+import error
+import format
+import json { Json }
+import sql { Row }
+import time { Date }
+import server/db { Page, Tx }
+import server/http { Created, SignedIn }
+import server/row
+import server/row_ids { Id }
+import server/verbs { Verbs }
+import ./access { Movements, Storekeeper }
+import ./calendar
+import ./catalog { Name, Paging, Part, Store }
+import ./journal { Kind }
+import ./ledger { Cost, Quantity, StoreCount }
+
+pub fn add_routes(edit router: http.Router<Text>) {
+  router.query("GET /parts/:id/movements", list_movements)
+
+  // Each of these reads the part's whole history.
+  router.with(http.Options { cpu: 5s }, group => {
+    group.query("GET /parts/:id/stock", show_stock)
+    group.change("POST /parts/:id/receipts", add_receipt)
+    group.change("POST /parts/:id/issues", add_issue)
+    group.change("POST /parts/:id/returns", add_return)
+    group.change("POST /parts/:id/transfers", add_transfer)
+    group.change("POST /parts/:id/scrappings", add_scrapping)
+  })
+}
+
+// What every kind of movement has.
+data Basics is Json, Row { date: Date, store_id: Int, quantity: Quantity, reference: Name? = none }
+
+data NewReceipt is Json { basics: format.Flat<Basics>, cost: Cost }
+data NewReturn is Json { basics: format.Flat<Basics>, issue_id: Int }
+data NewTransfer is Json { basics: format.Flat<Basics>, to_store_id: Int }
+
+data Details { kind: Kind, cost: Cost? = none, to_store_id: Int? = none, issue_id: Int? = none }
+
+data Entry is Json, Row {
+  id: Id<Movements>,
+  part_id: Int,
+  kind: Kind,
+  date: Date,
+  store_id: Int,
+  quantity: Quantity,
+  cost: Cost?,
+  to_store_id: Int?,
+  issue_id: Int?,
+  reference: Text?,
+  recorded_by: Int,
+  recorded_at: Moment,
+}
+
+fn add_receipt(keeper: Storekeeper, edit tx: Tx, id: Int, new: NewReceipt) -> Created<Entry> {
+  record(keeper, edit tx, id, new.basics.value, Details { kind: :receipt, cost: new.cost })
+}
+
+fn add_issue(keeper: Storekeeper, edit tx: Tx, id: Int, new: Basics) -> Created<Entry> {
+  record(keeper, edit tx, id, new, Details { kind: :issue })
+}
+
+fn add_return(keeper: Storekeeper, edit tx: Tx, id: Int, new: NewReturn) -> Created<Entry> {
+  record(keeper, edit tx, id, new.basics.value, Details {
+    kind: :issue_return,
+    issue_id: new.issue_id,
+  })
+}
+
+fn add_transfer(keeper: Storekeeper, edit tx: Tx, id: Int, new: NewTransfer) -> Created<Entry> {
+  record(keeper, edit tx, id, new.basics.value, Details {
+    kind: :transfer,
+    to_store_id: new.to_store_id,
+  })
+}
+
+fn add_scrapping(keeper: Storekeeper, edit tx: Tx, id: Int, new: Basics) -> Created<Entry> {
+  record(keeper, edit tx, id, new, Details { kind: :scrap })
+}
+
+fn record(
+  keeper: Storekeeper,
+  edit tx: Tx,
+  part_id: Int,
+  new: Basics,
+  details: Details,
+) -> Created<Entry> {
+  check_fields(edit tx, part_id, new, details)
+  books = access.lock_books(edit tx)
+  books.refuse_if_closed(new.date.year)
+  entry = row.required(tx.execute_one<Entry>("""
+    insert into {access.movements_to_change(keeper, books)}
+      (part_id, kind, date, store_id, quantity, cost, to_store_id, issue_id, reference, recorded_by)
+    values ({part_id}, {details.kind}, {new.date}, {new.store_id}, {new.quantity}, {details.cost},
+      {details.to_store_id}, {details.issue_id}, {new.reference}, {keeper.account_id})
+    returning *
+    """))
+
+  refuse_if_impossible(edit tx, part_id)
+  Created(entry)
+}
+
+fn check_fields(edit tx: Tx, part_id: Int, new: Basics, details: Details) {
+  _ = catalog.find_part(edit tx, part_id)
+
+  // Postgres has no such year.
+  if new.date.year == 0 { fail bad_field("date", "is in the year 0") }
+  if new.date > calendar.today() { fail bad_field("date", "is in the future") }
+  if tx.find<Store>(access.stores(), new.store_id) is none {
+    fail bad_field("store_id", "isn't a store")
+  }
+
+  if details.to_store_id is some(to_store_id)
+      and (to_store_id == new.store_id or tx.find<Store>(access.stores(), to_store_id) is none) {
+    fail bad_field("to_store_id", "isn't another store")
+  }
+
+  if details.issue_id is some(issue_id)
+      and tx.find<Entry>(
+        access.movements().where("part_id = {part_id} and kind = 'issue'"),
+        issue_id,
+      ) is none {
+    fail bad_field("issue_id", "isn't an issue of this part")
+  }
+}
+
+fn bad_field(field: Literal, problem: Literal) -> error.Error {
+  error.with_field(error.bad_request("{field} {problem}"), field)
+}
+
+// Checks the part's history as this transaction has changed it. A failure rolls the change back.
+fn refuse_if_impossible(edit tx: Tx, part_id: Int) {
+  fault = ledger.fault(journal.history(edit tx, part_id)) else return
+  fail match fault {
+    :overdrawn(store_id, date) => error.conflict(
+      "store {store_id} would hold less than nothing on {date.day}.{date.month}.{date.year}",
+      code: "overdrawn",
+    )
+    :unknown_issue(issue_id) =>
+      error.conflict("issue {issue_id} can't be both canceled and returned", code: "issue_canceled")
+    :returned_before_issue(issue_id) =>
+      error.conflict("the return is dated before issue {issue_id}", code: "returned_before_issue")
+    :returned_too_many(issue_id) =>
+      error.conflict("that's more than is still out on issue {issue_id}", code: "returned_too_many")
+  }
+}
+
+fn list_movements(_: SignedIn<Text>, edit tx: Tx, id: Int, paging: Paging) -> Page<Entry> {
+  _ = catalog.find_part(edit tx, id)
+  tx.page<Entry>(access.movements().where("part_id = {id}"), "id", paging.page())
+}
+
+data PartStock is Json { part: Part, quantity: Int, stores: List<StoreCount> }
+
+fn show_stock(_: SignedIn<Text>, edit tx: Tx, id: Int) -> PartStock {
+  part = catalog.find_part(edit tx, id)
+  stores = ledger.store_counts(journal.history(edit tx, id))
+  PartStock { part, quantity: stores.sum(store => store.quantity), stores }
+}

@@ -1,0 +1,88 @@
+import keys
+import tasks
+import server/scenarios
+import ./firm { storekeeper, test_keys, with_server }
+
+with scenarios
+with Keys, keys.KeyChecks = test_keys()
+
+test "each kind of movement changes the stores' counts" {
+  with_server(() => {
+    sam = storekeeper()
+    receipt = firm.record(sam, "1/receipts", "2025-01-10", 10, `,"cost":99.90,"reference":"PO 7"`)
+    expect receipt.status() == 201 and receipt.json_at("cost") == "99.90"
+    issue_id = firm.record(sam, "1/issues", "2025-02-01", 4).int_at("id")
+    expect firm.record(sam, "1/returns", "2025-02-02", 1, ",\"issue_id\":{issue_id}").status()
+      == 201
+    expect firm.record(sam, "1/transfers", "2025-03-01", 2, `,"to_store_id":2`).status() == 201
+    expect firm.record(sam, "1/scrappings", "2025-04-01", 1).status() == 201
+
+    expect sam.get("/parts/1/stock").json_at("stores")
+      == `[{"store_id":1,"quantity":4},{"store_id":2,"quantity":2}]`
+    expect sam.get("/parts/2/stock").int_at("quantity") == 0
+    listed = sam.get("/parts/1/movements")
+    expect listed.int_at("items.size") == 5 and listed.text_at("items.0.reference") == "PO 7"
+  })
+}
+
+test "an impossible movement is refused, and isn't saved" {
+  with_server(() => {
+    sam = storekeeper()
+    _ = firm.record(sam, "1/receipts", "2025-01-10", 10, `,"cost":100`)
+    _ = firm.record(sam, "1/issues", "2025-02-01", 4)
+    expect firm.record(sam, "1/issues", "2025-01-20", 7).text_at("code") == "overdrawn"
+    expect firm.record(sam, "1/returns", "2025-03-01", 5, `,"issue_id":2`).text_at("code")
+      == "returned_too_many"
+    expect firm.record(sam, "1/returns", "2025-01-20", 1, `,"issue_id":2`).text_at("code")
+      == "returned_before_issue"
+    expect sam.get("/parts/1/movements").int_at("items.size") == 2
+  })
+}
+
+test "a bad field is named" {
+  with_server(() => {
+    sam = storekeeper()
+    expect firm.record(sam, "1/receipts", "2027-03-01", 10, `,"cost":100`).status() == 201
+    expect firm.record(sam, "1/issues", "2027-03-01", 1).int_at("id") == 2
+    for (path, date, quantity, more, field) in [
+      ("1/issues", "2027-03-02", 1, "", "date"),
+      ("1/receipts", "0000-01-01", 1, `,"cost":1`, "date"),
+      ("1/issues", "2027-03-01", 0, "", "quantity"),
+      ("1/receipts", "2027-03-01", 1, `,"cost":-1`, "cost"),
+      ("1/receipts", "2027-03-01", 1, `,"cost":0.001`, "cost"),
+      ("1/transfers", "2027-03-01", 1, `,"to_store_id":1`, "to_store_id"),
+      ("1/transfers", "2027-03-01", 1, `,"to_store_id":3`, "to_store_id"),
+      ("1/returns", "2027-03-01", 1, `,"issue_id":1`, "issue_id"),
+      ("2/returns", "2027-03-01", 1, `,"issue_id":2`, "issue_id"),
+    ] {
+      reply = firm.record(sam, path, date, quantity, more)
+      expect reply.status() == 400 and reply.text_at("field") == field
+    }
+
+    expect sam.post("/parts/1/issues", `{"store_id":3,"date":"2027-03-01","quantity":1}`)
+        .text_at("field")
+      == "store_id"
+    expect firm.record(sam, "3/issues", "2027-03-01", 1).status() == 404
+  })
+}
+
+test "when several storekeepers take the last pieces at once, no more go than there are" {
+  with_server(() => {
+    sam = storekeeper()
+    _ = firm.record(sam, "1/receipts", "2025-01-10", 2, `,"cost":100`)
+    statuses = tasks.map_index(5, _ => firm.record(sam, "1/issues", "2025-02-01", 1).status())
+    expect statuses.sorted() == [201, 201, 409, 409, 409]
+  })
+}
+
+test "a retry doesn't record a receipt twice, even if a reply is lost" {
+  with_server(() => {
+    sam = storekeeper().with_header("idempotency-key", "k")
+    _ = simulate(
+      only: [:lost_reply],
+      () => firm.record(sam, "1/receipts", "2025-01-10", 2, `,"cost":1`),
+    )
+    expect firm.record(sam, "1/receipts", "2025-01-10", 2, `,"cost":1`).status() == 201
+    expect sam.get("/parts/1/stock").int_at("quantity") == 2
+  })
+}

@@ -1,5 +1,6 @@
 // The tables, and the rules that the database itself keeps.
 import server/db
+import server/db_rules
 import server/idempotency_sql
 
 pub type Migrations {}
@@ -62,6 +63,19 @@ pub Migrations is db.Schema {
           check ((kind = 'receipt') = (cost is not null)),
           check ((kind = 'transfer') = (to_store_id is not null)),
           check ((kind = 'issue_return') = (issue_id is not null)))
+        """,
+    ),
+    db_rules.on_delete("movement_is_kept", "movement", "false"),
+    db_rules.on_update(
+      "movement_is_only_canceled",
+      "movement",
+      """
+        old.canceled_at is null and new.canceled_at is not null
+          and (new.part_id, new.kind, new.date, new.store_id, new.quantity,
+            new.cost, new.to_store_id, new.issue_id)
+          is not distinct from
+            (old.part_id, old.kind, old.date, old.store_id, old.quantity,
+            old.cost, old.to_store_id, old.issue_id)
         """,
     ),
   ]

@@ -26,6 +26,7 @@ pub fn add_routes(edit router: http.Router<Text>) {
     group.change("POST /parts/:id/returns", add_return)
     group.change("POST /parts/:id/transfers", add_transfer)
     group.change("POST /parts/:id/scrappings", add_scrapping)
+    group.change("POST /movements/:id/cancel", cancel)
   })
 }
 
@@ -51,6 +52,8 @@ data Entry is Json, Row {
   reference: Text?,
   recorded_by: Int,
   recorded_at: Moment,
+  canceled_by: Int?,
+  canceled_at: Moment?,
 }
 
 fn add_receipt(keeper: Storekeeper, edit tx: Tx, id: Int, new: NewReceipt) -> Created<Entry> {
@@ -127,6 +130,21 @@ fn check_fields(edit tx: Tx, part_id: Int, new: Basics, details: Details) {
 
 fn bad_field(field: Literal, problem: Literal) -> error.Error {
   error.with_field(error.bad_request("{field} {problem}"), field)
+}
+
+// A mistake stays in the list of movements, marked as canceled, and no longer counts.
+fn cancel(keeper: Storekeeper, edit tx: Tx, id: Int) -> Entry {
+  books = access.lock_books(edit tx)
+  entry = tx.execute_one<Entry>("""
+    update {access.movements_to_change(keeper, books)}
+    set canceled_by = {keeper.account_id}, canceled_at = now()
+    where id = {id} and canceled_at is null returning *
+    """)
+    else return error.found(tx.find<Entry>(access.movements(), id))
+
+  books.refuse_if_closed(entry.date.year)
+  refuse_if_impossible(edit tx, entry.part_id)
+  entry
 }
 
 // Checks the part's history as this transaction has changed it. A failure rolls the change back.

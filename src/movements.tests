@@ -86,3 +86,35 @@ test "a retry doesn't record a receipt twice, even if a reply is lost" {
     expect sam.get("/parts/1/stock").int_at("quantity") == 2
   })
 }
+
+test "a canceled movement is still listed, and no longer counts" {
+  with_server(() => {
+    sam = storekeeper()
+    _ = firm.record(sam, "1/receipts", "2025-01-10", 10, `,"cost":100`)
+    _ = firm.record(sam, "1/scrappings", "2025-02-01", 4)
+    for _ in 0..2 {
+      expect sam.post("/movements/2/cancel", "").int_at("canceled_by") == 2
+    }
+
+    expect sam.post("/movements/3/cancel", "").status() == 404
+    expect sam.get("/parts/1/stock").int_at("quantity") == 10
+    expect sam.get("/parts/1/movements").int_at("items.1.canceled_by") == 2
+  })
+}
+
+test "a movement can't be canceled while others depend on it" {
+  with_server(() => {
+    sam = storekeeper()
+    _ = firm.record(sam, "1/receipts", "2025-01-10", 10, `,"cost":100`)
+    _ = firm.record(sam, "1/issues", "2025-02-01", 4)
+    _ = firm.record(sam, "1/returns", "2025-02-02", 1, `,"issue_id":2`)
+    expect sam.post("/movements/1/cancel", "").text_at("code") == "overdrawn"
+    expect sam.post("/movements/2/cancel", "").text_at("code") == "issue_canceled"
+    for id in [3, 2] {
+      expect sam.post("/movements/{id}/cancel", "").status() == 200
+    }
+
+    expect firm.record(sam, "1/returns", "2025-02-02", 1, `,"issue_id":2`).text_at("code")
+      == "issue_canceled"
+  })
+}

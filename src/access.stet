@@ -60,6 +60,15 @@ pub Storekeeper is verbs.Caller<Text> {
   }
 }
 
+pub check Engineer { pub account_id: Int }
+
+pub Engineer is verbs.Caller<Text> {
+  checks = ["engineer"]
+  fn admit(take by: SignedIn<Text>, _given: (), edit _tx: NoDatabase) -> Engineer {
+    Engineer { account_id: account_in_role(by, :engineer) }
+  }
+}
+
 // ## The books
 
 type Books {}
@@ -134,4 +143,27 @@ pub fn movements_to_change(
   _: LockedBooks,
 ) -> sql.Writable<Movements, sql.Everyone> {
   Movements.rows()
+}
+
+pub type Machines {}
+Machines is tables.Shared { name = "machine" }
+
+pub Machines is row_ids.Table {
+  Key = Int
+  fn column() -> row_ids.Column { Machines.whole().ids_in("id") }
+}
+
+pub fn machines() -> sql.Rows<Machines> { Machines.rows().read_only() }
+
+pub fn machines_to_change(_: Engineer, _: LockedBooks) -> sql.Writable<Machines, sql.Everyone> {
+  Machines.rows()
+}
+
+pub type Needs {}
+Needs is tables.Shared { name = "need" }
+
+pub fn needs() -> sql.Rows<Needs> { Needs.rows().read_only() }
+
+pub fn needs_to_change(_: Engineer, _: LockedBooks) -> sql.Writable<Needs, sql.Everyone> {
+  Needs.rows()
 }

@@ -78,5 +78,22 @@ pub Migrations is db.Schema {
             old.cost, old.to_store_id, old.issue_id)
         """,
     ),
+    db.step(
+      "create_machine",
+      """
+        create table machine (
+          id bigserial primary key,
+          serial text not null unique,
+          customer text not null,
+          in_service_until date);
+        create table need (
+          part_id bigint not null references part,
+          machine_id bigint not null references machine,
+          quantity int not null check (quantity > 0),
+          noted_by bigint not null references account,
+          primary key (part_id, machine_id));
+        create index need_by_machine on need (machine_id, part_id)
+        """,
+    ),
   ]
 }

@@ -13,11 +13,13 @@ import ./accounts
 import ./catalog
 import ./database
 import ./movements
+import ./machines
 
 fn add_routes(edit router: http.Router<Text>) {
   accounts.add_routes(edit router)
   catalog.add_routes(edit router)
   movements.add_routes(edit router)
+  machines.add_routes(edit router)
   router.health("/healthz", () => true)
 }
 

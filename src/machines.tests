@@ -1,0 +1,41 @@
+import keys
+import server/scenarios
+import ./firm { hire, storekeeper, test_keys, with_server }
+
+with scenarios
+with Keys, keys.KeyChecks = test_keys()
+
+test "an engineer adds a machine, and later notes its last day" {
+  with_server(() => {
+    (eva, press) = (hire("eva", "engineer"), `{"serial":"M-1","customer":"Müller"}`)
+    expect eva.post("/machines", press).status() == 201
+    expect eva.post("/machines", press).text_at("code") == "serial_taken"
+    retired = `{"serial":"M-1","customer":"Müller","in_service_until":"2028-06-30"}`
+    expect eva.put("/machines/1", retired).status() == 200
+    expect eva.put("/machines/2", retired).status() == 404
+    expect eva.get("/machines").text_at("items.0.in_service_until") == "2028-06-30"
+  })
+}
+
+test "a need is noted, replaced and removed" {
+  with_server(() => {
+    (sam, eva) = (storekeeper(), hire("eva", "engineer"))
+    _ = eva.post("/machines", `{"serial":"M-1","customer":"Müller"}`)
+    expect sam.put("/machines/1/needs/1", `{"quantity":2}`).status() == 403
+    for path in ["1/needs/3", "2/needs/1"] {
+      expect eva.put("/machines/{path}", `{"quantity":2}`).status() == 404
+    }
+
+    for path in ["1/needs/1", "1/needs/2"] {
+      expect eva.put("/machines/{path}", `{"quantity":2}`).status() == 200
+    }
+
+    expect eva.put("/machines/1/needs/2", `{"quantity":5}`).status() == 200
+    expect sam.get("/needs?part_id=2").json_at("items")
+      == `[{"part_id":2,"machine_id":1,"quantity":5,"noted_by":3}]`
+
+    expect eva.delete("/machines/1/needs/2").status() == 204
+    expect eva.delete("/machines/1/needs/2").status() == 404
+    expect sam.get("/needs?machine_id=1").int_at("items.size") == 1
+  })
+}

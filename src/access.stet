@@ -69,6 +69,15 @@ pub Engineer is verbs.Caller<Text> {
   }
 }
 
+pub check Accountant { pub account_id: Int }
+
+pub Accountant is verbs.Caller<Text> {
+  checks = ["accountant"]
+  fn admit(take by: SignedIn<Text>, _given: (), edit _tx: NoDatabase) -> Accountant {
+    Accountant { account_id: account_in_role(by, :accountant) }
+  }
+}
+
 // ## The books
 
 type Books {}
@@ -166,4 +175,13 @@ pub fn needs() -> sql.Rows<Needs> { Needs.rows().read_only() }
 
 pub fn needs_to_change(_: Engineer, _: LockedBooks) -> sql.Writable<Needs, sql.Everyone> {
   Needs.rows()
+}
+
+pub type Policies {}
+Policies is tables.Shared { name = "policy" }
+
+pub fn policies(_: Accountant) -> sql.Rows<Policies> { Policies.rows().read_only() }
+
+pub fn policies_to_change(_: Accountant, _: LockedBooks) -> sql.Writable<Policies, sql.Everyone> {
+  Policies.rows()
 }

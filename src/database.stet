@@ -95,5 +95,14 @@ pub Migrations is db.Schema {
         create index need_by_machine on need (machine_id, part_id)
         """,
     ),
+    db.step(
+      "create_policy",
+      """
+        create table policy (
+          year int primary key,
+          policy jsonb not null,
+          set_by bigint not null references account)
+        """,
+    ),
   ]
 }

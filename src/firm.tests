@@ -51,3 +51,19 @@ pub fn record(keeper: TestClient, path: Str, date: Str, quantity: Int, more: Str
     "\{\"store_id\":1,\"date\":\"{date}\",\"quantity\":{quantity}{more}}",
   )
 }
+
+// An accountant, whose bands from 2020 on take 50% off a year-old piece that would last two years,
+// and 80% off any that's five years old.
+pub fn accountant() -> TestClient {
+  ada = hire("ada", "accountant")
+  reply = ada.put(
+    "/years/2020/policy",
+    """
+      \{"max_percent_if_needed":10,"bands":[
+        \{"min_age_months":12,"min_years_of_supply":2,"percent":50},
+        \{"min_age_months":60,"percent":80}]}
+      """,
+  )
+  expect reply.status() == 200
+  ada
+}

@@ -13,6 +13,7 @@ import ./accounts
 import ./catalog
 import ./database
 import ./movements
+import ./policies
 import ./machines
 
 fn add_routes(edit router: http.Router<Text>) {
@@ -20,6 +21,7 @@ fn add_routes(edit router: http.Router<Text>) {
   catalog.add_routes(edit router)
   movements.add_routes(edit router)
   machines.add_routes(edit router)
+  policies.add_routes(edit router)
   router.health("/healthz", () => true)
 }
 

@@ -2,7 +2,7 @@
 import error
 import json { Json }
 import sql { Row }
-import time { Date }
+import time { Date, Year }
 import server/db { Page, Tx }
 import server/http { Created, SignedIn }
 import server/row
@@ -83,4 +83,19 @@ fn list_needs(_: SignedIn<Text>, filter: NeedFilter, paging: Paging) -> Page<Nee
   if filter.part_id is some(id) { rows = rows.where("part_id = {id}") }
   if filter.machine_id is some(id) { rows = rows.where("machine_id = {id}") }
   db.page<Need>(rows, "part_id, machine_id", paging.page())
+}
+
+data Needed is Row { part_id: Int, quantity: Size }
+
+// Returns how many of each of these parts are needed by machines that are still in service after
+// the year's end. A part that none needs is left out.
+pub fn needed_after(edit tx: Tx, year: Year, part_ids: [Int]) -> Map<Int, Size> {
+  rows = tx.all<Needed>("""
+    select part_id, sum(quantity) as quantity
+    from {access.needs()} join {access.machines()} on machine.id = need.machine_id
+    where part_id = any({part_ids})
+      and (in_service_until is null or extract(year from in_service_until) > {year})
+    group by part_id
+    """)
+  Map.of(rows, row => (row.part_id, row.quantity))
 }

@@ -13,6 +13,7 @@ import ./accounts
 import ./catalog
 import ./database
 import ./movements
+import ./years
 import ./policies
 import ./machines
 
@@ -22,6 +23,7 @@ fn add_routes(edit router: http.Router<Text>) {
   movements.add_routes(edit router)
   machines.add_routes(edit router)
   policies.add_routes(edit router)
+  years.add_routes(edit router)
   router.health("/healthz", () => true)
 }
 

@@ -1,0 +1,75 @@
+import keys
+import server/scenarios { TestClient }
+import ./firm { accountant, hire, record, storekeeper, test_keys, with_server }
+
+with scenarios
+with Keys, keys.KeyChecks = test_keys()
+
+// Ten pumps from 2021 at 100 each, and ten shafts from 2024 at 20 each.
+fn stocked() -> TestClient {
+  sam = storekeeper()
+  expect record(sam, "1/receipts", "2021-06-01", 10, `,"cost":1000`).status() == 201
+  expect record(sam, "2/receipts", "2024-06-01", 10, `,"cost":200`).status() == 201
+  sam
+}
+
+test "a proposal shows each part's value, and how it came about" {
+  with_server(() => {
+    (sam, ada) = (stocked(), accountant())
+    _ = record(sam, "1/issues", "2026-05-01", 3)
+    line = ada.get("/years/2026/parts/1")
+    expect line.json_at("figures")
+      == `{"cost":700.00,"reduction":560.00,"value":140.00,"last_reduction":0.00,`
+        + `"changes":{"usage":0.00,"scrapping":0.00,"aging":560.00,"recovery":0.00}}`
+    expect line.json_at("appraisal.years_of_supply") == "7.0"
+    expect line.int_at("appraisal.lots.0.age_months") == 66
+
+    first = ada.get("/years/2026/parts?limit=1")
+    expect first.json_at("items.0") == line.body
+    expect ada.get("/years/2026/parts?after={first.text_at("next")}")
+        .json_at("items.0.figures.value")
+      == "100.00"
+    expect ada.get("/years/2026").json_at("figures.value") == "240.00"
+  })
+}
+
+test "shuffling a part, even across the year end, changes nothing" {
+  with_server(() => {
+    (sam, ada) = (stocked(), accountant())
+    before = ada.get("/years/2026/parts").body
+    expect record(sam, "1/transfers", "2026-12-01", 10, `,"to_store_id":2`).status() == 201
+    id = record(sam, "2/issues", "2026-12-30", 10).int_at("id")
+    expect ada.get("/years/2026/parts").body != before
+    expect record(sam, "2/returns", "2027-01-04", 10, ",\"issue_id\":{id}").status() == 201
+    expect ada.get("/years/2026/parts").body == before
+  })
+}
+
+test "only machines that outlast the year protect a part" {
+  with_server(() => {
+    (_, ada, eva) = (stocked(), accountant(), hire("eva", "engineer"))
+    for machine in [
+      `{"serial":"A","customer":"C"}`,
+      `{"serial":"B","customer":"C","in_service_until":"2027-01-01"}`,
+      `{"serial":"C","customer":"C","in_service_until":"2026-12-31"}`,
+    ] {
+      id = eva.post("/machines", machine).int_at("id")
+      _ = eva.put("/machines/{id}/needs/1", `{"quantity":2}`)
+    }
+
+    line = ada.get("/years/2026/parts/1")
+    expect line.int_at("appraisal.needed_by_machines") == 4
+    expect line.json_at("figures.reduction") == "520.00"
+  })
+}
+
+test "a year needs bands and has to have begun, and lists the parts that it had" {
+  with_server(() => {
+    (_, ada) = (stocked(), accountant())
+    expect ada.get("/years/2019").text_at("code") == "no_policy"
+    expect ada.get("/years/2027").status() == 200 and ada.get("/years/2028").status() == 404
+    expect ada.get("/years/2020").json_at("figures.cost") == "0.00"
+    expect ada.get("/years/2023/parts").int_at("items.size") == 1
+    expect ada.get("/years/2023/parts/2").status() == 404
+  })
+}

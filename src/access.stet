@@ -94,6 +94,14 @@ pub fn lock_books(edit tx: Tx) -> LockedBooks {
   LockedBooks { closed_through: books.closed_through }
 }
 
+pub fn closed_through(edit tx: Tx) -> Year? {
+  row.required(tx.find<BooksRow>(Books.rows(), 1)).closed_through
+}
+
+pub fn close_books(_: Accountant, edit tx: Tx, _: LockedBooks, year: Year) {
+  tx.must_change("update {Books.rows()} set closed_through = {year}")
+}
+
 pub fn LockedBooks.refuse_if_closed(self, year: Year) {
   claim fails == (@closed_through is some(closed) and year <= closed)
 
@@ -184,4 +192,28 @@ pub fn policies(_: Accountant) -> sql.Rows<Policies> { Policies.rows().read_only
 
 pub fn policies_to_change(_: Accountant, _: LockedBooks) -> sql.Writable<Policies, sql.Everyone> {
   Policies.rows()
+}
+
+pub type ClosedYears {}
+ClosedYears is tables.Shared { name = "closed_year" }
+
+pub fn closed_years(_: Accountant) -> sql.Rows<ClosedYears> { ClosedYears.rows().read_only() }
+
+pub fn closed_years_to_add(
+  _: Accountant,
+  _: LockedBooks,
+) -> sql.Writable<ClosedYears, sql.Everyone> {
+  ClosedYears.rows()
+}
+
+pub type ClosedLines {}
+ClosedLines is tables.Shared { name = "closed_line" }
+
+pub fn closed_lines(_: Accountant) -> sql.Rows<ClosedLines> { ClosedLines.rows().read_only() }
+
+pub fn closed_lines_to_add(
+  _: Accountant,
+  _: LockedBooks,
+) -> sql.Writable<ClosedLines, sql.Everyone> {
+  ClosedLines.rows()
 }

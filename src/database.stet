@@ -104,5 +104,46 @@ pub Migrations is db.Schema {
           set_by bigint not null references account)
         """,
     ),
+    db.step(
+      "create_closed_year",
+      """
+        create table closed_year (
+          year int primary key,
+          closed_by bigint not null references account,
+          closed_at timestamptz not null default now(),
+          cost numeric not null,
+          reduction numeric not null,
+          value numeric not null,
+          last_reduction numeric not null,
+          usage numeric not null,
+          scrapping numeric not null,
+          aging numeric not null,
+          recovery numeric not null);
+        create table closed_line (
+          year int not null references closed_year deferrable initially deferred,
+          part_id bigint not null references part,
+          appraisal jsonb not null,
+          cost numeric not null,
+          reduction numeric not null,
+          value numeric not null,
+          last_reduction numeric not null,
+          usage numeric not null,
+          scrapping numeric not null,
+          aging numeric not null,
+          recovery numeric not null,
+          primary key (year, part_id),
+          constraint within_cost check (value between 0 and cost and value = cost - reduction),
+          constraint explained check (last_reduction + usage + scrapping + aging + recovery = reduction))
+        """,
+    ),
+    db_rules.on_insert(
+      "year_starts_from_the_last",
+      "closed_year",
+      "new.last_reduction = coalesce((select reduction from closed_year where year = new.year - 1), 0)",
+    ),
+    db_rules.on_update("closed_year_is_final", "closed_year", "false"),
+    db_rules.on_delete("closed_year_is_kept", "closed_year", "false"),
+    db_rules.on_update("closed_line_is_final", "closed_line", "false"),
+    db_rules.on_delete("closed_line_is_kept", "closed_line", "false"),
   ]
 }

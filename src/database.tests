@@ -28,3 +28,25 @@ test "a movement can't be edited or deleted" {
     expect breaks("movement_is_only_canceled", "update movement set canceled_at = null")
   })
 }
+
+test "a closed year can't be edited, and has to add up" {
+  with_server(() => {
+    _ = firm.record(storekeeper(), "1/receipts", "2020-01-10", 10, `,"cost":100`)
+    firm.close(firm.accountant(), 2025)
+    expect breaks("closed_line_is_final", "update closed_line set aging = aging")
+    expect breaks("closed_line_is_kept", "delete from closed_line")
+    expect breaks("closed_year_is_final", "update closed_year set aging = 0")
+    expect breaks(
+      "within_cost",
+      "insert into closed_line values (2025, 2, 'null', 1, 2, -1, 0, 0, 0, 2, 0)",
+    )
+    expect breaks(
+      "explained",
+      "insert into closed_line values (2025, 2, 'null', 1, 1, 0, 0, 0, 0, 0.99, 0)",
+    )
+    expect breaks(
+      "year_starts_from_the_last",
+      "insert into closed_year values (2026, 1, now(), 0, 0, 0, 0, 0, 0, 0, 0)",
+    )
+  })
+}

@@ -1,10 +1,11 @@
 // The amounts that go into the accounts. Every valuation that's shown or saved, for one part or for
 // the whole firm, is a Figures, so the rules on this type cover them all.
 import json { Json }
+import sql { Row }
 import ./ledger { Euros }
 
 // Each is a change in the reduction, so a negative one raises the value.
-pub data Changes is Json {
+pub data Changes is Json, Row {
   usage: Euros = 0,
   scrapping: Euros = 0,
   aging: Euros = 0,
@@ -26,6 +27,7 @@ pub type Figures {
     == @reduction
 
 pub Figures is Json
+pub Figures is Row
 
 pub fn Figures.zero() -> Figures { Figures {} }
 

@@ -67,3 +67,13 @@ pub fn accountant() -> TestClient {
   expect reply.status() == 200
   ada
 }
+
+// Returns the body that approves the year's proposal as it stands.
+pub fn approval(ada: TestClient, year: Int) -> Text {
+  proposal = ada.get("/years/{year}")
+  "\{\"cost\":{proposal.json_at("figures.cost")},\"reduction\":{proposal.json_at("figures.reduction")}}"
+}
+
+pub fn close(ada: TestClient, year: Int) {
+  expect ada.post("/years/{year}/close", approval(ada, year)).status() == 200
+}

@@ -1,9 +1,10 @@
 // Values parts at a year end, from what's saved about them.
+import error
 import json { Json }
-import sql
+import sql { Row }
 import time { Year }
 import server/db { Tx }
-import ./access { Parts }
+import ./access { Accountant, LockedBooks, Parts }
 import ./appraisal { Appraisal }
 import ./bands { Policy }
 import ./catalog { Part }
@@ -23,22 +24,77 @@ pub fn parts_of(year: Year) -> sql.Rows<Parts> {
     """)
 }
 
-pub fn propose(edit tx: Tx, year: Year, policy: Policy, parts: [Part]) -> List<Line> {
+data ClosedLine is Row {
+  year: Year,
+  part_id: Int,
+  figures: Figures,
+  appraisal: json.AsText<Appraisal>,
+}
+
+fn find_closed(
+  accountant: Accountant,
+  edit tx: Tx,
+  year: Int,
+  parts: [Part],
+) -> Map<Int, ClosedLine> {
+  ids = parts.map(part => part.id.value)
+  rows = tx.all<ClosedLine>(
+    "select * from {access.closed_lines(accountant)} where year = {year} and part_id = any({ids})"
+  )
+  Map.of(rows, row => (row.part_id, row))
+}
+
+// Returns the lines that a year was closed with.
+pub fn closed(accountant: Accountant, edit tx: Tx, year: Year, parts: [Part]) -> List<Line> {
+  found = find_closed(accountant, edit tx, year, parts)
+  parts.map(part => {
+    saved = found.get(part.id.value) else panic("a closed year has a line for each of its parts")
+    Line { part, figures: saved.figures, appraisal: saved.appraisal.value }
+  })
+}
+
+pub fn save(accountant: Accountant, edit tx: Tx, books: LockedBooks, year: Year, lines: [Line]) {
+  rows = lines.map(line => ClosedLine {
+    year,
+    part_id: line.part.id.value,
+    figures: line.figures,
+    appraisal: json.AsText(line.appraisal),
+  })
+
+  _ = tx.insert_all(access.closed_lines_to_add(accountant, books), rows)
+}
+
+pub fn propose(
+  accountant: Accountant,
+  edit tx: Tx,
+  year: Year,
+  policy: Policy,
+  parts: [Part],
+) -> List<Line> {
   ids = parts.map(part => part.id.value)
   histories = journal.histories(edit tx, ids)
   needs = machines.needed_after(edit tx, year, ids)
+  last_year = find_closed(accountant, edit tx, year - 1, parts)
   parts.map(part => {
     id = part.id.value
+    last = last_year.get(id).map(line => line.appraisal.value)
     now = appraisal.appraise(histories[id], year, policy, needs.get(id) else 0)
-    Line { part, figures: explanation.explain(histories[id], year, none, now), appraisal: now }
+    Line { part, figures: explanation.explain(histories[id], year, last, now), appraisal: now }
   })
 }
 
 // Few enough that their histories fit in memory together.
 const batch_size = 100
 
-// Returns the total of the proposed lines for all of the year's parts.
-pub fn propose_all(edit tx: Tx, year: Year, policy: Policy) -> Figures {
+// Passes the proposed lines for all of the year's parts to `visit`, a batch at a time, and returns
+// their total.
+pub fn propose_all(
+  accountant: Accountant,
+  edit tx: Tx,
+  year: Year,
+  policy: Policy,
+  visit: fn(edit Tx, [Line]) fails error.Error,
+) -> Figures {
   var total = Figures.zero(), after = 0
   loop {
     parts = tx.all<Part>(
@@ -46,6 +102,8 @@ pub fn propose_all(edit tx: Tx, year: Year, policy: Policy) -> Figures {
     )
     last = parts.last() else return total
     after = last.id.value
-    for line in propose(edit tx, year, policy, parts) { total = total.plus(line.figures) }
+    lines = propose(accountant, edit tx, year, policy, parts)
+    for line in lines { total = total.plus(line.figures) }
+    visit(edit tx, lines)
   }
 }

@@ -1,6 +1,7 @@
-// The accountant looks at a year's valuation.
+// The accountant looks at a year's valuation, and closes the year to make it final.
 import error
 import json { Json }
+import sql { Row }
 import time { Year }
 import server/db { Page, Tx }
 import server/http
@@ -10,6 +11,7 @@ import ./bands { Policy }
 import ./calendar
 import ./catalog { Paging, Part }
 import ./figures { Figures }
+import ./ledger { Euros }
 import ./policies
 import ./valuation { Line }
 
@@ -19,22 +21,79 @@ pub fn add_routes(edit router: http.Router<Text>) {
     group.query("GET /years/:year", show_year)
     group.query("GET /years/:year/parts", list_lines)
     group.query("GET /years/:year/parts/:id", show_line)
+    group.change("POST /years/:year/close", close_year)
   })
 }
 
-// Returns the policy that a year is to be valued by, or fails if it can't be valued yet.
+// Returns the policy that a year is to be valued by, or fails if there can be no proposal for it.
+// Years are closed one after another, so that each starts from the last one's figures.
 fn policy_to_propose(accountant: Accountant, edit tx: Tx, year: Year) -> Policy {
   if year > calendar.today().year { fail error.not_found("{year} hasn't begun") }
+  if access.closed_through(edit tx) is some(closed) and year != closed + 1 {
+    fail error.conflict("the next year to value is {closed + 1}", code: "not_next_year")
+  }
+
   in_force = policies.in_force(accountant, edit tx, year)
     else fail error.conflict("no bands are set for {year}", code: "no_policy")
   in_force.policy
 }
 
-data Summary is Json { year: Year, figures: Figures }
+data ClosedYear is Row { year: Year, closed_by: Int, closed_at: Moment, figures: Figures }
+
+fn find_closed(accountant: Accountant, edit tx: Tx, year: Year) -> ClosedYear? {
+  tx.one<ClosedYear>("select * from {access.closed_years(accountant)} where year = {year}")
+}
+
+type Status = proposed | closed
+
+data Summary is Json {
+  year: Year,
+  status: Status,
+  closed_by: Int? = none,
+  closed_at: Moment? = none,
+  figures: Figures,
+}
+
+fn ClosedYear.summary(self) -> Summary {
+  Summary {
+    year: @year,
+    status: :closed,
+    closed_by: @closed_by,
+    closed_at: @closed_at,
+    figures: @figures,
+  }
+}
 
 fn show_year(accountant: Accountant, edit tx: Tx, year: Year) -> Summary {
+  if find_closed(accountant, edit tx, year) is some(closed) { return closed.summary() }
   policy = policy_to_propose(accountant, edit tx, year)
-  Summary { year, figures: valuation.propose_all(edit tx, year, policy) }
+  figures = valuation.propose_all(accountant, edit tx, year, policy, (_, _) => {})
+  Summary { year, status: :proposed, figures }
+}
+
+// The totals that the accountant saw, so that a late entry can't slip into the close unnoticed.
+data Approved is Json { cost: Euros, reduction: Euros }
+
+fn close_year(accountant: Accountant, edit tx: Tx, year: Year, approved: Approved) -> Summary {
+  if year >= calendar.today().year {
+    fail error.conflict("{year} hasn't ended", code: "year_not_ended")
+  }
+
+  books = access.lock_books(edit tx)
+  books.refuse_if_closed(year)
+  policy = policy_to_propose(accountant, edit tx, year)
+  figures = valuation.propose_all(accountant, edit tx, year, policy, (same, lines) => {
+    valuation.save(accountant, edit same, books, year, lines)
+  })
+
+  if figures.cost != approved.cost or figures.reduction != approved.reduction {
+    fail error.conflict("the proposal has other totals now", code: "proposal_changed")
+  }
+
+  closed = ClosedYear { year, closed_by: accountant.account_id, closed_at: Clock.now(), figures }
+  tx.insert(access.closed_years_to_add(accountant, books), closed)
+  access.close_books(accountant, edit tx, books, year)
+  closed.summary()
 }
 
 fn list_lines(accountant: Accountant, edit tx: Tx, year: Year, paging: Paging) -> Page<Line> {
@@ -48,5 +107,9 @@ fn show_line(accountant: Accountant, edit tx: Tx, year: Year, id: Int) -> Line {
 }
 
 fn lines(accountant: Accountant, edit tx: Tx, year: Year, parts: [Part]) -> List<Line> {
-  valuation.propose(edit tx, year, policy_to_propose(accountant, edit tx, year), parts)
+  if find_closed(accountant, edit tx, year) is not none {
+    return valuation.closed(accountant, edit tx, year, parts)
+  }
+
+  valuation.propose(accountant, edit tx, year, policy_to_propose(accountant, edit tx, year), parts)
 }

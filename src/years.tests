@@ -1,6 +1,7 @@
 import keys
+import tasks
 import server/scenarios { TestClient }
-import ./firm { accountant, hire, record, storekeeper, test_keys, with_server }
+import ./firm { accountant, approval, close, hire, record, storekeeper, test_keys, with_server }
 
 with scenarios
 with Keys, keys.KeyChecks = test_keys()
@@ -71,5 +72,91 @@ test "a year needs bands and has to have begun, and lists the parts that it had"
     expect ada.get("/years/2020").json_at("figures.cost") == "0.00"
     expect ada.get("/years/2023/parts").int_at("items.size") == 1
     expect ada.get("/years/2023/parts/2").status() == 404
+  })
+}
+
+test "a year is explained from the one that was closed before it" {
+  with_server(() => {
+    (sam, ada) = (stocked(), accountant())
+    close(ada, 2025)
+    _ = record(sam, "1/issues", "2026-02-01", 2)
+    _ = record(sam, "1/scrappings", "2026-03-01", 3)
+    _ = record(sam, "2/issues", "2026-04-01", 6)
+
+    expected = `{"cost":580.00,"reduction":400.00,"value":180.00,"last_reduction":600.00,`
+      + `"changes":{"usage":-160.00,"scrapping":-150.00,"aging":150.00,"recovery":-40.00}}`
+    expect ada.get("/years/2026").json_at("figures") == expected
+    proposed = ada.get("/years/2026/parts").body
+    close(ada, 2026)
+    expect ada.get("/years/2026").json_at("figures") == expected
+    expect ada.get("/years/2026/parts").body == proposed
+  })
+}
+
+test "nothing changes a closed year, and a late return is explained in the next" {
+  with_server(() => {
+    (sam, ada, eva) = (stocked(), accountant(), hire("eva", "engineer"))
+    id = record(sam, "1/issues", "2026-12-30", 10).int_at("id")
+    close(ada, 2026)
+    closed = ada.get("/years/2026/parts").body
+
+    expect record(sam, "2/issues", "2026-12-31", 1).text_at("code") == "year_closed"
+    expect sam.post("/movements/{id}/cancel", "").text_at("code") == "year_closed"
+    expect ada.put("/years/2026/policy", `{"max_percent_if_needed":0,"bands":[]}`).text_at("code")
+      == "year_closed"
+    expect record(sam, "1/returns", "2027-02-01", 10, ",\"issue_id\":{id}").status() == 201
+    _ = eva.post("/machines", `{"serial":"A","customer":"C"}`)
+    expect eva.put("/machines/1/needs/2", `{"quantity":2}`).status() == 200
+
+    expect ada.get("/years/2026/parts").body == closed
+    expect ada.get("/years/2027/parts/1").json_at("figures.changes")
+      == `{"usage":800.00,"scrapping":0.00,"aging":0.00,"recovery":0.00}`
+  })
+}
+
+test "years are closed once each, in order, and after they end" {
+  with_server(() => {
+    (_, ada, any_totals) = (stocked(), accountant(), `{"cost":0,"reduction":0}`)
+    expect ada.post("/years/2027/close", any_totals).text_at("code") == "year_not_ended"
+    close(ada, 2024)
+    for year in [2023, 2024] {
+      expect ada.post("/years/{year}/close", any_totals).text_at("code") == "year_closed"
+    }
+
+    expect ada.post("/years/2026/close", any_totals).text_at("code") == "not_next_year"
+    for year in [2023, 2026] {
+      expect ada.get("/years/{year}").text_at("code") == "not_next_year"
+    }
+
+    expect ada.get("/years/2024").text_at("status") == "closed"
+    expect ada.get("/years/2025").text_at("status") == "proposed"
+  })
+}
+
+test "a close is refused if the totals have changed since the accountant looked" {
+  with_server(() => {
+    (sam, ada) = (stocked(), accountant())
+    seen = approval(ada, 2026)
+    _ = record(sam, "1/receipts", "2026-12-01", 1, `,"cost":5`)
+    expect ada.post("/years/2026/close", seen).text_at("code") == "proposal_changed"
+    close(ada, 2026)
+  })
+}
+
+test "a late entry that races the close is either counted or refused" {
+  with_server(() => {
+    (sam, ada) = (stocked(), accountant())
+    seen = approval(ada, 2026)
+    statuses = simulate(only: [], () => tasks.map_index(3, i => {
+      if i == 0 {
+        record(sam, "1/scrappings", "2026-12-01", 1).status()
+      } else {
+        ada.post("/years/2026/close", seen).status()
+      }
+    }))
+
+    expect statuses.sorted() == [200, 409, 409] or statuses == [201, 409, 409]
+    expect ada.get("/years/2026/parts/1").int_at("appraisal.quantity")
+      == sam.get("/parts/1/stock").int_at("quantity")
   })
 }

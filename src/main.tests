@@ -14,3 +14,59 @@ test "only the admin hands out tokens, and a new token ends the last one" {
     expect sam.post("/parts", `{"number":"B","name":"Bolt"}`).status() == 401
   })
 }
+
+test "someone who has left can no longer sign in, and is still listed" {
+  with_server(() => {
+    sam = hire("sam", "storekeeper")
+    expect admin().delete("/accounts/2/token").status() == 204
+    expect sam.get("/parts").status() == 401
+    expect admin().get("/accounts").json_at("items.1")
+      == `{"id":2,"name":"sam","role":"storekeeper"}`
+  })
+}
+
+// Each route, and the one role that may use it.
+const jobs: List<(Text, Text, Text)> = [
+  ("GET", "/accounts", "admin"),
+  ("POST", "/accounts", "admin"),
+  ("POST", "/accounts/99/token", "admin"),
+  ("DELETE", "/accounts/99/token", "admin"),
+  ("POST", "/parts", "storekeeper"),
+  ("PUT", "/parts/1", "storekeeper"),
+  ("POST", "/stores", "storekeeper"),
+  ("POST", "/parts/1/receipts", "storekeeper"),
+  ("POST", "/parts/1/issues", "storekeeper"),
+  ("POST", "/parts/1/returns", "storekeeper"),
+  ("POST", "/parts/1/transfers", "storekeeper"),
+  ("POST", "/parts/1/scrappings", "storekeeper"),
+  ("POST", "/movements/1/cancel", "storekeeper"),
+  ("POST", "/machines", "engineer"),
+  ("PUT", "/machines/1", "engineer"),
+  ("PUT", "/machines/1/needs/1", "engineer"),
+  ("DELETE", "/machines/1/needs/1", "engineer"),
+  ("GET", "/years/2026/policy", "accountant"),
+  ("PUT", "/years/2026/policy", "accountant"),
+  ("GET", "/years/2026", "accountant"),
+  ("GET", "/years/2026/parts", "accountant"),
+  ("GET", "/years/2026/parts/1", "accountant"),
+  ("POST", "/years/2026/close", "accountant"),
+]
+
+test "each role does its own job, and no other" {
+  with_server(() => {
+    for role in Role.all {
+      person = hire(role.name, role.name)
+      for (method, path, allowed) in jobs {
+        status = person.call(method, path, "").status()
+        expect (status == 403) == (role.name != allowed) and status != 401 and status < 500
+      }
+    }
+
+    for (method, path, _) in jobs { expect anonymous().call(method, path, "").status() == 401 }
+    for path in [
+      "/parts", "/stores", "/machines", "/needs", "/parts/1/stock", "/parts/1/movements",
+    ] {
+      expect anonymous().get(path).status() == 401
+    }
+  })
+}

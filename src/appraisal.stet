@@ -75,6 +75,7 @@ fn Lot.new(
 
   Holding { receipt, quantity } = holding
   (needed_quantity, needed_percent) = (min(needed, quantity), min(percent, cap))
+  points = needed_quantity * needed_percent + (quantity - needed_quantity) * percent
   Lot {
     receipt,
     quantity,
@@ -83,21 +84,15 @@ fn Lot.new(
     needed_quantity,
     needed_percent,
     cost: share_of_cost(receipt, quantity * 100),
-    reduction: share_of_cost(receipt, points(quantity, percent, needed_quantity, needed_percent)),
+    reduction: share_of_cost(receipt, points),
   }
 }
 
-// Returns the reduction on a lot's newest `pieces` in points, each of which is 1% of one piece.
-fn points(pieces: Size, percent: Percent, needed_quantity: Size, needed_percent: Percent) -> Size {
-  needed = min(pieces, needed_quantity)
-  needed * needed_percent + (pieces - needed) * percent
-}
+// A point is one percent of one piece. The result is rounded just once, with half a cent going up.
+fn share_of_cost(receipt: Receipt, points: Size) -> Cost {
+  require points <= receipt.quantity * 100
 
-// The result is rounded just once, with half a cent going up.
-fn share_of_cost(receipt: Receipt, in_points: Size) -> Cost {
-  require in_points <= receipt.quantity * 100
-
-  Euros.units((receipt.cost.units * in_points + receipt.quantity * 50) / (receipt.quantity * 100))
+  Euros.units((receipt.cost.units * points + receipt.quantity * 50) / (receipt.quantity * 100))
 }
 
 pub fn Appraisal.cost(self) -> Euros { @lots.sum(lot => Euros(lot.cost)) }
@@ -105,21 +100,38 @@ pub fn Appraisal.cost(self) -> Euros { @lots.sum(lot => Euros(lot.cost)) }
 pub fn Appraisal.reduction(self) -> Euros {
   claim 0 <= result <= @cost()
 
-  @lots.sum(lot => Euros(lot.reduction))
+  reduction_on(@lots)
 }
 
-// Returns what the reduction would be, at the same rates, if only the newest `pieces` were left.
-pub fn Appraisal.reduction_on_newest(self, pieces: Size) -> Euros {
-  var total: Euros = 0, left = pieces
-  for lot in @lots {
-    if left == 0 { break }
-    taken = min(left, lot.quantity)
-    total += share_of_cost(
-      lot.receipt,
-      points(taken, lot.percent, lot.needed_quantity, lot.needed_percent),
-    )
-    left -= taken
+pub fn reduction_on(lots: [Lot]) -> Euros {
+  claim result.units == reduced_cents(lots)
+
+  lots.sum(lot => Euros(lot.reduction))
+}
+
+// The same total for proofs, where it can't overflow.
+pub spec fn reduced_cents(lots: [Lot]) -> Int { lots.sum(lot => lot.reduction.units) }
+
+// Takes out the oldest `pieces`, or all if there are fewer, and returns the reduction that leaves
+// with them. The rest keep their rates.
+pub fn remove_oldest(edit lots: List<Lot>, pieces: Size) -> Euros {
+  claim result.units == reduced_cents(old lots) - reduced_cents(lots)
+
+  var released: Euros = 0, left = pieces
+  while left > 0 {
+    invariant released.units == reduced_cents(old lots) - reduced_cents(lots)
+
+    lot = lots.pop() else break
+    released += lot.reduction
+    if lot.quantity > left {
+      holding = Holding { receipt: lot.receipt, quantity: lot.quantity - left }
+      rest = Lot(holding, lot.age_months, lot.percent, lot.needed_quantity, lot.needed_percent)
+      lots.push(rest)
+      return released - rest.reduction
+    }
+
+    left -= lot.quantity
   }
 
-  total
+  released
 }

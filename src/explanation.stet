@@ -3,9 +3,9 @@
 // Pieces that left take last year's reduction with them, as usage or scrapping. The pieces that are
 // in stock are then compared at both years' rates, and the difference is aging or recovery.
 import time { Year }
-import ./appraisal { Appraisal }
+import ./appraisal { Appraisal, reduced_cents, reduction_on, remove_oldest }
 import ./figures { Changes, Figures }
-import ./ledger { Euros, Movement }
+import ./ledger { Movement }
 import ./stock
 
 // `last` is the appraisal that last year was closed with, if it has one for this part.
@@ -16,41 +16,40 @@ pub fn explain(history: [Movement], year: Year, last: Appraisal?, now: Appraisal
 
   (cost, reduction) = (now.cost(), now.reduction())
   closed = last else return Figures(cost, reduction, 0, Changes { aging: reduction })
-  last_reduction = closed.reduction()
+  var kept = copy closed.lots, changes = Changes {}
 
-  // This differs from closed.quantity if the return of an earlier year's issue was recorded or
-  // canceled after the close. That corrects usage.
-  var old_pieces: Size = stock.quantity_through(history, year - 1)
-  var carried = closed.reduction_on_newest(old_pieces)
-  var changes = Changes { usage: carried - last_reduction }
+  // These differ if the return of an earlier year's issue was recorded or canceled after the close.
+  // That corrects usage. Pieces that came back are the oldest, and carry no reduction from last
+  // year.
+  correction = stock.quantity_through(history, year - 1) - closed.quantity
+  var came_back: Size = max(correction, 0)
+  changes.usage -= remove_oldest(edit kept, max(-correction, 0))
 
   for outflow in outflows(history, year) {
-    invariant carried == last_reduction + changes.usage + changes.scrapping
+    invariant reduced_cents(kept)
+      == reduced_cents(closed.lots) + changes.usage.units + changes.scrapping.units
 
-    old_pieces = max(old_pieces - outflow.quantity, 0)
-    remaining = closed.reduction_on_newest(old_pieces)
+    left_again = min(came_back, outflow.quantity)
+    came_back -= left_again
+    released = remove_oldest(edit kept, outflow.quantity - left_again)
     match outflow.cause {
-      :usage => changes.usage += remaining - carried
-      :scrapping => changes.scrapping += remaining - carried
+      :usage => changes.usage -= released
+      :scrapping => changes.scrapping -= released
     }
-
-    carried = remaining
   }
 
-  // Pieces that came back after the close are the oldest. Their reduction is usage that was undone.
-  came_back = max(old_pieces - closed.quantity, 0)
-  on_the_rest = now.reduction_on_newest(now.quantity - came_back)
-  changes.usage += reduction - on_the_rest
-  changes.aging = max(on_the_rest - carried, 0)
-  changes.recovery = min(on_the_rest - carried, 0)
-  Figures(cost, reduction, last_reduction, changes)
+  var in_stock = copy now.lots
+  changes.usage += remove_oldest(edit in_stock, came_back)
+  difference = reduction_on(in_stock) - reduction_on(kept)
+  changes.aging = max(difference, 0)
+  changes.recovery = min(difference, 0)
+  Figures(cost, reduction, closed.reduction(), changes)
 }
 
 type Cause = usage | scrapping
 data Outflow { cause: Cause, quantity: Size }
 
-// Returns what left for good during the year, in order. Neighbors with the same cause are joined,
-// so that a part with many issues is quick to explain.
+// Returns what left for good during the year, in order.
 fn outflows(history: [Movement], year: Year) -> List<Outflow> {
   var returned = Map<Int, Int>()
   for movement in history {
@@ -71,11 +70,7 @@ fn outflows(history: [Movement], year: Year) -> List<Outflow> {
       :receipt(_) | :issue_return(_, _) | :transfer(_) => continue
     }
 
-    if edit found.last() is some(previous) and previous.cause == outflow.cause {
-      previous.quantity += outflow.quantity
-    } else {
-      found.push(outflow)
-    }
+    found.push(outflow)
   }
 
   found

@@ -1,5 +1,6 @@
 import ./appraisal { appraise }
 import ./bands { Band, Policy }
+import ./ledger { Euros }
 import ./histories { History, Step, possible_history }
 
 const policy = Policy {
@@ -49,6 +50,17 @@ test "a return after the close undoes usage, at the pieces' old age" {
   issue = history.add("2025-12-30", 4, :issue)
   expect changes_after(history, later => later.give_back("2026-05-01", 3, issue))
     == Changes { usage: 240 }
+}
+
+test "pieces that come back and are scrapped release nothing twice" {
+  var history = ten_pieces_from("2015-06-01")
+  issue = history.add("2025-12-30", 4, :issue)
+  changes = changes_after(history, later => {
+    later.give_back("2026-05-01", 3, issue)
+    later.scrap("2026-06-01", 5)
+  })
+
+  expect changes == Changes { scrapping: -160 }
 }
 
 test "a return that's canceled after the close is usage after all" {

@@ -1,0 +1,137 @@
+#!/usr/bin/env python3
+"""Runs two copies of the built server on a large firm's stock, and closes two years.
+
+PARTS sets how many ordinary parts there are, each with 20 movements. One more part has a very
+long history.
+"""
+import json
+import os
+import subprocess
+import time
+import urllib.error
+import urllib.request
+from concurrent.futures import ThreadPoolExecutor
+from decimal import Decimal
+
+PARTS = int(os.environ.get("PARTS", 5000))
+BUSY_ROUNDS = 20000
+BUSY_PART = PARTS + 1
+ADMIN = "a token that only this script uses"
+PORTS = [int(os.environ["PORT"]), int(os.environ["PORT"]) + 1]
+
+
+def call(token, method, path, body=None, copy=0):
+    request = urllib.request.Request(
+        f"http://127.0.0.1:{PORTS[copy]}{path}",
+        data=None if body is None else json.dumps(body, default=float).encode(),
+        headers={"authorization": f"Bearer {token}", "content-type": "application/json"},
+        method=method,
+    )
+    try:
+        reply = urllib.request.urlopen(request, timeout=600)
+    except urllib.error.HTTPError as refusal:
+        reply = refusal
+    return reply.status, json.loads(reply.read(), parse_float=Decimal)
+
+
+def ok(token, method, path, body=None):
+    status, reply = call(token, method, path, body)
+    assert status in (200, 201), (method, path, status, reply)
+    return reply
+
+
+def timed(token, method, path, body=None):
+    start = time.monotonic()
+    reply = ok(token, method, path, body)
+    print(f"{time.monotonic() - start:6.2f} s  {method} {path}", flush=True)
+    return reply
+
+
+def wait_until_up(port):
+    for _ in range(300):
+        try:
+            return urllib.request.urlopen(f"http://127.0.0.1:{port}/healthz", timeout=5)
+        except OSError:
+            time.sleep(0.1)
+    raise SystemExit("the server didn't start")
+
+
+def hire(role):
+    account = ok(ADMIN, "POST", "/accounts", {"name": role, "role": role})
+    return ok(ADMIN, "POST", f"/accounts/{account['id']}/token")["token"]
+
+
+def load_history():
+    """Every piece costs 10 euros, and was received in 2020."""
+    columns = "movement (part_id, kind, date, store_id, quantity, cost, to_store_id, recorded_by)"
+    statements = f"""
+        insert into store (name) values ('Ulm'), ('Kiel');
+        insert into part (number, name) select n, 'Part ' || n from generate_series(1, {BUSY_PART}) n;
+
+        insert into {columns}
+        select part, kind, date::date, 1, quantity, cost, to_store, 1
+        from generate_series(1, 4), generate_series(1, {PARTS}) part, (values
+          ('receipt', '2020-06-01', 10, 100, null), ('issue', '2023-03-01', 1, null, null),
+          ('transfer', '2024-03-01', 1, null, 2), ('issue', '2025-03-01', 2, null, null),
+          ('scrap', '2025-04-01', 3, null, null)) step (kind, date, quantity, cost, to_store);
+
+        insert into {columns}
+        select {BUSY_PART}, kind, date::date, 1, quantity, cost, null, 1
+        from generate_series(1, {BUSY_ROUNDS}) round, (values
+          ('receipt', '2020-06-01', 3, 30), ('issue', '2025-03-01', 1, null),
+          ('scrap', '2025-03-01', 1, null)) step (kind, date, quantity, cost)
+        order by round;
+        analyze part, movement"""
+    subprocess.run(["psql", "-q", os.environ["DATABASE_URL"], "-c", statements], check=True)
+
+
+def close(accountant, year):
+    figures = timed(accountant, "GET", f"/years/{year}")["figures"]
+    approved = {"cost": figures["cost"], "reduction": figures["reduction"]}
+    assert timed(accountant, "POST", f"/years/{year}/close", approved)["figures"] == figures
+    return figures
+
+
+def check_year_ends(accountant):
+    bands = [{"min_age_months": 48, "percent": 50}, {"min_age_months": 60, "percent": 80}]
+    ok(accountant, "PUT", "/years/2024/policy", {"max_percent_if_needed": 0, "bands": bands})
+    before = 36 * PARTS + 3 * BUSY_ROUNDS
+    used, scrapped = 8 * PARTS + BUSY_ROUNDS, 12 * PARTS + BUSY_ROUNDS
+    left = before - used - scrapped
+
+    assert close(accountant, 2024)["reduction"] == 5 * before
+    timed(accountant, "GET", "/years/2025/parts")
+    timed(accountant, "GET", f"/years/2025/parts/{BUSY_PART}")
+    assert close(accountant, 2025) == {
+        "cost": 10 * left,
+        "reduction": 8 * left,
+        "value": 2 * left,
+        "last_reduction": 5 * before,
+        "changes": {"usage": -5 * used, "scrapping": -5 * scrapped, "aging": 3 * left, "recovery": 0},
+    }
+
+
+def check_race(storekeeper):
+    """Store 1 has 12 pieces of part 1 left, and 40 requests to both copies ask for one each."""
+    issue = {"date": "2026-01-05", "store_id": 1, "quantity": 1}
+    timed(storekeeper, "POST", f"/parts/{BUSY_PART}/issues", issue)
+    with ThreadPoolExecutor(20) as pool:
+        replies = pool.map(lambda n: call(storekeeper, "POST", "/parts/1/issues", issue, n % 2), range(40))
+        assert sorted(status for status, _ in replies) == [201] * 12 + [409] * 28
+    assert ok(storekeeper, "GET", "/parts/1/stock")["stores"] == [{"store_id": 2, "quantity": 4}]
+
+
+servers = [
+    subprocess.Popen([os.environ["PROGRAM"]], env={**os.environ, "PORT": str(port), "ADMIN_TOKEN": ADMIN})
+    for port in PORTS
+]
+try:
+    for port in PORTS:
+        wait_until_up(port)
+    load_history()
+    check_year_ends(hire("accountant"))
+    check_race(hire("storekeeper"))
+finally:
+    for server in servers:
+        server.terminate()
+        server.wait()

@@ -17,10 +17,11 @@ pub data Line is Json { part: Part, figures: Figures, appraisal: Appraisal }
 
 // A year has a line for each part that had been received by its end, even if none is left.
 pub fn parts_of(year: Year) -> sql.Rows<Parts> {
+  // With `exists`, Postgres scans the movements from the first part again for every batch.
   access.parts().where("""
-    exists (select 1 from {access.movements()} receipt
-      where receipt.part_id = part.id and receipt.kind = 'receipt' and receipt.canceled_at is null
-        and extract(year from receipt.date) <= {year})
+    (select extract(year from min(receipt.date)) from {access.movements()} receipt
+      where receipt.part_id = part.id and receipt.kind = 'receipt' and receipt.canceled_at is null)
+    <= {year}
     """)
 }
 

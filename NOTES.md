@@ -14,6 +14,21 @@ SPEC.md is a brief. These are the readings that were chosen, and that the accoun
 1. Moving a part between stores, or issuing and returning it, never makes it younger, and never counts as usage.
 2. No part is valued above its cost or below zero.
 3. Last year's reduction plus the explained changes equals this year's reduction, to the cent.
-4. A closed year's figures never change, and they're the ones that the accountant saw.
+4. A closed year's figures never change, and its totals are the ones that the accountant approved.
 5. No store ever holds less than nothing, and no more is returned than was issued.
 6. Only storekeepers record movements, only engineers note needs, and only accountants set bands and close a year.
+
+## Other rules
+- Quantities are whole pieces. One movement has at most 1,000,000 of them and costs at most 100,000,000 euros. A policy has at most 200 bands, with whole percentages, and counts 1 to 30 years of usage.
+- A movement may be backdated into any open year, but can't be dated after today in Germany. A store only has to be at zero or more at the end of each day.
+- Opening stock is recorded as receipts with their original dates. Past issues have to be recorded too, or they don't count as usage.
+- An issue can be returned in parts, and to any store. Pieces that are scrapped and received again are a new receipt, since nothing ties the two together.
+- A canceled movement stays listed, with who canceled it. One that others depend on can't be canceled.
+- A return that's recorded or canceled after its issue's year was closed corrects `usage` in the open year, which can then be positive.
+- A part that's newer than `usage_years` has its usage averaged over the months since its first receipt, counting that month. Years of supply are rounded down to a tenth.
+- Cost and reduction are each rounded once for each receipt, with half a cent going up.
+- An open year uses the needs as they're noted now, of machines whose `in_service_until` is empty or after that year's 31 December.
+- A policy carries forward until a later year has its own. A year with none can't be valued.
+- The first close may be of any year that has ended, and shuts all earlier ones. After that only the next year can be proposed or closed. The current year can be previewed, as if it were 31 December.
+- A close is refused unless the total cost and reduction are the ones that were sent. A closed year shows each part under its present number and name.
+- Each account has one role. The admin manages accounts, and can't do the other jobs.

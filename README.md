@@ -66,10 +66,10 @@ Proved, for every calculation that gives an answer:
 - A transfer, or an issue that's returned in full by one return, changes none of the three things that a valuation reads from the movements to find age and usage: the receipts, the quantity in stock and the quantity used. Returns in several parts, and turning those three into ages, are only tested.
 - No part's value, and no total, is above its cost or below zero. The cost of what's left of a receipt is its share to the nearest cent.
 - Last year's reduction plus the four changes equals this year's, to the cent. Finding last year's line, and putting each amount under the right cause, are only tested.
-- The highest band that applies is the one chosen, and more age or more supply never gives a lower one.
+- The highest band that applies is the one chosen, and more age or more supply never gives a lower one. Exactly where a band starts, and turning its percentage into euros, are only tested.
 
 Checked on every write: no store goes below zero, no more is returned than was issued, and nothing is dated in a closed year. The database also refuses to change a closed year, to edit or delete a movement, or to close a year that doesn't start from the last one's reduction.
 
-Only tested: the oldest-first order and the explanation (against models that follow each piece), years of supply, machines' needs, roles, retries, and requests that race each other or a close.
+Only tested: the oldest-first order and the explanation (against models that follow each piece), years of supply, machines' needs, adding up the firm's totals, roles, retries, and requests that race each other or a close.
 
 Measured on four cores: with 50,000 parts and a million movements, a proposal takes under 2 s and a close under 3 s. Movements wait while a year is being closed. Parts are valued 100 at a time, and those 100 can have about three million movements between them before a request reaches its 1 GB of memory.

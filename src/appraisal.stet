@@ -18,17 +18,37 @@ pub type Lot {
 }
   claim @reduction <= @cost <= @receipt.cost
   claim @needed_quantity <= @quantity <= @receipt.quantity
+  claim @needed_percent <= @percent
+
+  // Each piece loses its percentage of its cost.
+  claim @reduction.units == nearest_cent(
+    @receipt,
+    @needed_quantity * @needed_percent + (@quantity - @needed_quantity) * @percent,
+  )
 
 pub Lot is Json
 
-pub data Appraisal {
-  quantity: Size,
-  used: Size,
-  usage_months: Size,
-  years_of_supply: YearsOfSupply?,
-  needed_by_machines: Size,
-  lots: List<Lot>,  // The newest comes first.
+// What `points` percent of one piece cost, in cents.
+pub spec fn nearest_cent(receipt: Receipt, points: Int) -> Int {
+  // It's less than half a cent too low, and at most half a cent too high.
+  claim -50 * receipt.quantity
+    < result * 100 * receipt.quantity - receipt.cost.units * points
+    <= 50 * receipt.quantity
+
+  (receipt.cost.units * points + receipt.quantity * 50).floor_div(receipt.quantity * 100)
 }
+
+pub spec fn pieces_in(lots: [Lot]) -> Int { lots.sum(lot => lot.quantity) }
+
+pub type Appraisal {
+  pub readonly quantity: Size,
+  pub readonly used: Size,
+  pub readonly usage_months: Size,
+  pub readonly years_of_supply: YearsOfSupply?,
+  pub readonly needed_by_machines: Size,
+  pub readonly lots: List<Lot>,  // The newest comes first.
+}
+  claim @quantity == pieces_in(@lots)
 
 pub Appraisal is Json {
   is_saved = true
@@ -38,10 +58,26 @@ pub Appraisal is Json {
 // `needed` is how many pieces the machines that are still in service need. It protects the newest
 // pieces, which is prudent, and leaves the protection in place as the oldest are used up.
 pub fn appraise(history: [Movement], year: Year, policy: Policy, needed: Size) -> Appraisal {
+  // Each lot takes the band for its own age, and the cap only ever lowers that.
+  claim every lot in result.lots {
+    lot.age_months == stock.age_in_months(lot.receipt.date, year)
+      and lot.percent == bands.percent(policy.bands, lot.age_months, result.years_of_supply)
+      and lot.needed_percent == min(lot.percent, policy.max_percent_if_needed)
+  }
+
+  // As many pieces are capped as are needed, starting with the newest.
+  claim every at, lot in result.lots {
+    lot.needed_quantity == min(max(needed - pieces_in(result.lots[..at]), 0), lot.quantity)
+  }
+
+  claim result.lots.sum(lot => lot.needed_quantity) == min(needed, pieces_in(result.lots))
+
   held = stock.at_year_end(history, year, policy.usage_years)
   years_of_supply = held.years_of_supply()
   var lots = List<Lot>(), still_needed = needed
   for holding in held.holdings {
+    invariant still_needed == max(needed - pieces_in(lots), 0)
+
     age_months = stock.age_in_months(holding.receipt.date, year)
     percent = bands.percent(policy.bands, age_months, years_of_supply)
     lot = Lot.new(holding, age_months, percent, still_needed, policy.max_percent_if_needed)
@@ -92,13 +128,20 @@ fn Lot.new(
 fn share_of_cost(receipt: Receipt, points: Size) -> Cost {
   require points <= receipt.quantity * 100
 
+  claim result.units == nearest_cent(receipt, points)
+
   Euros.units((receipt.cost.units * points + receipt.quantity * 50) / (receipt.quantity * 100))
 }
 
-pub fn Appraisal.cost(self) -> Euros { @lots.sum(lot => Euros(lot.cost)) }
+pub fn Appraisal.cost(self) -> Euros {
+  claim result.units == @lots.sum(lot => lot.cost.units)
+
+  @lots.sum(lot => Euros(lot.cost))
+}
 
 pub fn Appraisal.reduction(self) -> Euros {
   claim 0 <= result <= @cost()
+  claim result.units == reduced_cents(@lots)
 
   reduction_on(@lots)
 }

@@ -52,3 +52,15 @@ test "shuffling doesn't change an appraisal" (steps: List<Step>, any_policy: Pol
       == appraise(plain.movements, year, any_policy, needed)
   }
 }
+
+test "a saved appraisal reads back, unless its figures disagree" {
+  appraisal = appraise(three_receipts().movements, 2026, policy, 3)
+  saved = json.encode(appraisal)
+  expect json.try_decode<Appraisal>(saved) == appraisal
+  for (right, wrong) in [
+    (`"reduction":24.00`, `"reduction":24.01`),
+    (`"quantity":15`, `"quantity":14`),
+  ] {
+    expect json.try_decode<Appraisal>(saved.replace(right, wrong)) is none
+  }
+}

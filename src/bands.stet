@@ -28,14 +28,20 @@ fn Band.applies(self, age_months: Int, supply: YearsOfSupply?) -> Bool {
   age_months >= @min_age_months and (supply is not some(years) or years >= @min_years_of_supply)
 }
 
+// The claims' own account of where a band starts, so that they don't rest on `applies`.
+spec fn falls_short(age_months: Int, supply: YearsOfSupply?, band: Band) -> Bool {
+  age_months < band.min_age_months or (supply is some(years) and years < band.min_years_of_supply)
+}
+
 // Returns the percentage of the highest band that applies, or 0 if none does.
 pub fn percent(bands: [Band], age_months: Int, supply: YearsOfSupply?) -> Percent {
   claim every band in bands {
-    if band.applies(age_months, supply) { band.percent <= result }
+    falls_short(age_months, supply, band) or band.percent <= result
   }
 
-  claim result == 0
-    or any band in bands { band.applies(age_months, supply) and band.percent == result }
+  claim result == 0 or any band in bands {
+    not falls_short(age_months, supply, band) and band.percent == result
+  }
 
   var highest: Percent = 0
   for band in bands {

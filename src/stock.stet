@@ -110,6 +110,15 @@ pub fn Stock.quantity(self) -> Size { @holdings.sum(holding => Int(holding.quant
 // Returns how long the stock would last at its rate of usage, or none if that's forever. It's
 // rounded down, so it reaches a band's threshold just when the exact figure does.
 pub fn Stock.years_of_supply(self) -> YearsOfSupply? {
+  claim (result is none) == (@used == 0)
+
+  // At this rate the stock covers that many tenths of a year, and not one more.
+  claim if result is some(years) {
+    years.units * 12 * @used
+      <= @holdings.sum(holding => holding.quantity) * @usage_months * 10
+      < (years.units + 1) * 12 * @used
+  }
+
   if @used == 0 { return none }
   YearsOfSupply.units(@quantity() * @usage_months * 10 / (@used * 12))
 }

@@ -1,6 +1,6 @@
 // What one part's stock is worth, receipt by receipt.
 import json { Json }
-import time { Year }
+import time { Date, Year }
 import ./bands { Percent, Policy }
 import ./ledger { Cost, Euros, Movement, Quantity }
 import ./stock { Holding, Receipt, YearsOfSupply }
@@ -40,6 +40,10 @@ pub spec fn nearest_cent(receipt: Receipt, points: Int) -> Int {
 
 pub spec fn pieces_in(lots: [Lot]) -> Int { lots.sum(lot => lot.quantity) }
 
+spec fn pieces_since(lots: [Lot], day: Date) -> Int {
+  lots.sum(lot => if day <= lot.receipt.date { lot.quantity } else { 0 })
+}
+
 pub type Appraisal {
   pub readonly quantity: Size,
   pub readonly used: Size,
@@ -58,6 +62,17 @@ pub Appraisal is Json {
 // `needed` is how many pieces the machines that are still in service need. It protects the newest
 // pieces, which is prudent, and leaves the protection in place as the oldest are used up.
 pub fn appraise(history: [Movement], year: Year, policy: Policy, needed: Size) -> Appraisal {
+  // The pieces that are left are the newest: of those received since any day, all are in stock, or
+  // else nothing older is.
+  claim every lot in result.lots { stock.is_recorded(lot.receipt, history) }
+  claim every day: Date {
+    pieces_since(result.lots, day) == min(result.quantity, stock.received_since(history, day, year))
+  }
+
+  claim every at in 1..result.lots.size {
+    result.lots[at].receipt.date <= result.lots[at - 1].receipt.date
+  }
+
   // Each lot takes the band for its own age, and the cap only ever lowers that.
   claim every lot in result.lots {
     lot.age_months == stock.age_in_months(lot.receipt.date, year)
@@ -75,7 +90,12 @@ pub fn appraise(history: [Movement], year: Year, policy: Policy, needed: Size) -
   held = stock.at_year_end(history, year, policy.usage_years)
   years_of_supply = held.years_of_supply()
   var lots = List<Lot>(), still_needed = needed
-  for holding in held.holdings {
+  for at, holding in held.holdings {
+    invariant lots.size == at and every i, lot in lots { lot.receipt == held.holdings[i].receipt }
+    invariant every day: Date {
+      pieces_since(lots, day) == stock.held_since(held.holdings[..at], day)
+    }
+
     invariant still_needed == max(needed - pieces_in(lots), 0)
 
     age_months = stock.age_in_months(holding.receipt.date, year)

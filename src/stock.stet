@@ -20,10 +20,59 @@ pub data Stock {
   usage_months: Size,
 }
 
+// Whether the receipt was recorded with just this date, quantity and cost.
+pub spec fn is_recorded(receipt: Receipt, history: [Movement]) -> Bool {
+  any movement in history {
+    movement.action == :receipt(receipt.cost)
+      and (movement.id, movement.date, movement.quantity)
+        == (receipt.id, receipt.date, receipt.quantity)
+  }
+}
+
+// The pieces that were received from `day` until the end of `year`.
+pub spec fn received_since(history: [Movement], day: Date, year: Year) -> Int {
+  history.sum(movement => {
+    is_counted =
+      movement.action is :receipt(_) and day <= movement.date and movement.date.year <= year
+    if is_counted { movement.quantity } else { 0 }
+  })
+}
+
+pub spec fn held_since(holdings: [Holding], day: Date) -> Int {
+  holdings.sum(holding => if day <= holding.receipt.date { holding.quantity } else { 0 })
+}
+
+spec fn pieces_since(receipts: [Receipt], day: Date) -> Int {
+  receipts.sum(receipt => if day <= receipt.date { receipt.quantity } else { 0 })
+}
+
 // `history` may be in any order, and may go on past the year, but must have no `ledger.fault`.
 pub fn at_year_end(history: [Movement], year: Year, usage_years: UsageYears) -> Stock {
+  claim every holding in result.holdings { is_recorded(holding.receipt, history) }
+  claim result.holdings.sum(holding => holding.quantity) == quantity_through(history, year)
+  claim every day: Date {
+    held_since(result.holdings, day)
+      == min(result.holdings.sum(holding => holding.quantity), received_since(history, day, year))
+  }
+
+  claim every at in 1..result.holdings.size {
+    result.holdings[at].receipt.date <= result.holdings[at - 1].receipt.date
+  }
+
   Totals { receipts, quantity, used } = totals(history, year, usage_years)
+  prove every day: Date {
+    pieces_since(receipts, day) == received_since(history, day, year)
+  } by {
+    every_receipt_is_found(history, day, year)
+  }
+
+  prove every receipt in receipts { is_recorded(receipt, history) }
   oldest_first = receipts.sorted_by(receipt => (receipt.date, receipt.id))
+  prove every day: Date {
+    pieces_since(oldest_first, day) == received_since(history, day, year)
+  }
+
+  prove every receipt in oldest_first { is_recorded(receipt, history) }
 
   // A new part's usage isn't spread over the time before the firm first had it.
   months_stocked = if oldest_first.first() is some(first) {
@@ -57,6 +106,16 @@ fn receipt_through(movement: Movement, year: Year) -> Receipt? {
   Receipt { id: movement.id, date: movement.date, quantity: movement.quantity, cost }
 }
 
+proof fn every_receipt_is_found(history: [Movement], day: Date, year: Year) {
+  claim pieces_since(history.filter_map(movement => receipt_through(movement, year)), day)
+    == received_since(history, day, year)
+
+  if history.last() is some(last) {
+    prove history == history[..history.size - 1] + [last]
+    every_receipt_is_found(history[..history.size - 1], day, year)
+  }
+}
+
 pub fn quantity_through(history: [Movement], year: Int) -> Int {
   history.sum(movement => gain_through(movement, year))
 }
@@ -84,10 +143,33 @@ fn use_between(movement: Movement, first: Int, last: Int) -> Int {
 
 // The oldest pieces leave first, so those that remain are the newest.
 fn newest_pieces(oldest_first: [Receipt], quantity: Size) -> List<Holding> {
+  proved require every i in 0..oldest_first.size {
+    every j in 0..i { oldest_first[j].date <= oldest_first[i].date }
+  }
+
   claim result.sum(holding => holding.quantity) == quantity
+  claim result.size <= oldest_first.size
+  claim every at, holding in result { holding.receipt == oldest_first[oldest_first.size - 1 - at] }
+  claim every day: Date {
+    held_since(result, day) == min(quantity, pieces_since(oldest_first, day))
+  }
 
   var holdings = List<Holding>(), left = quantity
-  for receipt in reverse oldest_first {
+  for at, receipt in reverse oldest_first {
+    invariant holdings.size == oldest_first.size - at
+    invariant every i, holding in holdings {
+      holding.receipt == oldest_first[oldest_first.size - 1 - i]
+    }
+
+    invariant every day: Date {
+      held_since(holdings, day) + min(left, pieces_since(oldest_first[..at], day))
+        == min(quantity, pieces_since(oldest_first, day))
+    }
+
+    prove every day: Date {
+      day <= receipt.date or pieces_since(oldest_first[..at], day) == 0
+    }
+
     if left == 0 { break }
     taken = min(left, receipt.quantity)
     holdings.push(Holding { receipt, quantity: taken })
@@ -101,6 +183,9 @@ fn newest_pieces(oldest_first: [Receipt], quantity: Size) -> List<Holding> {
 // Counts the whole months from `date` to 31 December.
 pub fn age_in_months(date: Date, year: Year) -> Size {
   require date.year <= year
+
+  // That many months after `date`, it's December of `year`.
+  claim date.year + (date.month - 1 + result) / 12 == year and (date.month - 1 + result) % 12 == 11
 
   (year - date.year) * 12 + 12 - date.month
 }

@@ -3,7 +3,8 @@ import json { Json }
 import time { Date, Year }
 import ./bands { Percent, Policy }
 import ./ledger { Cost, Euros, Movement, Quantity }
-import ./stock { Holding, Receipt, YearsOfSupply }
+import ./shuffling
+import ./stock { Holding, Receipt, Stock, YearsOfSupply }
 
 // The pieces that are left of one receipt, and how far they're written down.
 pub type Lot {
@@ -87,7 +88,10 @@ pub fn appraise(history: [Movement], year: Year, policy: Policy, needed: Size) -
 
   claim result.lots.sum(lot => lot.needed_quantity) == min(needed, pieces_in(result.lots))
 
-  held = stock.at_year_end(history, year, policy.usage_years)
+  write_down(stock.at_year_end(history, year, policy.usage_years), year, policy, needed)
+}
+
+fn write_down(held: Stock, year: Year, policy: Policy, needed: Size) -> Appraisal {
   years_of_supply = held.years_of_supply()
   var lots = List<Lot>(), still_needed = needed
   for at, holding in held.holdings {
@@ -97,6 +101,7 @@ pub fn appraise(history: [Movement], year: Year, policy: Policy, needed: Size) -
     }
 
     invariant still_needed == max(needed - pieces_in(lots), 0)
+    invariant lots.sum(done => done.needed_quantity) == needed - still_needed
 
     age_months = stock.age_in_months(holding.receipt.date, year)
     percent = bands.percent(policy.bands, age_months, years_of_supply)
@@ -197,4 +202,23 @@ pub fn remove_oldest(edit lots: List<Lot>, pieces: Size) -> Euros {
   }
 
   released
+}
+
+// No shuffling changes a part's ages, its years of supply or its value.
+pub proof fn ignores_shuffling(
+  plain: [Movement],
+  shuffled: [Movement],
+  year: Year,
+  policy: Policy,
+  needed: Size,
+) {
+  require ledger.returns_match_issues(plain), ledger.returns_match_issues(shuffled)
+  require shuffling.differ_only_by_shuffling(plain, shuffled)
+
+  claim if appraise(plain, year, policy, needed) returns expected
+      and appraise(shuffled, year, policy, needed) returns found {
+    found == expected
+  }
+
+  stock.ignores_shuffling(plain, shuffled, year, policy.usage_years)
 }

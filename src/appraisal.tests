@@ -1,5 +1,6 @@
 import ./bands { Band }
-import ./histories { History, Step, possible_history }
+import ./explanation { explain }
+import ./histories { History, Shuffle, Step, possible_history }
 
 const policy = Policy {
   bands: [Band { min_age_months: 12, percent: 50 }, Band { min_age_months: 60, percent: 100 }],
@@ -41,15 +42,35 @@ test "the largest receipt doesn't overflow" {
   expect appraise(history.movements, 2026, policy, 1).reduction() == 99_999_910
 }
 
-test "shuffling doesn't change an appraisal" (steps: List<Step>, any_policy: Policy, needed: u8) {
+test "old pieces that are moved, issued and returned in parts after a new receipt stay old" {
+  var history = three_receipts()
+  _ = history.add("2026-06-01", 15, :transfer(2))
+  issue = history.add("2026-07-01", 15, :issue, store_id: 2)
+  history.give_back("2026-12-31", 6, issue)
+  history.give_back("2027-01-04", 9, issue)
+  lots = appraise(history.movements, 2026, policy, 0).lots
+  expect lots.map(lot => (Int(lot.quantity), Int(lot.age_months))) == [(1, 7), (4, 31), (10, 91)]
+}
+
+test "shuffling doesn't change an appraisal" (
+  steps: List<Step>,
+  shuffles: List<Shuffle>,
+  any_policy: Policy,
+  needed: u8,
+) {
   plain = possible_history(steps)
   var shuffled = copy plain
   _ = shuffled.add("2021-06-15", 7, :transfer(9))
   issue = shuffled.add("2021-06-15", 7, :issue, store_id: 9)
   shuffled.give_back("2021-06-15", 7, issue)
+  for shuffle in shuffles { shuffled.shuffle_if_possible(shuffle) }
+
+  var last: Appraisal? = none
   for year in 2021..=2026 {
-    expect appraise(shuffled.movements, year, any_policy, needed)
-      == appraise(plain.movements, year, any_policy, needed)
+    now = appraise(plain.movements, year, any_policy, needed)
+    expect appraise(shuffled.movements, year, any_policy, needed) == now
+    expect explain(shuffled.movements, year, last, now) == explain(plain.movements, year, last, now)
+    last = now
   }
 }
 

@@ -6,6 +6,7 @@ import time { Year }
 import ./appraisal { Appraisal, reduced_cents, reduction_on, remove_oldest }
 import ./figures { Changes, Figures }
 import ./ledger { Movement }
+import ./shuffling { Outflow }
 import ./stock
 
 // `last` is the appraisal that last year was closed with, if it has one for this part.
@@ -14,18 +15,33 @@ pub fn explain(history: [Movement], year: Year, last: Appraisal?, now: Appraisal
   claim result.last_reduction == if last is some(closed) { closed.reduction() } else { 0 }
   claim result.changes.recovery <= 0 <= result.changes.aging
 
-  (cost, reduction) = (now.cost(), now.reduction())
-  closed = last else return Figures(cost, reduction, 0, Changes { aging: reduction })
+  closed =
+    last else return Figures(now.cost(), now.reduction(), 0, Changes { aging: now.reduction() })
+  opening = stock.quantity_through(history, year - 1)
+  changes = changes_since(closed, opening, shuffling.outflows_in(history, year), now)
+  Figures(now.cost(), now.reduction(), closed.reduction(), changes)
+}
+
+// `opening` is how many pieces the year began with, as the movements stand now.
+fn changes_since(closed: Appraisal, opening: Int, outflows: [Outflow], now: Appraisal) -> Changes {
+  claim reduced_cents(closed.lots)
+      + result.usage.units
+      + result.scrapping.units
+      + result.aging.units
+      + result.recovery.units
+    == reduced_cents(now.lots)
+  claim result.recovery <= 0 <= result.aging
+
   var kept = copy closed.lots, changes = Changes {}
 
   // These differ if the return of an earlier year's issue was recorded or canceled after the close.
   // That corrects usage. Pieces that came back are the oldest, and carry no reduction from last
   // year.
-  correction = stock.quantity_through(history, year - 1) - closed.quantity
+  correction = opening - closed.quantity
   var came_back: Size = max(correction, 0)
   changes.usage -= remove_oldest(edit kept, max(-correction, 0))
 
-  for outflow in outflows(history, year) {
+  for outflow in outflows {
     invariant reduced_cents(kept)
       == reduced_cents(closed.lots) + changes.usage.units + changes.scrapping.units
 
@@ -43,35 +59,22 @@ pub fn explain(history: [Movement], year: Year, last: Appraisal?, now: Appraisal
   difference = reduction_on(in_stock) - reduction_on(kept)
   changes.aging = max(difference, 0)
   changes.recovery = min(difference, 0)
-  Figures(cost, reduction, closed.reduction(), changes)
+  changes
 }
 
-type Cause = usage | scrapping
-data Outflow { cause: Cause, quantity: Size }
+// No shuffling changes the explanation, just as it doesn't change either appraisal.
+pub proof fn ignores_shuffling(
+  plain: [Movement],
+  shuffled: [Movement],
+  year: Year,
+  last: Appraisal?,
+  now: Appraisal,
+) {
+  require ledger.returns_match_issues(plain), ledger.returns_match_issues(shuffled)
+  require shuffling.differ_only_by_shuffling(plain, shuffled)
 
-// Returns what left for good during the year, in order.
-fn outflows(history: [Movement], year: Year) -> List<Outflow> {
-  var returned = Map<Int, Int>()
-  for movement in history {
-    if movement.action is :issue_return(issue_id, _) {
-      returned.get_or_insert(issue_id, 0) += movement.quantity
-    }
+  claim if explain(plain, year, last, now) returns expected
+      and explain(shuffled, year, last, now) returns found {
+    found == expected
   }
-
-  var found = List<Outflow>()
-  in_year = history.filter(movement => movement.date.year == year)
-  for movement in in_year.sorted_by(movement => (movement.date, movement.id)) {
-    outflow = match movement.action {
-      :issue => Outflow {
-        cause: :usage,
-        quantity: movement.quantity - (returned.get(movement.id) else 0),
-      }
-      :scrap => Outflow { cause: :scrapping, quantity: movement.quantity }
-      :receipt(_) | :issue_return(_, _) | :transfer(_) => continue
-    }
-
-    found.push(outflow)
-  }
-
-  found
 }

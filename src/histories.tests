@@ -74,3 +74,33 @@ pub fn History.take_step_if_possible(edit self, step: Step) {
   @take_step(step)
   if ledger.fault(@movements) is not none { @movements.truncate(size) }
 }
+
+// A part of an issue that comes back.
+pub data Back { day: DayIndex, store_id: StoreId, quantity: Few }
+
+pub type Shuffle =
+  | transfer(day: DayIndex, store_id: StoreId, quantity: Few)
+  | reversed_issue(day: DayIndex, store_id: StoreId, first: Back, second: Back?)
+
+pub fn History.shuffle_if_possible(edit self, shuffle: Shuffle) {
+  size = @movements.size
+  match shuffle {
+    :transfer(day, store_id, quantity) =>
+      @take_step(Step { day, store_id, quantity, choice: :transfer })
+    :reversed_issue(day, store_id, first, second) => {
+      var backs: List<Back> = [first]
+      if second is some(back) { backs.push(back) }
+      issue = @add(days[day], backs.sum(back => Int(back.quantity)), :issue, store_id)
+      for back in backs {
+        _ = @add(
+          days[max(day, back.day)],
+          back.quantity,
+          :issue_return(issue.id, issue.date),
+          back.store_id,
+        )
+      }
+    }
+  }
+
+  if ledger.fault(@movements) is not none { @movements.truncate(size) }
+}

@@ -23,6 +23,33 @@ pub type Fault =
   | returned_before_issue(issue_id: Int)
   | returned_too_many(issue_id: Int)
 
+// How many pieces of an issue have come back.
+pub spec fn returned(history: [Movement], issue_id: Int) -> Int {
+  claim result >= 0
+
+  history.sum(back => if back.action is :issue_return(id, _) and id == issue_id {
+    back.quantity
+  } else {
+    0
+  })
+}
+
+pub spec fn is_issue(movement: Movement, id: Int) -> Bool {
+  movement.action is :issue and movement.id == id
+}
+
+// Each return belongs to one issue and carries its date, and no more came back than went out.
+pub spec fn returns_match_issues(history: [Movement]) -> Bool {
+  every movement in history {
+    match movement.action {
+      :issue => returned(history, movement.id) <= movement.quantity
+      :issue_return(id, issued_on) => history.count(issue => is_issue(issue, id)) == 1
+        and every issue in history { not is_issue(issue, id) or issue.date == issued_on }
+      :receipt(_) | :transfer(_) | :scrap => true
+    }
+  }
+}
+
 // Returns why these movements can't all have happened, or none if they can.
 pub fn fault(history: [Movement]) -> Fault? { return_fault(history) else store_fault(history) }
 

@@ -4,7 +4,10 @@
 // transfer or a reversed issue leaves no trace, even if it straddles the year end.
 import json { Json }
 import time { Date, Year }
-import ./ledger { Cost, Movement, Quantity }
+import ./ledger { Cost, Movement, Quantity, is_issue, returned, returns_match_issues }
+import ./shuffling { all_outflows, differ_only_by_shuffling, gone_between, outflow_of }
+
+part proofs/stock
 
 pub type UsageYears = Int where 1 <= it <= 30
 pub type YearsOfSupply = Decimal(1)
@@ -59,6 +62,12 @@ pub fn at_year_end(history: [Movement], year: Year, usage_years: UsageYears) -> 
     result.holdings[at].receipt.date <= result.holdings[at - 1].receipt.date
   }
 
+  claim if returns_match_issues(history) {
+    result.used == gone_between(all_outflows(history), :usage, year - usage_years + 1, year)
+  } by {
+    usage_is_real(history, year - usage_years + 1, year)
+  }
+
   Totals { receipts, quantity, used } = totals(history, year, usage_years)
   prove every day: Date {
     pieces_since(receipts, day) == received_since(history, day, year)
@@ -106,17 +115,11 @@ fn receipt_through(movement: Movement, year: Year) -> Receipt? {
   Receipt { id: movement.id, date: movement.date, quantity: movement.quantity, cost }
 }
 
-proof fn every_receipt_is_found(history: [Movement], day: Date, year: Year) {
-  claim pieces_since(history.filter_map(movement => receipt_through(movement, year)), day)
-    == received_since(history, day, year)
-
-  if history.last() is some(last) {
-    prove history == history[..history.size - 1] + [last]
-    every_receipt_is_found(history[..history.size - 1], day, year)
-  }
-}
-
 pub fn quantity_through(history: [Movement], year: Int) -> Int {
+  claim if returns_match_issues(history) { result == shuffling.pieces_left(history, year) } by {
+    quantity_is_real(history, year)
+  }
+
   history.sum(movement => gain_through(movement, year))
 }
 
@@ -206,6 +209,27 @@ pub fn Stock.years_of_supply(self) -> YearsOfSupply? {
 
   if @used == 0 { return none }
   YearsOfSupply.units(@quantity() * @usage_months * 10 / (@used * 12))
+}
+
+// No shuffling changes which pieces are left, their ages, or the usage.
+pub proof fn ignores_shuffling(
+  plain: [Movement],
+  shuffled: [Movement],
+  year: Year,
+  usage_years: UsageYears,
+) {
+  require returns_match_issues(plain), returns_match_issues(shuffled)
+  require differ_only_by_shuffling(plain, shuffled)
+
+  claim if at_year_end(plain, year, usage_years) returns expected
+      and at_year_end(shuffled, year, usage_years) returns found {
+    found == expected
+  }
+
+  only_receipts_are_received(plain, year)
+  only_receipts_are_received(shuffled, year)
+  usage_is_real(plain, year - usage_years + 1, year)
+  usage_is_real(shuffled, year - usage_years + 1, year)
 }
 
 // Wherever a transfer comes in a history, it changes no piece's age and no figure for usage.

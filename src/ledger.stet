@@ -2,6 +2,8 @@
 import json { Json }
 import time { Date }
 
+part proofs/ledger
+
 pub type Euros = Decimal(2)
 
 // Generous limits on one movement, which keep every total far from overflow.
@@ -50,17 +52,109 @@ pub spec fn returns_match_issues(history: [Movement]) -> Bool {
   }
 }
 
+// The database sees to this: it numbers the movements, and a return's `issued_on` is read from its
+// issue.
+spec fn is_as_saved(history: [Movement]) -> Bool {
+  every issue in history {
+    if issue.action is :issue {
+      history.count(other => is_issue(other, issue.id)) == 1 and every back in history {
+        if back.action is :issue_return(id, issued_on) and id == issue.id {
+          issued_on == issue.date
+        }
+      }
+    }
+  }
+}
+
+spec fn returns_follow_issues(history: [Movement]) -> Bool {
+  every back in history {
+    if back.action is :issue_return(_, issued_on) { issued_on <= back.date }
+  }
+}
+
+spec fn gain_of(store_id: Int, movement: Movement) -> Int {
+  here = if movement.store_id == store_id { movement.quantity } else { 0 }
+  match movement.action {
+    :receipt(_) | :issue_return(_, _) => here
+    :issue | :scrap => -here
+    :transfer(to_store_id) => if to_store_id == store_id { movement.quantity - here } else { -here }
+  }
+}
+
+// What a store holds at the end of a day.
+spec fn held_on(history: [Movement], store_id: Int, date: Date) -> Int {
+  history.sum(movement => if movement.date <= date { gain_of(store_id, movement) } else { 0 })
+}
+
+spec fn held_after(history: [Movement], store_id: Int) -> Int {
+  history.sum(movement => gain_of(store_id, movement))
+}
+
+spec fn is_never_overdrawn(history: [Movement]) -> Bool {
+  every store_id: Int {
+    every date: Date { held_on(history, store_id, date) >= 0 }
+  }
+}
+
 // Returns why these movements can't all have happened, or none if they can.
-pub fn fault(history: [Movement]) -> Fault? { return_fault(history) else store_fault(history) }
+pub fn fault(history: [Movement]) -> Fault? {
+  claim if is_as_saved(history) {
+    (result is none)
+      == (returns_match_issues(history)
+        and returns_follow_issues(history)
+        and is_never_overdrawn(history))
+  }
+
+  return_fault(history) else store_fault(history)
+}
 
 fn return_fault(history: [Movement]) -> Fault? {
+  claim if is_as_saved(history) {
+    (result is none) == (returns_match_issues(history) and returns_follow_issues(history))
+  }
+
   var still_out = Map<Int, Int>()
-  for movement in history {
+  for at, movement in history {
+    invariant every id: Int {
+      still_out.has(id) == (history[..at].count(issue => is_issue(issue, id)) > 0)
+    }
+
+    invariant if is_as_saved(history) {
+      every issue in history[..at] {
+        if issue.action is :issue { still_out.get(issue.id) == issue.quantity }
+      }
+    }
+
+    prove if is_as_saved(history) and movement.action is :issue {
+      history[..at].count(issue => is_issue(issue, movement.id)) == 0
+    }
+
     if movement.action is :issue { still_out[movement.id] = movement.quantity }
   }
 
-  for movement in history {
+  for at, movement in history {
+    invariant every id: Int {
+      still_out.has(id) == (history.count(issue => is_issue(issue, id)) > 0)
+    }
+
+    invariant if is_as_saved(history) {
+      every issue in history {
+        if issue.action is :issue {
+          still_out.get(issue.id) is some(left)
+            and 0 <= left
+            and left == issue.quantity - returned(history[..at], issue.id)
+        }
+      }
+    }
+
+    invariant every back in history[..at] {
+      if back.action is :issue_return(id, issued_on) {
+        still_out.has(id) and issued_on <= back.date
+      }
+    }
+
     :issue_return(issue_id, issued_on) = movement.action else continue
+    prove returned(history[..at], issue_id) + movement.quantity <= returned(history, issue_id)
     edit left = still_out.get(issue_id) else return :unknown_issue(issue_id)
     if movement.date < issued_on { return :returned_before_issue(issue_id) }
     if movement.quantity > left { return :returned_too_many(issue_id) }
@@ -72,19 +166,60 @@ fn return_fault(history: [Movement]) -> Fault? {
 
 // Movements have no time of day, so a store only has to be right at the end of each day.
 fn store_fault(history: [Movement]) -> Fault? {
+  claim (result is none) == is_never_overdrawn(history)
+
   var counts = Map<Int, Int>()
   by_date = history.sorted_by(movement => movement.date)
-  for day in by_date.chunks_by(movement => movement.date) {
-    for movement in day { book(edit counts, movement) }
-    for movement in day {
+  prove every store_id: Int {
+    every date: Date {
+      held_on(by_date, store_id, date) == held_on(history, store_id, date)
+    }
+  }
+
+  days = by_date.chunks_by(movement => movement.date)
+  spec var done = 0
+  for at, day in days {
+    invariant 0 <= done <= by_date.size
+      and days[at..] == by_date[done..].chunks_by(movement => movement.date)
+    invariant every store_id: Int {
+      (counts.get(store_id) else 0) == held_after(by_date[..done], store_id)
+    }
+
+    invariant is_never_overdrawn(by_date[..done])
+
+    proof next_day(by_date, done, day)
+    for i, movement in day {
+      invariant every store_id: Int {
+        (counts.get(store_id) else 0)
+          == held_after(by_date[..done], store_id) + held_after(day[..i], store_id)
+      }
+
+      book(edit counts, movement)
+    }
+
+    for i, movement in day {
+      invariant every checked in day[..i] {
+        held_after(by_date[..done + day.size], checked.store_id) >= 0
+      }
+
+      prove held_on(history, movement.store_id, movement.date)
+        == (counts.get(movement.store_id) else 0)
       if counts[movement.store_id] < 0 { return :overdrawn(movement.store_id, movement.date) }
     }
+
+    proof only_its_own_store_is_overdrawn(by_date[..done], day, day[0].date)
+    spec done += day.size
   }
 
   none
 }
 
 fn book(edit counts: Map<Int, Int>, movement: Movement) {
+  claim every store_id: Int {
+    (counts.get(store_id) else 0)
+      == ((old counts).get(store_id) else 0) + gain_of(store_id, movement)
+  }
+
   counts.get_or_insert(movement.store_id, 0) += match movement.action {
     :receipt(_) | :issue_return(_, _) => movement.quantity
     :issue | :transfer(_) | :scrap => -movement.quantity

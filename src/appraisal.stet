@@ -180,20 +180,52 @@ pub fn reduction_on(lots: [Lot]) -> Euros {
 // The same total for proofs, where it can't overflow.
 pub spec fn reduced_cents(lots: [Lot]) -> Int { lots.sum(lot => lot.reduction.units) }
 
+// The reduction on a lot's newest `pieces`, or on all if it has fewer. The needed ones come first.
+pub spec fn Lot.cents_on_newest(self, pieces: Int) -> Int {
+  counted = min(max(pieces, 0), @quantity)
+  needed = min(counted, @needed_quantity)
+  nearest_cent(@receipt, needed * @needed_percent + (counted - needed) * @percent)
+}
+
+// The reduction on the newest `pieces` of all the lots.
+pub spec fn cents_on_newest(lots: [Lot], pieces: Int) -> Int {
+  claim if pieces >= pieces_in(lots) { result == reduced_cents(lots) }
+  claim if pieces <= 0 { result == 0 }
+
+  oldest = lots.last() else return 0
+  newer = lots[..lots.size - 1]
+  cents_on_newest(newer, pieces) + oldest.cents_on_newest(pieces - pieces_in(newer))
+}
+
+// Each of `kept`'s pieces carries the reduction that it did in `all`.
+pub spec fn is_newest_of(kept: [Lot], all: [Lot]) -> Bool {
+  every pieces in 0..=pieces_in(kept) {
+    cents_on_newest(kept, pieces) == cents_on_newest(all, pieces)
+  }
+}
+
 // Takes out the oldest `pieces`, or all if there are fewer, and returns the reduction that leaves
 // with them. The rest keep their rates.
 pub fn remove_oldest(edit lots: List<Lot>, pieces: Size) -> Euros {
   claim result.units == reduced_cents(old lots) - reduced_cents(lots)
+  claim pieces_in(lots) == max(pieces_in(old lots) - pieces, 0)
+  claim is_newest_of(lots, old lots)
 
   var released: Euros = 0, left = pieces
   while left > 0 {
     invariant released.units == reduced_cents(old lots) - reduced_cents(lots)
+    invariant pieces_in(lots) - left == pieces_in(old lots) - pieces
+    invariant is_newest_of(lots, old lots)
 
     lot = lots.pop() else break
     released += lot.reduction
     if lot.quantity > left {
       holding = Holding { receipt: lot.receipt, quantity: lot.quantity - left }
       rest = Lot(holding, lot.age_months, lot.percent, lot.needed_quantity, lot.needed_percent)
+      prove every count: Int {
+        count > rest.quantity or rest.cents_on_newest(count) == lot.cents_on_newest(count)
+      }
+
       lots.push(rest)
       return released - rest.reduction
     }

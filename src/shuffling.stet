@@ -9,6 +9,11 @@ pub data Outflow { id: Int, date: Date, cause: Cause, quantity: Quantity }
 
 // Returns the year's outflows, in order.
 pub fn outflows_in(history: [Movement], year: Year) -> List<Outflow> {
+  claim is_permutation(result, all_outflows(history).filter(outflow => outflow.date.year == year))
+  claim every at in 1..result.size {
+    (result[at - 1].date, result[at - 1].id) <= (result[at].date, result[at].id)
+  }
+
   in_order(unsorted_outflows(history), year)
 }
 

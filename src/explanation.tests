@@ -1,7 +1,8 @@
 import ./appraisal { appraise }
 import ./bands { Band, Policy }
 import ./ledger { Euros }
-import ./histories { History, Step, possible_history }
+import ./histories { History, Period, Step, possible_history }
+import ./model
 
 const policy = Policy {
   bands: [Band { min_age_months: 12, percent: 50 }, Band { min_age_months: 60, percent: 80 }],
@@ -129,4 +130,25 @@ test "after any late entries, scrapping only lowers the reduction" (
   })
 
   expect changes.scrapping <= 0
+}
+
+test "three closes match following each piece, whatever is recorded or canceled between them" (
+  periods: [Period; 3],
+) {
+  var history = histories.with_straddling_returns()
+  var last: Appraisal? = none, last_valued: model.Valued? = none
+  for at, period in periods {
+    year = 2024 + at
+    for entry in period.entries {
+      var next = copy history
+      _ = next.enter(entry, if last is none { 0 } else { year })
+      if ledger.fault(next.movements) is none { history = next }
+    }
+
+    now = appraise(history.movements, year, period.policy(), period.needed)
+    valued = model.value(history.movements, year, period.policy(), period.needed)
+    model.expect_figures(explain(history.movements, year, last, now), last_valued, valued)
+    last = now
+    last_valued = valued
+  }
 }

@@ -1,6 +1,8 @@
 // Builds the movements of one part, for tests of the rules.
 import time { Date }
+import ./bands { Band, Percent, Policy }
 import ./ledger { Action, Cost, Movement, Quantity }
+import ./stock
 
 pub fn day(text: Str) -> Date { Date.parse(text) else panic("a test's dates are valid") }
 
@@ -14,7 +16,8 @@ pub fn History.add(
   action: Action,
   store_id: Int = 1,
 ) -> Movement {
-  movement = Movement { id: @movements.size + 1, date: day(date), store_id, quantity, action }
+  id = (@movements.last()?.id else 0) + 1
+  movement = Movement { id, date: day(date), store_id, quantity, action }
   @movements.push(movement)
   movement
 }
@@ -103,4 +106,57 @@ pub fn History.shuffle_if_possible(edit self, shuffle: Shuffle) {
   }
 
   if ledger.fault(@movements) is not none { @movements.truncate(size) }
+}
+
+// Two receipts at costs that don't divide evenly, and issues whose returns straddle the ends of
+// 2024 and 2025. So a generated entry often returns more, or cancels a return, after the issue's
+// year.
+pub fn with_straddling_returns() -> History {
+  var history = History {}
+  history.receive("2021-06-15", 13, 100.01)
+  history.receive("2023-12-31", 11, 0.97)
+  for (issued, back) in [("2024-12-31", "2025-01-01"), ("2025-12-31", "2026-01-05")] {
+    history.give_back(back, 3, history.add(issued, 7, :issue))
+  }
+
+  history
+}
+
+pub type Entry = record(Step) | cancel(u8)
+
+// Makes the entry in `year` or later, whether or not it's possible. Returns the movement that it
+// recorded or canceled, or none if there's none to cancel or no issue to return.
+pub fn History.enter(edit self, entry: Entry, year: Int) -> Movement? {
+  match entry {
+    :record(step) => {
+      (size, first) = (@movements.size, days.count(text => day(text).year < year))
+      @take_step(Step { ..step, day: first + step.day % (days.size - first) })
+      @movements.get(size)
+    }
+    :cancel(which) => {
+      open = @movements.filter(movement => movement.date.year >= year)
+      if open.is_empty() { return none }
+      canceled = open[Int(which) % open.size]
+      @movements.retain(movement => movement != canceled)
+      canceled
+    }
+  }
+}
+
+pub type Needed = Int where 0 <= it <= 15
+
+// All that happens between one close and the next. A generated list of entries would mostly be too
+// short for them to meet.
+pub data Period { entries: [Entry; 12], needed: Needed, cap: Percent, usage_years: Few }
+
+// Its bands are so narrow that a small error in an age or a supply changes the percentage.
+pub fn Period.policy(self) -> Policy {
+  by_age = List.filled_by(70, months => Band { min_age_months: months, percent: months })
+  by_supply = List.filled_by(70, tenths => Band {
+    min_age_months: 12,
+    min_years_of_supply: stock.YearsOfSupply.units(tenths),
+    percent: 31 + tenths,
+  })
+
+  Policy { bands: by_age + by_supply, max_percent_if_needed: @cap, usage_years: @usage_years }
 }

@@ -49,6 +49,12 @@ pub fn Figures.new(
 }
 
 pub fn Figures.plus(self, other: Figures) -> Figures {
+  claim result.cost == @cost + other.cost and result.reduction == @reduction + other.reduction
+  claim result.changes.usage == @changes.usage + other.changes.usage
+    and result.changes.scrapping == @changes.scrapping + other.changes.scrapping
+    and result.changes.aging == @changes.aging + other.changes.aging
+    and result.changes.recovery == @changes.recovery + other.changes.recovery
+
   Figures(
     @cost + other.cost,
     @reduction + other.reduction,

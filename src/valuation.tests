@@ -1,0 +1,119 @@
+// The proofs begin with a part's history, policy, need and last appraisal. This checks that the
+// server saves and finds the right ones.
+import keys
+import server/scenarios { Reply, TestClient }
+import ./firm { test_keys, with_server }
+import ./histories { Entry, History, Period }
+import ./ledger { Movement }
+import ./model { Valued }
+
+with scenarios
+with Keys, keys.KeyChecks = test_keys()
+
+fn send(keeper: TestClient, part_id: Int, movement: Movement) -> Reply {
+  body = json.object()
+    .put("date", movement.date)
+    .put("store_id", movement.store_id)
+    .put("quantity", movement.quantity)
+  (kind, whole) = match movement.action {
+    :receipt(cost) => ("receipts", body.put("cost", cost))
+    :issue => ("issues", body)
+    :issue_return(issue_id, _) => ("returns", body.put("issue_id", issue_id))
+    :transfer(to_store_id) => ("transfers", body.put("to_store_id", to_store_id))
+    :scrap => ("scrappings", body)
+  }
+
+  keeper.post("/parts/{part_id}/{kind}", whole.finish())
+}
+
+// The server has to accept an entry for part 1 just if it's possible, and in an open year.
+fn enter_in_both(
+  keeper: TestClient,
+  edit history: History,
+  entry: Entry,
+  earliest: Int,
+  first_open: Int,
+) {
+  var next = copy history
+  movement = next.enter(entry, earliest) else return
+  reply = match entry {
+    :record(_) => send(keeper, 1, movement)
+    :cancel(_) => keeper.post("/movements/{movement.id}/cancel", "")
+  }
+
+  if movement.date.year < first_open or ledger.fault(next.movements) is not none {
+    expect reply.status() == 409
+    expect (reply.text_at("code") == "year_closed") == (movement.date.year < first_open)
+    return
+  }
+
+  expect reply.status() == if entry is :record(_) { 201 } else { 200 }
+  if entry is :record(_) {
+    next.movements[next.movements.size - 1].id = reply.int_at("id")
+  }
+
+  history = next
+}
+
+fn figures_at(accountant: TestClient, path: Str) -> Figures {
+  json.decode<Figures>(accountant.get(path).json_at("figures"))
+}
+
+// A part has no line until it has a receipt that isn't canceled.
+fn line_of(accountant: TestClient, year: Int, part_id: Int, history: History) -> Figures {
+  path = "/years/{year}/parts/{part_id}"
+  if history.movements.any(
+    movement => movement.action is :receipt(_) and movement.date.year <= year
+  ) {
+    return figures_at(accountant, path)
+  }
+
+  expect accountant.get(path).status() == 404
+  Figures.zero()
+}
+
+test "the server matches the model through three closes, and a closed year stays as it was" (
+  periods: [Period; 3],
+) {
+  with_server(() => {
+    (sam, ada, eva) = (firm.storekeeper(), firm.accountant(), firm.hire("eva", "engineer"))
+    expect eva.post("/machines", `{"serial":"A","customer":"C"}`).status() == 201
+
+    // Part 2 only lies there, and has to be left alone.
+    var pumps = histories.with_straddling_returns(), shafts = History {}
+    shafts.receive("2024-06-01", 3, 10)
+    for movement in pumps.movements { expect send(sam, 1, movement).int_at("id") == movement.id }
+    expect send(sam, 2, shafts.movements[0]).status() == 201
+
+    var last = List<Valued>(), closed_lines = List<Text>()
+    for at, period in periods {
+      (year, policy) = (2024 + at, period.policy())
+      first_open = if at == 0 { 0 } else { year }
+      for n, entry in period.entries {
+        // Every fourth one may be for a closed year.
+        enter_in_both(sam, edit pumps, entry, if n % 4 == 0 { 0 } else { first_open }, first_open)
+      }
+
+      expect ada.put("/years/{year}/policy", json.encode(policy)).status() == 200
+      _ = if period.needed == 0 {
+        eva.delete("/machines/1/needs/1")
+      } else {
+        eva.put("/machines/1/needs/1", json.object().put("quantity", period.needed).finish())
+      }
+
+      now: List<Valued> = [
+        model.value(pumps.movements, year, policy, period.needed),
+        model.value(shafts.movements, year, policy, 0),
+      ]
+      lines = [line_of(ada, year, 1, pumps), line_of(ada, year, 2, shafts)]
+      for i, line in lines { model.expect_figures(line, last.get(i), now[i]) }
+
+      closed_lines.push(ada.get("/years/{year}/parts").body)
+      firm.close(ada, year)
+      expect figures_at(ada, "/years/{year}") == lines[0].plus(lines[1])
+      last = now
+    }
+
+    for at, lines in closed_lines { expect ada.get("/years/{2024 + at}/parts").body == lines }
+  })
+}

@@ -145,5 +145,73 @@ pub Migrations is db.Schema {
     db_rules.on_delete("closed_year_is_kept", "closed_year", "false"),
     db_rules.on_update("closed_line_is_final", "closed_line", "false"),
     db_rules.on_delete("closed_line_is_kept", "closed_line", "false"),
+    db_rules.on_insert(
+      "movement_is_in_an_open_year",
+      "movement",
+      "not exists (select from closed_year where year >= extract(year from new.date))",
+    ),
+    db_rules.on_update(
+      "cancel_is_in_an_open_year",
+      "movement",
+      "not exists (select from closed_year where year >= extract(year from old.date))",
+    ),
+    db_rules.on_update(
+      "cancel_keeps_the_record",
+      "movement",
+      """
+        (new.id, new.reference, new.recorded_by, new.recorded_at)
+        is not distinct from (old.id, old.reference, old.recorded_by, old.recorded_at)
+        """,
+    ),
+    db_rules.on_insert(
+      "totals_are_the_sum_of_the_lines",
+      "closed_year",
+      """
+        (new.cost, new.reduction, new.value, new.last_reduction,
+          new.usage, new.scrapping, new.aging, new.recovery)
+        = (select coalesce(sum(cost), 0), coalesce(sum(reduction), 0), coalesce(sum(value), 0),
+            coalesce(sum(last_reduction), 0), coalesce(sum(usage), 0), coalesce(sum(scrapping), 0),
+            coalesce(sum(aging), 0), coalesce(sum(recovery), 0)
+          from closed_line where year = new.year)
+        """,
+    ),
+    db_rules.on_insert(
+      "received_part_has_a_line",
+      "closed_year",
+      """
+        not exists (
+          select part_id from movement
+          where kind = 'receipt' and canceled_at is null and extract(year from date) <= new.year
+          except select part_id from closed_line where year = new.year)
+        """,
+    ),
+
+    // A close saves its lines before it shuts the books. This runs once for each batch of them,
+    // where a step from db_rules would run for each line, and slow a large close by a third.
+    db.step(
+      "line_is_in_an_open_year",
+      """
+        create function line_is_in_an_open_year() returns trigger language plpgsql as $$
+        begin
+          if (select closed_through from books for update) >= (select min(year) from added) then
+            raise check_violation using constraint = 'line_is_in_an_open_year';
+          end if;
+          return null;
+        end $$;
+        create trigger line_is_in_an_open_year after insert on closed_line
+          referencing new table as added
+          for each statement execute function line_is_in_an_open_year()
+        """,
+    ),
+    db_rules.on_insert(
+      "year_follows_the_last",
+      "closed_year",
+      "new.year = coalesce((select max(year) + 1 from closed_year where year <> new.year), new.year)",
+    ),
+    db_rules.always(
+      "books_end_at_the_last_close",
+      "books",
+      "closed_through is not distinct from (select max(year) from closed_year)",
+    ),
   ]
 }

@@ -4,40 +4,16 @@
 PARTS sets how many ordinary parts there are, each with 20 movements. One more part has a very
 long history.
 """
-import json
 import os
 import subprocess
 import time
-import urllib.error
-import urllib.request
 from concurrent.futures import ThreadPoolExecutor
-from decimal import Decimal
+
+from service import call, hire, ok, two_copies
 
 PARTS = int(os.environ.get("PARTS", 5000))
 BUSY_ROUNDS = 20000
 BUSY_PART = PARTS + 1
-ADMIN = "a token that only this script uses"
-PORTS = [int(os.environ["PORT"]), int(os.environ["PORT"]) + 1]
-
-
-def call(token, method, path, body=None, copy=0):
-    request = urllib.request.Request(
-        f"http://127.0.0.1:{PORTS[copy]}{path}",
-        data=None if body is None else json.dumps(body, default=float).encode(),
-        headers={"authorization": f"Bearer {token}", "content-type": "application/json"},
-        method=method,
-    )
-    try:
-        reply = urllib.request.urlopen(request, timeout=600)
-    except urllib.error.HTTPError as refusal:
-        reply = refusal
-    return reply.status, json.loads(reply.read(), parse_float=Decimal)
-
-
-def ok(token, method, path, body=None):
-    status, reply = call(token, method, path, body)
-    assert status in (200, 201), (method, path, status, reply)
-    return reply
 
 
 def timed(token, method, path, body=None):
@@ -45,20 +21,6 @@ def timed(token, method, path, body=None):
     reply = ok(token, method, path, body)
     print(f"{time.monotonic() - start:6.2f} s  {method} {path}", flush=True)
     return reply
-
-
-def wait_until_up(port):
-    for _ in range(300):
-        try:
-            return urllib.request.urlopen(f"http://127.0.0.1:{port}/healthz", timeout=5)
-        except OSError:
-            time.sleep(0.1)
-    raise SystemExit("the server didn't start")
-
-
-def hire(role):
-    account = ok(ADMIN, "POST", "/accounts", {"name": role, "role": role})
-    return ok(ADMIN, "POST", f"/accounts/{account['id']}/token")["token"]
 
 
 def load_history():
@@ -121,17 +83,7 @@ def check_race(storekeeper):
     assert ok(storekeeper, "GET", "/parts/1/stock")["stores"] == [{"store_id": 2, "quantity": 4}]
 
 
-servers = [
-    subprocess.Popen([os.environ["PROGRAM"]], env={**os.environ, "PORT": str(port), "ADMIN_TOKEN": ADMIN})
-    for port in PORTS
-]
-try:
-    for port in PORTS:
-        wait_until_up(port)
+with two_copies():
     load_history()
     check_year_ends(hire("accountant"))
     check_race(hire("storekeeper"))
-finally:
-    for server in servers:
-        server.terminate()
-        server.wait()

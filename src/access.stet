@@ -56,6 +56,8 @@ pub check Storekeeper { pub account_id: Int }
 pub Storekeeper is verbs.Caller<Text> {
   checks = ["storekeeper"]
   fn admit(take by: SignedIn<Text>, _given: (), edit _tx: NoDatabase) -> Storekeeper {
+    claim succeeds == (by.role == Int(Role.storekeeper))
+
     Storekeeper { account_id: account_in_role(by, :storekeeper) }
   }
 }
@@ -65,6 +67,8 @@ pub check Engineer { pub account_id: Int }
 pub Engineer is verbs.Caller<Text> {
   checks = ["engineer"]
   fn admit(take by: SignedIn<Text>, _given: (), edit _tx: NoDatabase) -> Engineer {
+    claim succeeds == (by.role == Int(Role.engineer))
+
     Engineer { account_id: account_in_role(by, :engineer) }
   }
 }
@@ -74,6 +78,8 @@ pub check Accountant { pub account_id: Int }
 pub Accountant is verbs.Caller<Text> {
   checks = ["accountant"]
   fn admit(take by: SignedIn<Text>, _given: (), edit _tx: NoDatabase) -> Accountant {
+    claim succeeds == (by.role == Int(Role.accountant))
+
     Accountant { account_id: account_in_role(by, :accountant) }
   }
 }

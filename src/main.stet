@@ -17,6 +17,9 @@ import ./years
 import ./policies
 import ./machines
 
+// These two end with the ledger's check, so a route that's added later can't skip it.
+claim never uses access.movements_to_change except [movements.record, movements.cancel]
+
 fn add_routes(edit router: http.Router<Text>) {
   accounts.add_routes(edit router)
   catalog.add_routes(edit router)

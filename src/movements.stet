@@ -89,6 +89,10 @@ fn record(
   new: Basics,
   details: Details,
 ) -> Created<Entry> {
+  claim if succeeds {
+    after Tx.execute_one<Entry>(_, _) returned _ { refuse_if_impossible(_, part_id) returned _ }
+  }
+
   check_fields(edit tx, part_id, new, details)
   books = access.lock_books(edit tx)
   books.refuse_if_closed(new.date.year)
@@ -134,6 +138,12 @@ fn bad_field(field: Literal, problem: Literal) -> error.Error {
 
 // A mistake stays in the list of movements, marked as canceled, and no longer counts.
 fn cancel(keeper: Storekeeper, edit tx: Tx, id: Int) -> Entry {
+  claim if succeeds {
+    after Tx.execute_one<Entry>(_, _) returned some(canceled) {
+      refuse_if_impossible(_, canceled.part_id) returned _
+    }
+  }
+
   books = access.lock_books(edit tx)
   entry = tx.execute_one<Entry>("""
     update {access.movements_to_change(keeper, books)}
@@ -149,6 +159,12 @@ fn cancel(keeper: Storekeeper, edit tx: Tx, id: Int) -> Entry {
 
 // Checks the part's history as this transaction has changed it. A failure rolls the change back.
 fn refuse_if_impossible(edit tx: Tx, part_id: Int) {
+  claim if succeeds {
+    any journal.history(_, asked) returned history {
+      asked == part_id and ledger.fault(history) is none
+    }
+  }
+
   fault = ledger.fault(journal.history(edit tx, part_id)) else return
   fail match fault {
     :overdrawn(store_id, date) => error.conflict(

@@ -75,6 +75,10 @@ fn show_year(accountant: Accountant, edit tx: Tx, year: Year) -> Summary {
 data Approved is Json { cost: Euros, reduction: Euros }
 
 fn close_year(accountant: Accountant, edit tx: Tx, year: Year, approved: Approved) -> Summary {
+  claim if succeeds {
+    result.figures.cost == approved.cost and result.figures.reduction == approved.reduction
+  }
+
   if year >= calendar.today().year {
     fail error.conflict("{year} hasn't ended", code: "year_not_ended")
   }

@@ -63,6 +63,24 @@ pub Appraisal is Json {
 // `needed` is how many pieces the machines that are still in service need. It protects the newest
 // pieces, which is prudent, and leaves the protection in place as the oldest are used up.
 pub fn appraise(history: [Movement], year: Year, policy: Policy, needed: Size) -> Appraisal {
+  // Every piece that hasn't left for good is valued, and only those that were issued for good count
+  // as used.
+  claim if ledger.returns_match_issues(history) {
+    result.quantity == shuffling.pieces_left(history, year)
+      and result.used == shuffling.gone_between(
+        shuffling.all_outflows(history),
+        :usage,
+        year - policy.usage_years + 1,
+        year,
+      )
+  }
+
+  claim result.years_of_supply
+    == stock.at_year_end(history, year, policy.usage_years).years_of_supply()
+  claim every lot in result.lots {
+    lot.cost.units == nearest_cent(lot.receipt, 100 * lot.quantity)
+  }
+
   // The pieces that are left are the newest: of those received since any day, all are in stock, or
   // else nothing older is.
   claim every lot in result.lots { stock.is_recorded(lot.receipt, history) }

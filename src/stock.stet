@@ -159,6 +159,7 @@ fn newest_pieces(oldest_first: [Receipt], quantity: Size) -> List<Holding> {
 
   var holdings = List<Holding>(), left = quantity
   for at, receipt in reverse oldest_first {
+    invariant holdings.sum(holding => holding.quantity) == quantity - left
     invariant holdings.size == oldest_first.size - at
     invariant every i, holding in holdings {
       holding.receipt == oldest_first[oldest_first.size - 1 - i]
@@ -267,4 +268,11 @@ pub proof fn reversed_issue_leaves_no_trace(
   require shuffled == before + [issue] + between + [back] + after
 
   claim totals(shuffled, year, usage_years) == totals(plain, year, usage_years)
+
+  prove shuffled.filter_map(movement => receipt_through(movement, year))
+    == plain.filter_map(movement => receipt_through(movement, year))
+  prove shuffled.sum(movement => gain_through(movement, year))
+    == plain.sum(movement => gain_through(movement, year))
+  prove shuffled.sum(movement => use_between(movement, year - usage_years + 1, year))
+    == plain.sum(movement => use_between(movement, year - usage_years + 1, year))
 }

@@ -110,6 +110,8 @@ pub fn appraise(history: [Movement], year: Year, policy: Policy, needed: Size) -
 }
 
 fn write_down(held: Stock, year: Year, policy: Policy, needed: Size) -> Appraisal {
+  claim result.quantity == held.holdings.sum(holding => holding.quantity)
+
   years_of_supply = held.years_of_supply()
   var lots = List<Lot>(), still_needed = needed
   for at, holding in held.holdings {

@@ -111,12 +111,12 @@ fn changes_since(closed: Appraisal, opening: Int, outflows: [Outflow], now: Appr
   correction = opening - closed.quantity
   var came_back: Size = max(correction, 0)
   changes.usage -= remove_oldest(edit kept, max(-correction, 0))
-  proof reduction_is_of_newest(kept, closed.lots, opening)
 
   for at, outflow in outflows {
-    invariant came_back == max(left_after(outflows[..at], opening) - closed.quantity, 0)
-    invariant pieces_in(kept) == min(max(left_after(outflows[..at], opening), 0), closed.quantity)
+    // What's kept is always the newest of last year's pieces.
     invariant appraisal.is_newest_of(kept, closed.lots)
+      and pieces_in(kept) == min(max(left_after(outflows[..at], opening), 0), closed.quantity)
+    invariant came_back == max(left_after(outflows[..at], opening) - closed.quantity, 0)
     invariant changes.scrapping.units == -released_by(:scrapping, closed, opening, outflows[..at])
     invariant reduced_cents(kept)
       == reduced_cents(closed.lots) + changes.usage.units + changes.scrapping.units
@@ -126,7 +126,6 @@ fn changes_since(closed: Appraisal, opening: Int, outflows: [Outflow], now: Appr
     came_back -= left_again
     released = remove_oldest(edit kept, outflow.quantity - left_again)
     proof reduction_is_of_newest(kept, closed.lots, left_after(outflows[..at + 1], opening))
-    prove outflows[..at + 1][..at] == outflows[..at]
     match outflow.cause {
       :usage => changes.usage -= released
       :scrapping => changes.scrapping -= released

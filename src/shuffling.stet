@@ -115,13 +115,9 @@ pub proof fn transfers_and_reversed_issues_are_shuffling(
 
   claim differ_only_by_shuffling(plain, shuffled)
 
+  // Every other issue keeps all of its returns.
   prove every id: Int {
     reversed_ids.has(id) or returned(plain, id) == returned(shuffled, id)
-  }
-
-  prove every movement in shuffled {
-    outflow_of(shuffled, movement)
-      == if is_shuffle(movement, reversed_ids) { none } else { outflow_of(plain, movement) }
   }
 
   shuffles_add_nothing(plain, shuffled, reversed_ids, shuffled)
@@ -144,7 +140,6 @@ proof fn shuffles_add_nothing(
     == start.filter_map(movement => outflow_of(shuffled, movement))
 
   if start.last() is some(last) {
-    prove start == start[..start.size - 1] + [last]
     shuffles_add_nothing(plain, shuffled, reversed_ids, start[..start.size - 1])
   }
 }

@@ -53,6 +53,10 @@ spec fn pieces_since(receipts: [Receipt], day: Date) -> Int {
 pub fn at_year_end(history: [Movement], year: Year, usage_years: UsageYears) -> Stock {
   claim every holding in result.holdings { is_recorded(holding.receipt, history) }
   claim result.holdings.sum(holding => holding.quantity) == quantity_through(history, year)
+  claim if returns_match_issues(history) {
+    result.holdings.sum(holding => holding.quantity) == shuffling.pieces_left(history, year)
+  }
+
   claim every day: Date {
     held_since(result.holdings, day)
       == min(result.holdings.sum(holding => holding.quantity), received_since(history, day, year))
@@ -160,11 +164,6 @@ fn newest_pieces(oldest_first: [Receipt], quantity: Size) -> List<Holding> {
   var holdings = List<Holding>(), left = quantity
   for at, receipt in reverse oldest_first {
     invariant holdings.sum(holding => holding.quantity) == quantity - left
-    invariant holdings.size == oldest_first.size - at
-    invariant every i, holding in holdings {
-      holding.receipt == oldest_first[oldest_first.size - 1 - i]
-    }
-
     invariant every day: Date {
       held_since(holdings, day) + min(left, pieces_since(oldest_first[..at], day))
         == min(quantity, pieces_since(oldest_first, day))

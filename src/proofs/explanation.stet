@@ -10,8 +10,6 @@ proof fn fewer_pieces_carry_less(lots: [Lot], fewer: Int, more: Int) {
   if lots.last() is some(oldest) {
     newer = lots[..lots.size - 1]
     fewer_pieces_carry_less(newer, fewer, more)
-    prove oldest.cents_on_newest(fewer - pieces_in(newer))
-      <= oldest.cents_on_newest(more - pieces_in(newer))
   }
 }
 

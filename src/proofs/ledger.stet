@@ -19,16 +19,10 @@ proof fn next_day(by_date: [Movement], done: Int, day: [Movement]) {
     held_on(by_date, store_id, day[0].date) == held_after(by_date[..end], store_id)
   }
 
-  prove day == by_date[done..end]
-  prove every movement in day { movement.date == day[0].date }
   prove end == by_date.size or by_date[end].date != day[0].date
   prove every movement in by_date[end..] { movement.date > day[0].date }
   prove every movement in by_date[..end] { movement.date <= day[0].date }
   prove by_date == by_date[..end] + by_date[end..]
-  prove every store_id: Int { held_on(by_date[end..], store_id, day[0].date) == 0 }
-  prove every store_id: Int {
-    held_on(by_date[..end], store_id, day[0].date) == held_after(by_date[..end], store_id)
-  }
 }
 
 // A movement takes nothing from any other store, so a day's check can leave those out.
@@ -43,14 +37,6 @@ proof fn only_its_own_store_is_overdrawn(before: [Movement], day: [Movement], to
   prove every store_id: Int {
     every date: Date { held_on(before + day, store_id, date) >= 0 }
   } by {
-    prove held_on(before, store_id, date) >= 0
     prove if date < today { held_on(day, store_id, date) == 0 }
-    prove if today <= date {
-      held_on(before + day, store_id, date) == held_after(before + day, store_id)
-    }
-
-    prove if every movement in day { movement.store_id != store_id } {
-      held_on(day, store_id, date) >= 0
-    }
   }
 }

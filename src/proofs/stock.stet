@@ -6,7 +6,6 @@ proof fn every_receipt_is_found(history: [Movement], day: Date, year: Year) {
     == received_since(history, day, year)
 
   if history.last() is some(last) {
-    prove history == history[..history.size - 1] + [last]
     every_receipt_is_found(history[..history.size - 1], day, year)
   }
 }
@@ -36,7 +35,6 @@ proof fn returns_add_up(history: [Movement], count: Int, first: Int, last: Int) 
 
   if count > 0 {
     returns_add_up(history, count - 1, first, last)
-    prove history[..count] == history[..count - 1] + [history[count - 1]]
     one_more_return(history, history[..count - 1], history[count - 1], first, last)
   }
 }
@@ -62,7 +60,6 @@ proof fn one_more_return(
     == returned_of(history, backs, first, last) + issues * returned_between(back, first, last)
 
   if history.last() is some(latest) {
-    prove history == history[..history.size - 1] + [latest]
     one_more_return(history[..history.size - 1], backs, back, first, last)
   }
 }
@@ -117,7 +114,6 @@ proof fn only_receipts_are_received(history: [Movement], year: Year) {
     == shuffling.receipts(history).filter_map(movement => receipt_through(movement, year))
 
   if history.last() is some(last) {
-    prove history == history[..history.size - 1] + [last]
     only_receipts_are_received(history[..history.size - 1], year)
   }
 }

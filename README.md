@@ -62,14 +62,33 @@ Bodies are JSON, amounts are euros, and a field with a ? may be left out. Lists 
 | | `GET /parts/:id/stock`, `/parts/:id/movements` | What each store holds, and how it got there |
 
 ## What's proved, and what's tested
-Proved, for every calculation that gives an answer:
-- A transfer, or an issue that's returned in full by one return, changes none of the three things that a valuation reads from the movements to find age and usage: the receipts, the quantity in stock and the quantity used. Returns in several parts, and turning those three into ages, are only tested.
-- No part's value, and no total, is above its cost or below zero. The cost of what's left of a receipt is its share to the nearest cent.
-- Last year's reduction plus the four changes equals this year's, to the cent. Finding last year's line, and putting each amount under the right cause, are only tested.
-- The highest band that applies is the one chosen, and more age or more supply never gives a lower one. Exactly where a band starts, and turning its percentage into euros, are only tested.
+### Proved
+These hold for every calculation that gives an answer.
+- **Shuffling changes nothing.** Transfers, and issues that come back in any number of returns, change no age, value or explanation. An issue that partly comes back counts as a smaller issue. A year that was closed before a return was recorded keeps its figures.
+- **The pieces left are the newest.** All that were received and haven't left for good are valued, each at its receipt's age. Only those that were issued for good count as used.
+- **A piece loses the percentage of the highest band that it reaches,** and more age or supply never gives a lower one. As many of the newest pieces as are needed are capped. Each receipt's cost and reduction are right to the nearest cent. Years of supply follow from the stock, the usage and the months that it's averaged over. Counting those months is only tested.
+- **No value is above its cost or below zero,** for a part or for the firm.
+- **Last year's reduction plus the four changes equals this year's,** to the cent, and each change is the amount on its own pieces. Scrapping never raises the reduction, and is zero if nothing was scrapped. The same goes for usage, unless a late return or its cancellation has changed last year's stock.
+- **The ledger refuses exactly the impossible histories:** a store below zero at the end of a day, a return that's without its issue or before it, or more returned than was issued. That check runs whenever a movement is recorded or canceled, and no route can leave it out.
+- **A close only succeeds with the approved cost and reduction.**
+- **Each job's check admits just its own role.** That each route asks for the right job is only tested.
 
-Checked on every write: no store goes below zero, no more is returned than was issued, and nothing is dated in a closed year. The database also refuses to change a closed year, to edit or delete a movement, or to close a year that doesn't start from the last one's reduction.
+The proofs stop at the database. They start from a part's movements, policy, need and last line, and take it that no two issues share an id and that a return is read with its issue's date. Saving and finding those is only tested, and so is adding every part to the firm's totals.
 
-Only tested: the oldest-first order and the explanation (against models that follow each piece), years of supply, machines' needs, adding up the firm's totals, roles, retries, and requests that race each other or a close.
+### Checked as it runs
+Each route refuses a movement, a cancellation or bands that are dated in a closed year. Whoever sends the statement, the database refuses to:
+- edit or delete a movement, other than to cancel it once;
+- add or cancel a movement that's dated in a closed year;
+- change or delete a closed year, add, change or delete one of its lines, or reopen the books;
+- close a year out of order, without a line for each part that it had received, with totals that aren't the sums of its lines, or from another reduction than the last year's;
+- save a line whose value is above its cost or below zero, or whose changes don't add up.
 
-Measured on four cores: with 50,000 parts and a million movements, a proposal takes under 2 s and a close under 3 s. Movements wait while a year is being closed. Parts are valued 100 at a time, and those 100 can have about three million movements between them before a request reaches its 1 GB of memory.
+It doesn't run the ledger's check, or guard a closed year's bands, so another program that writes to it has to do that itself. The rules on closing apply as a year is closed, and weren't run on years that were closed before they were added.
+
+### Only tested
+- The calculation and the whole server are compared with a model that follows each piece, through three closes. That has costs in cents, changing needs and bands, and returns and cancellations after a close.
+- Which machines are still in service, which year's policy applies, sign-in, retries, and a close that fails partway.
+- Races. Receipts, issues, scrappings, returns, cancellations, needs, retired machines and bands each race a close in a simulation. test/races.py also forces each of those overlaps, in both orders, across two copies of the server.
+
+## Speed
+Measured on four cores: with 50,000 parts and a million movements, a proposal takes 3 to 5 s and a close about 8 s. Movements wait while a year is being closed. Parts are valued 100 at a time, and those 100 can have about three million movements between them before a request reaches its 1 GB of memory.

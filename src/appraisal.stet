@@ -111,6 +111,7 @@ pub fn appraise(history: [Movement], year: Year, policy: Policy, needed: Size) -
 
 fn write_down(held: Stock, year: Year, policy: Policy, needed: Size) -> Appraisal {
   claim result.quantity == held.holdings.sum(holding => holding.quantity)
+  claim result.used == held.used
 
   years_of_supply = held.years_of_supply()
   var lots = List<Lot>(), still_needed = needed

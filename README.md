@@ -88,7 +88,7 @@ It doesn't run the ledger's check, or guard a closed year's bands, so another pr
 ### Only tested
 - The calculation and the whole server are compared with a model that follows each piece, through three closes. That has costs in cents, changing needs and bands, and returns and cancellations after a close.
 - Which machines are still in service, which year's policy applies, sign-in, retries, and a close that fails partway.
-- Races. Receipts, issues, scrappings, returns, cancellations, needs, retired machines and bands each race a close in a simulation. test/races.py also forces each of those overlaps, in both orders, across two copies of the server.
+- Races. Receipts, issues, scrappings, returns, cancellations, needs, retired machines and bands each race a close in a simulation. test/races.py also forces each of those overlaps, in both orders, and that of two closes, across two copies of the server.
 
 ## Speed
 Measured on four cores: with 50,000 parts and a million movements, a proposal takes 3 to 5 s and a close about 8 s. Movements wait while a year is being closed. Parts are valued 100 at a time, and those 100 can have about three million movements between them before a request reaches its 1 GB of memory.

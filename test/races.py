@@ -116,6 +116,12 @@ def check_entry_first(year, kind):
     ok(*close_as_proposed(year))
 
 
+def check_two_closes(year):
+    close = close_as_proposed(year)
+    first, second = overlap("account where name = 'ada'", close, (bea, *close[1:]))
+    assert (first[0], second[1].get("code")) == (200, "year_closed"), (first, second)
+
+
 with two_copies():
     sam, eva = hire("storekeeper"), hire("engineer")
     ada, bea = hire("accountant", "ada"), hire("accountant", "bea")
@@ -124,3 +130,4 @@ with two_copies():
     for kind in STATUSES:
         check_close_first(next(years), kind)
         check_entry_first(next(years), kind)
+    check_two_closes(next(years))

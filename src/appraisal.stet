@@ -112,6 +112,10 @@ pub fn appraise(history: [Movement], year: Year, policy: Policy, needed: Size) -
 fn write_down(held: Stock, year: Year, policy: Policy, needed: Size) -> Appraisal {
   claim result.quantity == held.holdings.sum(holding => holding.quantity)
   claim result.used == held.used
+  claim result.years_of_supply == held.years_of_supply()
+  claim every lot in result.lots {
+    lot.cost.units == nearest_cent(lot.receipt, 100 * lot.quantity)
+  }
 
   years_of_supply = held.years_of_supply()
   var lots = List<Lot>(), still_needed = needed

@@ -110,12 +110,27 @@ pub fn appraise(history: [Movement], year: Year, policy: Policy, needed: Size) -
 }
 
 fn write_down(held: Stock, year: Year, policy: Policy, needed: Size) -> Appraisal {
+  // These spare `appraise` a slow search through the loop.
   claim result.quantity == held.holdings.sum(holding => holding.quantity)
   claim result.used == held.used
   claim result.years_of_supply == held.years_of_supply()
   claim every lot in result.lots {
     lot.cost.units == nearest_cent(lot.receipt, 100 * lot.quantity)
+      and lot.age_months == stock.age_in_months(lot.receipt.date, year)
+      and lot.percent == bands.percent(policy.bands, lot.age_months, result.years_of_supply)
+      and lot.needed_percent == min(lot.percent, policy.max_percent_if_needed)
   }
+
+  claim result.lots.size == held.holdings.size and every at, lot in result.lots {
+    lot.receipt == held.holdings[at].receipt
+      and lot.needed_quantity == min(max(needed - pieces_in(result.lots[..at]), 0), lot.quantity)
+  }
+
+  claim every day: Date {
+    pieces_since(result.lots, day) == stock.held_since(held.holdings, day)
+  }
+
+  claim result.lots.sum(lot => lot.needed_quantity) == min(needed, pieces_in(result.lots))
 
   years_of_supply = held.years_of_supply()
   var lots = List<Lot>(), still_needed = needed

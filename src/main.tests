@@ -1,4 +1,5 @@
-import server/scenarios { anonymous }
+import tasks
+import server/scenarios { Reply, TestClient, anonymous, wait }
 import ./firm { admin, hire, test_keys, with_server }
 
 with scenarios
@@ -22,6 +23,30 @@ test "someone who has left can no longer sign in, and is still listed" {
     expect sam.get("/parts").status() == 401
     expect admin().get("/accounts").json_at("items.1")
       == `{"id":2,"name":"sam","role":"storekeeper"}`
+  })
+}
+
+// Calls `meanwhile` once the request has signed in, and before all of its body has arrived.
+fn call_slowly(person: TestClient, method: Str, path: Str, meanwhile: fn()) -> Reply {
+  (reply, _) = tasks.all(
+    () => person.with_slow_body(1s).call(method, path, `{        }`),
+    () => {
+      wait(700ms)
+      meanwhile()
+    },
+  )
+
+  reply
+}
+
+test "an admin whose token is revoked can't get another with a request that had begun" {
+  with_server(() => {
+    bob = hire("bob", "admin")
+    reply = call_slowly(bob, "POST", "/accounts/2/token", () => {
+      expect admin().delete("/accounts/2/token").status() == 204
+    })
+
+    expect reply.status() == 401
   })
 }
 

@@ -1,5 +1,6 @@
 import tasks
-import server/scenarios { Reply, TestClient, anonymous, wait }
+import server/scenarios { Reply, TestClient, anonymous, served_routes, wait }
+import server/test_db
 import ./firm { admin, hire, test_keys, with_server }
 
 with scenarios
@@ -77,6 +78,28 @@ const jobs: List<(Text, Text, Text)> = [
   ("POST", "/years/2026/close", "accountant"),
 ]
 
+const open_to_all_roles: List<Text> = [
+  "/parts", "/stores", "/machines", "/needs", "/parts/1/stock", "/parts/1/movements",
+]
+
+fn is_path_of(pattern: Str, path: Str) -> Bool {
+  (wanted, found) = (pattern.split('/').list(), path.split('/').list())
+  wanted.size == found.size
+    and List
+      .filled_by(wanted.size, at => at)
+      .all(at => wanted[at].starts_with(":") or wanted[at] == found[at])
+}
+
+test "those lists have every route, so a new one can't miss the tests below" {
+  with_server(() => {
+    for (method, pattern) in served_routes() {
+      expect jobs.any(job => job.0 == method and is_path_of(pattern, job.1))
+        or (method == "GET"
+          and (pattern == "/healthz" or open_to_all_roles.any(path => is_path_of(pattern, path))))
+    }
+  })
+}
+
 test "each role does its own job, and no other" {
   with_server(() => {
     for role in Role.all {
@@ -88,10 +111,47 @@ test "each role does its own job, and no other" {
     }
 
     for (method, path, _) in jobs { expect anonymous().call(method, path, "").status() == 401 }
-    for path in [
-      "/parts", "/stores", "/machines", "/needs", "/parts/1/stock", "/parts/1/movements",
-    ] {
-      expect anonymous().get(path).status() == 401
+    for path in open_to_all_roles { expect anonymous().get(path).status() == 401 }
+  })
+}
+
+test "no write gets through on a token that ended while it was being sent" {
+  ending = each("DELETE", "POST")
+  with_server(() => {
+    for at, (method, path, role) in jobs.filter(job => job.0 != "GET") {
+      reply = call_slowly(hire(role, role), method, path, () => {
+        expect admin().call(ending, "/accounts/{at + 2}/token", "").status() < 300
+      })
+
+      expect reply.status() == 401
     }
+  })
+}
+
+test "nothing more is saved once a token has ended, even by a write that was waiting its turn" {
+  ending = each("DELETE", "POST")
+  with_server(() => {
+    sam = firm.storekeeper()
+    (_, _, saved_by_then) = tasks.all(
+      () => {
+        with db.Pool = db.new_pool(), db.Db = test_db.of_scene() {
+          db.transaction_no_retry(tx => {
+            _ = access.lock_books(edit tx)
+            wait(2s)
+          })
+        }
+      },
+      () => {
+        wait(500ms)
+        firm.record(sam, "1/receipts", "2026-01-10", 1, `,"cost":1`)
+      },
+      () => {
+        wait(1s)
+        expect admin().call(ending, "/accounts/2/token", "").status() < 300
+        admin().get("/parts/1/movements").body
+      },
+    )
+
+    expect admin().get("/parts/1/movements").body == saved_by_then
   })
 }

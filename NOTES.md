@@ -17,6 +17,7 @@ SPEC.md is a brief. These are the readings that were chosen, and that the accoun
 4. A closed year's figures never change, and no movement is added to it or canceled in it. Its totals are the sums of its lines, and the ones that the accountant approved.
 5. No store ever holds less than nothing, and no more is returned than was issued.
 6. Only storekeepers record movements, only engineers note needs, and only accountants set bands and close a year.
+7. Once a token has been revoked or replaced, nothing more is saved with it.
 
 ## Other rules
 - Quantities are whole pieces. One movement has at most 1,000,000 of them and costs at most 100,000,000 euros. A policy has at most 200 bands, with whole percentages, and counts 1 to 30 years of usage.
@@ -32,3 +33,4 @@ SPEC.md is a brief. These are the readings that were chosen, and that the accoun
 - The first close may be of any year that has ended, and shuts all earlier ones. After that only the next year can be proposed or closed. The current year can be previewed, as if it were 31 December.
 - A close is refused unless the total cost and reduction are the ones that were sent. A closed year shows each part under its present number and name.
 - Each account has one role. The admin manages accounts, and can't do the other jobs.
+- Revoking or replacing a token waits for any write or valuation that's already running with it.

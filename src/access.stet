@@ -12,7 +12,7 @@ import server/http { SignedIn, Staff }
 import server/row
 import server/row_ids { Id }
 import server/tables
-import server/verbs { NoDatabase }
+import server/verbs
 
 // ## Callers
 
@@ -23,64 +23,112 @@ pub Role is Json
 pub Role is Row
 
 // The first migration adds this account, which is an admin.
-const admin_id: Str = "1"
+const admin_id = 1
+
+// The account that a request signed in to, and its token. ADMIN_TOKEN has no hash.
+pub type Bearer { account_id: Int, token_hash: [u8; 32]? }
 
 data TokenOwner is Row { id: Int, role: Role }
 
 // The admin's token is a setting. Every other is stored, as its hash.
-pub fn sign_in(request: http.SignInRequest, admin_token: keys.Key) -> auth.SignIn<Text> {
+pub fn sign_in(request: http.SignInRequest, admin_token: keys.Key) -> auth.SignIn<Bearer> {
   proof = auth.verify_key("ADMIN_TOKEN", request.bearer(), admin_token) catch e {
     return auth.key_unavailable(e)
   }
 
   if proof is not none {
-    return auth.by_proof_lookup(proof, _ => :found(copy admin_id, Int(Role.admin)))
+    return auth.by_proof_lookup_with_id(
+      proof,
+      _ => :found(Bearer { account_id: admin_id, token_hash: none }, Int(Role.admin)),
+      owner_id,
+    )
   }
 
-  auth.by_hash(request.bearer(), hash => {
+  auth.by_hash_with_id(request.bearer(), hash => {
     owner = Accounts.whole().find_by_token<TokenOwner>("token_hash", hash) else return :unknown
-    :found("{owner.id}", Int(owner.role))
-  })
+    :found(Bearer { account_id: owner.id, token_hash: hash }, Int(owner.role))
+  }, owner_id)
+}
+
+fn owner_id(bearer: Bearer) -> Text { "{bearer.account_id}" }
+
+// Fails with 401 if the token has ended since the request signed in. Otherwise it can't end before
+// this transaction does.
+//
+// A row lock wouldn't do, since a query can't take one, and overlapping requests could keep it
+// shared forever.
+fn hold_token(caller: SignedIn<Bearer>, edit tx: Tx) {
+  hash = caller.id.token_hash else return
+  id = caller.id.account_id
+  _ = tx.one<Int>(
+    "select 1 from pg_advisory_xact_lock_shared(hashtextextended(current_schema(), {id}))"
+  )
+  account = Accounts.readable(caller.owner())
+  if tx.one<Int>("select id from {account} where token_hash = {hash}") is none {
+    fail error.new(401, code: "token_ended")
+  }
+}
+
+// Ends the account's token, once the requests that hold it are done. The transaction fails with 404
+// if there's no such account.
+pub fn set_token(admin: Admin, edit tx: Tx, id: Int, hash: [u8; 32]?) {
+  _ = tx.one<Int>("select 1 from pg_advisory_xact_lock(hashtextextended(current_schema(), {id}))")
+  tx.must_change("update {accounts(admin)} set token_hash = {hash} where id = {id}")
 }
 
 // Returns the caller's account, or fails with 403 unless they have exactly this role.
-fn account_in_role(caller: SignedIn<Text>, role: Role) -> Int {
+fn account_in_role(caller: SignedIn<Bearer>, role: Role) -> Int {
   claim succeeds == (caller.role == Int(role))
 
   if caller.role != Int(role) { fail error.forbidden("this needs the role {role}") }
-  caller.id.to_int() else panic("sign_in gives an account's number as the id")
+  caller.id.account_id
 }
 
 pub check Storekeeper { pub account_id: Int }
 
-pub Storekeeper is verbs.Caller<Text> {
+pub Storekeeper is verbs.Caller<Bearer> {
   checks = ["storekeeper"]
-  fn admit(take by: SignedIn<Text>, _given: (), edit _tx: NoDatabase) -> Storekeeper {
-    claim succeeds == (by.role == Int(Role.storekeeper))
+  fn admit(take by: SignedIn<Bearer>, _given: (), edit tx: Tx) -> Storekeeper {
+    claim succeeds == (by.role == Int(Role.storekeeper) and hold_token returned _)
 
+    hold_token(by, edit tx)
     Storekeeper { account_id: account_in_role(by, :storekeeper) }
   }
 }
 
 pub check Engineer { pub account_id: Int }
 
-pub Engineer is verbs.Caller<Text> {
+pub Engineer is verbs.Caller<Bearer> {
   checks = ["engineer"]
-  fn admit(take by: SignedIn<Text>, _given: (), edit _tx: NoDatabase) -> Engineer {
-    claim succeeds == (by.role == Int(Role.engineer))
+  fn admit(take by: SignedIn<Bearer>, _given: (), edit tx: Tx) -> Engineer {
+    claim succeeds == (by.role == Int(Role.engineer) and hold_token returned _)
 
+    hold_token(by, edit tx)
     Engineer { account_id: account_in_role(by, :engineer) }
   }
 }
 
 pub check Accountant { pub account_id: Int }
 
-pub Accountant is verbs.Caller<Text> {
+pub Accountant is verbs.Caller<Bearer> {
   checks = ["accountant"]
-  fn admit(take by: SignedIn<Text>, _given: (), edit _tx: NoDatabase) -> Accountant {
-    claim succeeds == (by.role == Int(Role.accountant))
+  fn admit(take by: SignedIn<Bearer>, _given: (), edit tx: Tx) -> Accountant {
+    claim succeeds == (by.role == Int(Role.accountant) and hold_token returned _)
 
+    hold_token(by, edit tx)
     Accountant { account_id: account_in_role(by, :accountant) }
+  }
+}
+
+pub check Admin { staff: Staff<Bearer> }
+
+pub Admin is verbs.Caller<Bearer> {
+  checks = ["admin"]
+  fn admit(take by: Staff<Bearer>, _given: (), edit tx: Tx) -> Admin {
+    claim succeeds == (hold_token returned _)
+
+    hold_token(http.caller_of_staff(by), edit tx)
+    Admin { staff: by }
   }
 }
 
@@ -125,8 +173,8 @@ Accounts is tables.OfMember {
   member_column = "id"
 }
 
-pub fn accounts_for_staff(staff: Staff<Text>) -> sql.Writable<Accounts, sql.Everyone> {
-  Accounts.whole().for_staff(staff)
+pub fn accounts(admin: Admin) -> sql.Writable<Accounts, sql.Everyone> {
+  Accounts.whole().for_staff(admin.staff)
 }
 
 pub type Parts {}

@@ -7,9 +7,9 @@ import server/http { Created, SignedIn }
 import server/owned
 import server/row_ids { Id }
 import server/verbs { Verbs }
-import ./access { Parts, Storekeeper, Stores }
+import ./access { Bearer, Parts, Storekeeper, Stores }
 
-pub fn add_routes(edit router: http.Router<Text>) {
+pub fn add_routes(edit router: http.Router<Bearer>) {
   router.read("GET /parts", list_parts)
   router.change("POST /parts", add_part)
   router.change("PUT /parts/:id", rename_part)
@@ -44,7 +44,7 @@ fn rename_part(keeper: Storekeeper, edit tx: Tx, id: Int, new: NewPart) -> Part 
 
 data PartFilter is http.Query { number: Text? = none }
 
-fn list_parts(_: SignedIn<Text>, filter: PartFilter, paging: Paging) -> Page<Part> {
+fn list_parts(_: SignedIn<Bearer>, filter: PartFilter, paging: Paging) -> Page<Part> {
   var rows = access.parts()
   if filter.number is some(number) { rows = rows.where("number = {number}") }
   db.page<Part>(rows, "id", paging.page())
@@ -63,7 +63,7 @@ fn add_store(keeper: Storekeeper, edit tx: Tx, new: NewStore) -> Created<Store> 
   )
 }
 
-fn list_stores(_: SignedIn<Text>, paging: Paging) -> Page<Store> {
+fn list_stores(_: SignedIn<Bearer>, paging: Paging) -> Page<Store> {
   db.page<Store>(access.stores(), "id", paging.page())
 }
 

@@ -8,11 +8,11 @@ import server/http { Created, SignedIn }
 import server/row
 import server/row_ids { Id }
 import server/verbs { Verbs }
-import ./access { Engineer, Machines }
+import ./access { Bearer, Engineer, Machines }
 import ./catalog { Name, Paging }
 import ./ledger { Quantity }
 
-pub fn add_routes(edit router: http.Router<Text>) {
+pub fn add_routes(edit router: http.Router<Bearer>) {
   router.read("GET /machines", list_machines)
   router.change("POST /machines", add_machine)
   router.change("PUT /machines/:id", replace_machine)
@@ -51,7 +51,7 @@ fn replace_machine(engineer: Engineer, edit tx: Tx, id: Int, new: NewMachine) ->
     """))
 }
 
-fn list_machines(_: SignedIn<Text>, paging: Paging) -> Page<Machine> {
+fn list_machines(_: SignedIn<Bearer>, paging: Paging) -> Page<Machine> {
   db.page<Machine>(access.machines(), "id", paging.page())
 }
 
@@ -78,7 +78,7 @@ fn remove_need(engineer: Engineer, edit tx: Tx, id: Int, part_id: Int) {
 
 data NeedFilter is http.Query { part_id: Int? = none, machine_id: Int? = none }
 
-fn list_needs(_: SignedIn<Text>, filter: NeedFilter, paging: Paging) -> Page<Need> {
+fn list_needs(_: SignedIn<Bearer>, filter: NeedFilter, paging: Paging) -> Page<Need> {
   var rows = access.needs()
   if filter.part_id is some(id) { rows = rows.where("part_id = {id}") }
   if filter.machine_id is some(id) { rows = rows.where("machine_id = {id}") }

@@ -8,7 +8,7 @@ import system
 import server/config
 import server/db { Db, Tx }
 import server/http
-import ./access { Role }
+import ./access { Bearer, Role }
 import ./accounts
 import ./catalog
 import ./database
@@ -20,7 +20,7 @@ import ./machines
 // These two end with the ledger's check, so a route that's added later can't skip it.
 claim never uses access.movements_to_change except [movements.record, movements.cancel]
 
-fn add_routes(edit router: http.Router<Text>) {
+fn add_routes(edit router: http.Router<Bearer>) {
   accounts.add_routes(edit router)
   catalog.add_routes(edit router)
   movements.add_routes(edit router)

@@ -9,13 +9,13 @@ import server/http { Created, SignedIn }
 import server/row
 import server/row_ids { Id }
 import server/verbs { Verbs }
-import ./access { Movements, Storekeeper }
+import ./access { Bearer, Movements, Storekeeper }
 import ./calendar
 import ./catalog { Name, Paging, Part, Store }
 import ./journal { Kind }
 import ./ledger { Cost, Quantity, StoreCount }
 
-pub fn add_routes(edit router: http.Router<Text>) {
+pub fn add_routes(edit router: http.Router<Bearer>) {
   router.query("GET /parts/:id/movements", list_movements)
 
   // Each of these reads the part's whole history.
@@ -180,14 +180,14 @@ fn refuse_if_impossible(edit tx: Tx, part_id: Int) {
   }
 }
 
-fn list_movements(_: SignedIn<Text>, edit tx: Tx, id: Int, paging: Paging) -> Page<Entry> {
+fn list_movements(_: SignedIn<Bearer>, edit tx: Tx, id: Int, paging: Paging) -> Page<Entry> {
   _ = catalog.find_part(edit tx, id)
   tx.page<Entry>(access.movements().where("part_id = {id}"), "id", paging.page())
 }
 
 data PartStock is Json { part: Part, quantity: Int, stores: List<StoreCount> }
 
-fn show_stock(_: SignedIn<Text>, edit tx: Tx, id: Int) -> PartStock {
+fn show_stock(_: SignedIn<Bearer>, edit tx: Tx, id: Int) -> PartStock {
   part = catalog.find_part(edit tx, id)
   stores = ledger.store_counts(journal.history(edit tx, id))
   PartStock { part, quantity: stores.sum(store => store.quantity), stores }

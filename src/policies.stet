@@ -6,10 +6,10 @@ import time { Year }
 import server/db { Tx }
 import server/http
 import server/verbs { Verbs }
-import ./access { Accountant }
+import ./access { Accountant, Bearer }
 import ./bands { Policy }
 
-pub fn add_routes(edit router: http.Router<Text>) {
+pub fn add_routes(edit router: http.Router<Bearer>) {
   router.query("GET /years/:year/policy", show_policy)
   router.change("PUT /years/:year/policy", set_policy)
 }

@@ -6,7 +6,7 @@ import time { Year }
 import server/db { Page, Tx }
 import server/http
 import server/verbs { Verbs }
-import ./access { Accountant }
+import ./access { Accountant, Bearer }
 import ./bands { Policy }
 import ./calendar
 import ./catalog { Paging, Part }
@@ -15,7 +15,7 @@ import ./ledger { Euros }
 import ./policies
 import ./valuation { Line }
 
-pub fn add_routes(edit router: http.Router<Text>) {
+pub fn add_routes(edit router: http.Router<Bearer>) {
   // These may go through every movement that the firm has recorded.
   router.with(http.Options { cpu: 60s, time_limit: 10m, memory: 1 << 30 }, group => {
     group.query("GET /years/:year", show_year)

@@ -27,6 +27,13 @@ test "someone who has left can no longer sign in, and is still listed" {
   })
 }
 
+test "ADMIN_TOKEN can't be revoked by a request, and the reply says so" {
+  with_server(() => {
+    reply = hire("bob", "admin").delete("/accounts/1/token")
+    expect reply.status() == 409 and reply.text_at("code") == "token_is_a_setting"
+  })
+}
+
 // Calls `meanwhile` once the request has signed in, and before all of its body has arrived.
 fn call_slowly(person: TestClient, method: Str, path: Str, meanwhile: fn()) -> Reply {
   (reply, _) = tasks.all(

@@ -34,6 +34,17 @@ test "ADMIN_TOKEN can't be revoked by a request, and the reply says so" {
   })
 }
 
+test "any account's token stops working just when the admin is told that it has ended" {
+  ending = each("DELETE", "POST")
+  with_server(() => {
+    people = [admin()] + Role.all.map(role => hire(role.name, role.name))
+    for at, person in people {
+      has_ended = admin().call(ending, "/accounts/{at + 1}/token", "").status() < 300
+      expect person.get("/parts").status() == if has_ended { 401 } else { 200 }
+    }
+  })
+}
+
 // Calls `meanwhile` once the request has signed in, and before all of its body has arrived.
 fn call_slowly(person: TestClient, method: Str, path: Str, meanwhile: fn()) -> Reply {
   (reply, _) = tasks.all(

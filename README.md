@@ -44,7 +44,7 @@ Bodies are JSON, amounts are euros, and a field with a ? may be left out. Lists 
 | Who | Route | Body, or what it gives |
 |-|-|-|
 | Admin | `GET`, `POST /accounts` | `name`, `role` (storekeeper, engineer, accountant or admin) |
-| | `POST`, `DELETE /accounts/:id/token` | Replaces or revokes the bearer token |
+| | `POST`, `DELETE /accounts/:id/token` | Replaces or revokes the bearer token. Account 1's is `ADMIN_TOKEN`, so change that and restart |
 | Storekeeper | `POST /stores` | `name` |
 | | `POST /parts`, `PUT /parts/:id` | `number`, `name` |
 | | `POST /parts/:id/issues`, `/scrappings` | `date`, `store_id`, `quantity`, `reference`? |

@@ -22,7 +22,7 @@ pub type Role = storekeeper | engineer | accountant | admin
 pub Role is Json
 pub Role is Row
 
-// The first migration adds this account, which is an admin.
+// The first migration adds this account, which is an admin. Its only token is ADMIN_TOKEN.
 const admin_id = 1
 
 // The account that a request signed in to, and its token. ADMIN_TOKEN has no hash.
@@ -72,6 +72,13 @@ fn hold_token(caller: SignedIn<Bearer>, edit tx: Tx) {
 // Ends the account's token, once the requests that hold it are done. The transaction fails with 404
 // if there's no such account.
 pub fn set_token(admin: Admin, edit tx: Tx, id: Int, hash: [u8; 32]?) {
+  if id == admin_id {
+    fail error.conflict(
+      "change ADMIN_TOKEN and restart to end this token",
+      code: "token_is_a_setting",
+    )
+  }
+
   _ = tx.one<Int>("select 1 from pg_advisory_xact_lock(hashtextextended(current_schema(), {id}))")
   tx.must_change("update {accounts(admin)} set token_hash = {hash} where id = {id}")
 }

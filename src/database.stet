@@ -213,5 +213,13 @@ pub Migrations is db.Schema {
       "books",
       "closed_through is not distinct from (select max(year) from closed_year)",
     ),
+    db.step(
+      "first_admin_has_no_stored_token",
+      """
+        update account set token_hash = null where id = 1;
+        alter table account add constraint first_admin_has_no_stored_token
+          check (id <> 1 or token_hash is null)
+        """,
+    ),
   ]
 }

@@ -6,6 +6,7 @@ import server/test_db
 import ./firm { storekeeper, test_keys, with_server }
 import ./histories
 import ./ledger { Euros }
+import ./main
 
 with scenarios
 with Keys, keys.KeyChecks = test_keys()
@@ -158,5 +159,13 @@ test "even empty years are closed in order, and stay closed" {
       "closed_year_is_kept",
       "with opened as (update books set closed_through = null) delete from closed_year",
     )
+  })
+}
+
+test "an upgrade ends a second token that the first admin was given" {
+  earlier_steps = Migrations.steps[..25]
+  test_db.run(main.main, earlier_steps, inserts: ["update account set token_hash = 'old'"], () => {
+    expect test_db.rows("select id from account where token_hash is not null").is_empty()
+    expect breaks("first_admin_has_no_stored_token", "update account set token_hash = 'new'")
   })
 }

@@ -57,7 +57,7 @@ def check_reads(year):
     before = rows_read()
     time_proposal(year)
     after = rows_read()
-    for table in ["closed_line"]:
+    for table in TABLES:
         read, size = after[table] - before[table], int(sql(f"select count(*) from {table}"))
         assert read <= MAX_READS_PER_ROW * size, f"{year} read {read} rows of {table}, which has {size}"
 
@@ -88,8 +88,11 @@ sql("insert into store (name) values ('Ulm')")
 for table in TABLES:
     sql(f"alter table {table} set (autovacuum_enabled = false)")
 add_parts()
+check_reads(2020)  # There are no statistics yet.
 close(2020)
+check_reads(2021)
 analyze()
+check_reads(2021)
 close(2021)
 check_reads(2022)  # The statistics don't know of last year's lines.
 check_nothing_is_compiled(2022)

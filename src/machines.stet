@@ -90,11 +90,12 @@ data Needed is Row { part_id: Int, quantity: Size }
 // Returns how many of each of these parts are needed by machines that are still in service after
 // the year's end. A part that none needs is left out.
 pub fn needed_after(edit tx: Tx, year: Year, part_ids: [Int]) -> Map<Int, Size> {
+  // With a join, Postgres may read every machine for each batch of parts.
   rows = tx.all<Needed>("""
-    select part_id, sum(quantity) as quantity
-    from {access.needs()} join {access.machines()} on machine.id = need.machine_id
+    select part_id, sum(quantity) as quantity from {access.needs()}
     where part_id = any({part_ids})
-      and (in_service_until is null or extract(year from in_service_until) > {year})
+      and (select in_service_until is null or extract(year from in_service_until) > {year}
+        from {access.machines()} where machine.id = need.machine_id)
     group by part_id
     """)
   Map.of(rows, row => (row.part_id, row.quantity))

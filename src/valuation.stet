@@ -39,9 +39,12 @@ fn find_closed(
   parts: [Part],
 ) -> Map<Int, ClosedLine> {
   ids = parts.map(part => part.id.value)
-  rows = tx.all<ClosedLine>(
-    "select * from {access.closed_lines(accountant)} where year = {year} and part_id = any({ids})"
-  )
+
+  // Without the range, Postgres reads all of a year's lines until it has analyzed them.
+  rows = tx.all<ClosedLine>("""
+    select * from {access.closed_lines(accountant)}
+    where year = {year} and part_id between {ids.min()} and {ids.max()} and part_id = any({ids})
+    """)
   Map.of(rows, row => (row.part_id, row))
 }
 
@@ -96,6 +99,9 @@ pub fn propose_all(
   policy: Policy,
   visit: fn(edit Tx, [Line]) fails error.Error,
 ) -> Figures {
+  // If Postgres overestimates a batch, it spends far longer compiling a statement than running it.
+  _ = tx.one<Text>("select set_config('jit', 'off', true)")
+
   var total = Figures.zero(), after = 0
   loop {
     parts = tx.all<Part>(

@@ -108,6 +108,18 @@ test "nothing can be added to a closed year or canceled in it, and it can't be r
   })
 }
 
+test "a line can't be slipped into a closed year while the books are open for a moment" {
+  with_server(() => {
+    _ = firm.record(storekeeper(), "1/receipts", "2020-01-10", 10, `,"cost":100`)
+    firm.close(firm.accountant(), 2025)
+    expect together_break("line_is_in_an_open_year", [
+      "update books set closed_through = null",
+      "insert into closed_line values (2025, 2, 'null', 5, 0, 5, 0, 0, 0, 0, 0)",
+      "update books set closed_through = 2025",
+    ])
+  })
+}
+
 test "a year can't be closed with a line missing, or with totals that aren't its lines' sums" {
   with_server(() => {
     _ = firm.record(storekeeper(), "1/receipts", "2025-12-31", 10, `,"cost":100`)

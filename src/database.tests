@@ -120,6 +120,57 @@ test "a line can't be slipped into a closed year while the books are open for a 
   })
 }
 
+fn restore_books() -> sql.Statement {
+  "insert into books values (1, 2025) on conflict (id) do update set closed_through = 2025"
+}
+
+// Each of these alters what was closed with 2025, or covers up for another.
+fn tampering() -> List<sql.Statement> {
+  [
+    "update books set closed_through = null",
+    "delete from books",
+    "truncate books",
+    restore_books(),
+    "delete from closed_year",
+    "insert into closed_line values (2025, 2, 'null', 5, 0, 5, 0, 0, 0, 0, 0)",
+    "delete from closed_line",
+    "insert into policy values (2025, 'null', 1)",
+    "update policy set policy = 'null' where year = 2020",
+    "update policy set year = 2027 where year = 2020",
+    "update policy set year = 2025 where year = 2026",
+    "delete from policy",
+    "truncate policy",
+  ]
+}
+
+fn closed_rows() -> List<List<Text?>> {
+  test_db.rows("""
+    select books::text from books
+    union all select closed_year::text from closed_year
+    union all select closed_line::text from closed_line
+    union all select entry::text from policy entry where year <= 2025
+    order by 1
+    """)
+}
+
+test "no one or two of those statements change a closed year, even if the books are then put back" {
+  with_server(() => {
+    _ = firm.record(storekeeper(), "1/receipts", "2020-01-10", 10, `,"cost":100`)
+    ada = firm.accountant()
+    firm.close(ada, 2025)
+    expect ada.put("/years/2026/policy", `{"max_percent_if_needed":0,"bands":[]}`).status() == 200
+    closed = closed_rows()
+    for first in tampering() {
+      for second in tampering() {
+        _ = refusal([first, second])
+        expect closed_rows() == closed
+        _ = refusal([first, second, restore_books()])
+        expect closed_rows() == closed
+      }
+    }
+  })
+}
+
 test "a year can't be closed with a line missing, or with totals that aren't its lines' sums" {
   with_server(() => {
     _ = firm.record(storekeeper(), "1/receipts", "2025-12-31", 10, `,"cost":100`)

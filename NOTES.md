@@ -14,7 +14,7 @@ SPEC.md is a brief. These are the readings that were chosen, and that the accoun
 1. Moving a part between stores, or issuing and returning it, never makes it younger, and never counts as usage.
 2. No part is valued above its cost or below zero.
 3. Last year's reduction plus the explained changes equals this year's reduction, to the cent.
-4. A closed year's figures never change, and no movement is added to it or canceled in it. Its totals are the sums of its lines, and the ones that the accountant approved.
+4. A closed year's figures and bands never change, and no movement is added to it or canceled in it. Its totals are the sums of its lines, and the ones that the accountant approved.
 5. No store ever holds less than nothing, and no more is returned than was issued.
 6. Only storekeepers record movements, only engineers note needs, and only accountants set bands and close a year.
 7. Once a token has been revoked or replaced, nothing more is saved with it.

@@ -79,11 +79,11 @@ The proofs stop at the database. They start from a part's movements, policy, nee
 Each route refuses a movement, a cancellation or bands that are dated in a closed year. Whoever sends the statement, the database refuses to:
 - edit or delete a movement, other than to cancel it once;
 - add or cancel a movement that's dated in a closed year;
-- change or delete a closed year, add, change or delete one of its lines, or reopen the books;
+- change or delete a closed year, add, change or delete one of its lines, change its bands, or reopen the books;
 - close a year out of order, without a line for each part that it had received, with totals that aren't the sums of its lines, or from another reduction than the last year's;
 - save a line whose value is above its cost or below zero, or whose changes don't add up.
 
-It doesn't run the ledger's check, or guard a closed year's bands, so another program that writes to it has to do that itself. The rules on closing apply as a year is closed, and weren't run on years that were closed before they were added.
+It doesn't run the ledger's check, so another program that writes to it has to do that itself. The rules on closing apply as a year is closed, and weren't run on years that were closed before they were added.
 
 ### Only tested
 - The calculation and the whole server are compared with a model that follows each piece, through three closes. That has costs in cents, changing needs and bands, and returns and cancellations after a close.

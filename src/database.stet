@@ -221,5 +221,36 @@ pub Migrations is db.Schema {
           check (id <> 1 or token_hash is null)
         """,
     ),
+
+    // A transaction can open the books and shut them again, but it can't hide a closed year.
+    db.step(
+      "line_is_after_every_closed_year",
+      """
+        create or replace function line_is_in_an_open_year() returns trigger language plpgsql as $$
+        begin
+          perform from books for update;
+          if (select max(year) from closed_year) >= (select min(year) from added) then
+            raise check_violation using constraint = 'line_is_in_an_open_year';
+          end if;
+          return null;
+        end $$
+        """,
+    ),
+    db_rules.on_delete("books_are_kept", "books", "false"),
+    db_rules.on_insert(
+      "policy_is_for_an_open_year",
+      "policy",
+      "not exists (select from closed_year where year >= new.year)",
+    ),
+    db_rules.on_update(
+      "closed_policy_is_final",
+      "policy",
+      "not exists (select from closed_year where year >= least(old.year, new.year))",
+    ),
+    db_rules.on_delete(
+      "closed_policy_is_kept",
+      "policy",
+      "not exists (select from closed_year where year >= old.year)",
+    ),
   ]
 }

@@ -66,7 +66,7 @@ Bodies are JSON, amounts are euros, and a field with a ? may be left out. Lists 
 These hold for every calculation that gives an answer.
 - **Shuffling changes nothing.** Transfers, and issues that come back in any number of returns, change no age, value or explanation. An issue that partly comes back counts as a smaller issue. A year that was closed before a return was recorded keeps its figures.
 - **The pieces left are the newest.** All that were received and haven't left for good are valued, each at its receipt's age. Only those that were issued for good count as used.
-- **A piece loses the percentage of the highest band that it reaches,** and more age or supply never gives a lower one. As many of the newest pieces as are needed are capped. Each receipt's cost and reduction are right to the nearest cent. Years of supply follow from the stock, the usage and the months that it's averaged over. Counting those months is only tested.
+- **A piece loses the percentage of the highest band that it reaches,** and more age or supply never gives a lower one. As many of the newest pieces as are needed are capped. Each receipt's cost and reduction are right to the nearest cent. Years of supply follow from the stock, the usage and the months since the first receipt, up to `usage_years`.
 - **No value is above its cost or below zero,** for a part or for the firm.
 - **Last year's reduction plus the four changes equals this year's,** to the cent, and each change is the amount on its own pieces. Scrapping never raises the reduction, and is zero if nothing was scrapped. The same goes for usage, unless a late return or its cancellation has changed last year's stock.
 - **The ledger refuses exactly the impossible histories:** a store below zero at the end of a day, a return that's without its issue or before it, or more returned than was issued. That check runs whenever a movement is recorded or canceled, and no route can leave it out.

@@ -49,6 +49,9 @@ spec fn pieces_since(receipts: [Receipt], day: Date) -> Int {
   receipts.sum(receipt => if day <= receipt.date { receipt.quantity } else { 0 })
 }
 
+// The months from that of `day` to December of `year`, counting both.
+spec fn months_since(day: Date, year: Year) -> Int { 12 * (year + 1 - day.year) - (day.month - 1) }
+
 // `history` may be in any order, and may go on past the year, but must have no `ledger.fault`.
 pub fn at_year_end(history: [Movement], year: Year, usage_years: UsageYears) -> Stock {
   claim every holding in result.holdings { is_recorded(holding.receipt, history) }
@@ -70,6 +73,18 @@ pub fn at_year_end(history: [Movement], year: Year, usage_years: UsageYears) -> 
     result.used == gone_between(all_outflows(history), :usage, year - usage_years + 1, year)
   } by {
     usage_is_real(history, year - usage_years + 1, year)
+  }
+
+  // Usage is averaged over the months since the first receipt, up to `usage_years`.
+  claim result.usage_months <= 12 * usage_years
+  claim every movement in history {
+    if movement.action is :receipt(_) {
+      result.usage_months >= min(months_since(movement.date, year), 12 * usage_years)
+    }
+  }
+
+  claim result.usage_months == 0 or any movement in history {
+    movement.action is :receipt(_) and result.usage_months <= months_since(movement.date, year)
   }
 
   Totals { receipts, quantity, used } = totals(history, year, usage_years)

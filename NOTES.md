@@ -3,18 +3,22 @@
 ## Open questions
 SPEC.md is a brief. These are the readings that were chosen, and that the accounts office should confirm.
 
+- **May old pieces that come back be valued as newer ones?** Today they can. Ten pieces from 2015 that cost 100 euros are issued. Ten new ones are bought for 5,000 and used up, and then the old ten are returned. They're valued as the new ones, at 5,000 with no reduction, just as if they had stayed on the shelf. If "never younger" means those very pieces, that's wrong. A return could instead bring back the receipts that its issue took, but then issuing and returning could steer which pieces count as used, and so change the value.
 - **Which pieces are left?** First in, first out, across all stores together. Issues and scrapping take the oldest pieces, and a piece is as old as its receipt.
-- **What about an issue in December that's returned in January?** It's treated as never having happened, so the pieces are in December's stock, at their old age. The valued quantity can then be higher than the stores' count on 31 December. If those pieces are also booked as work in progress, they're counted twice.
+- **What about an issue in December that's returned in January?** It's treated as never having happened, so the pieces are in December's stock, at their old age. The valued quantity can then be higher than the stores' count on 31 December. If those pieces are also booked as work in progress, they're counted twice. If the year is closed before the return is recorded, the issue stays usage in that year, and can lower the reduction on the rest.
 - **What does a machine's need do?** It caps the reduction on as many pieces as are needed, at a percentage that the accountant sets. The newest pieces are the ones that are capped, which is the prudent choice.
-- **Where do new bands, a retired machine or an oversized purchase show up?** The brief names four causes. Any rise on the pieces in stock counts as aging, and any fall as recovery.
+- **Where do new bands, a retired machine or an oversized purchase show up?** The brief names four causes. A rise on the pieces in stock counts as aging, and a fall as recovery.
+- **Can one part show both aging and recovery?** No, they're netted. If six pieces age by 180 euros and a new need recovers 160 on four others, the part shows aging of 20, and so does the firm. The alternative is to add up rises and falls piece by piece.
+- **Does the accountant approve the explanation too?** No, just the total cost and reduction. If a scrapping is rebooked as an issue after the accountant has looked, the year can close for good with other causes than were shown. The alternative is to send all of the figures with the close.
+- **What about old pieces that come in as a receipt?** They count as new. That covers pieces that are scrapped and received again, and those found in a stock count after the first close, since a receipt can't be dated in a closed year. The alternative is a date of origin on a receipt.
 - **What's last year's reduction in the first year?** Zero, so all of the first reduction is aging. To start from a real figure, record the history and close the year before.
 - **May the accountant overrule one part's value, or reopen a year?** No. The brief asks for neither.
 
 ## Rules that must always hold
-1. Moving a part between stores, or issuing and returning it, never makes it younger, and never counts as usage.
+1. Moving a part between stores, or issuing and returning it, never makes it younger than if it had stayed on the shelf, and never counts as usage.
 2. No part is valued above its cost or below zero.
 3. Last year's reduction plus the explained changes equals this year's reduction, to the cent.
-4. A closed year's figures and bands never change, and no movement is added to it or canceled in it. Its totals are the sums of its lines, and the ones that the accountant approved.
+4. A closed year's figures and bands never change, and no movement is added to it or canceled in it. Its totals are the sums of its lines, and its cost and reduction are the ones that the accountant approved.
 5. No store ever holds less than nothing, and no more is returned than was issued.
 6. Only storekeepers record movements, only engineers note needs, and only accountants set bands and close a year.
 7. Once a token has been revoked or replaced, nothing more is saved with it.
@@ -23,7 +27,7 @@ SPEC.md is a brief. These are the readings that were chosen, and that the accoun
 - Quantities are whole pieces. One movement has at most 1,000,000 of them and costs at most 100,000,000 euros. A policy has at most 200 bands, with whole percentages, and counts 1 to 30 years of usage.
 - A movement may be backdated into any open year, but can't be dated after today in Germany. A store only has to be at zero or more at the end of each day.
 - Opening stock is recorded as receipts with their original dates. Past issues have to be recorded too, or they don't count as usage.
-- An issue can be returned in parts, and to any store. Pieces that are scrapped and received again are a new receipt, since nothing ties the two together.
+- An issue can be returned in parts, and to any store.
 - A canceled movement stays listed, with who canceled it. One that others depend on can't be canceled.
 - A return that's recorded or canceled after its issue's year was closed corrects `usage` in the open year, which can then be positive.
 - A part that's newer than `usage_years` has its usage averaged over the months since its first receipt, counting that month. Years of supply are rounded down to a tenth.

@@ -52,6 +52,17 @@ test "old pieces that are moved, issued and returned in parts after a new receip
   expect lots.map(lot => (Int(lot.quantity), Int(lot.age_months))) == [(1, 7), (4, 31), (10, 91)]
 }
 
+test "pieces that were used while others were out count as the older ones, once those are back" {
+  var history = History {}
+  history.receive("2015-06-01", 10, 100)
+  issue = history.add("2024-06-01", 10, :issue)
+  history.receive("2026-06-01", 10, 5000)
+  history.issue("2026-07-01", 10)
+  history.give_back("2026-08-01", 10, issue)
+  appraisal = appraise(history.movements, 2026, policy, 0)
+  expect appraisal.cost() == 5000 and appraisal.reduction() == 0
+}
+
 test "shuffling doesn't change an appraisal" (
   steps: List<Step>,
   shuffles: List<Shuffle>,

@@ -46,6 +46,10 @@ test "a new need is a recovery" {
   expect changes_after(ten_pieces_from("2015-06-01"), 4, _ => {}) == Changes { recovery: -280 }
 }
 
+test "within one part, aging of 180 and a recovery of 160 are netted" {
+  expect changes_after(ten_pieces_from("2021-06-01"), 4, _ => {}) == Changes { aging: 20 }
+}
+
 test "a return after the close undoes usage, at the pieces' old age" {
   var history = ten_pieces_from("2015-06-01")
   issue = history.add("2025-12-30", 4, :issue)

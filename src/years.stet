@@ -71,7 +71,7 @@ fn show_year(accountant: Accountant, edit tx: Tx, year: Year) -> Summary {
   Summary { year, status: :proposed, figures }
 }
 
-// The totals that the accountant saw, so that a late entry can't slip into the close unnoticed.
+// The totals that the accountant saw, so that a late entry can't change them unnoticed.
 data Approved is Json { cost: Euros, reduction: Euros }
 
 fn close_year(accountant: Accountant, edit tx: Tx, year: Year, approved: Approved) -> Summary {

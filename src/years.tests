@@ -143,6 +143,19 @@ test "a close is refused if the totals have changed since the accountant looked"
   })
 }
 
+test "a late entry that leaves the cost and the reduction alone is part of the close" {
+  with_server(() => {
+    (sam, ada) = (stocked(), accountant())
+    close(ada, 2025)
+    id = record(sam, "1/scrappings", "2026-03-01", 3).int_at("id")
+    seen = approval(ada, 2026)
+    expect sam.post("/movements/{id}/cancel", "").status() == 200
+    expect record(sam, "1/issues", "2026-03-01", 3).status() == 201
+    expect ada.post("/years/2026/close", seen).json_at("figures.changes")
+      == `{"usage":-150.00,"scrapping":0.00,"aging":210.00,"recovery":0.00}`
+  })
+}
+
 test "a late entry that races the close is either counted or refused" {
   with_server(() => {
     (sam, ada) = (stocked(), accountant())

@@ -36,10 +36,10 @@ The last reply is:
 - **Age.** The pieces in stock are those of the newest receipts. Each receipt's pieces have its cost, and its age in whole months on 31 December.
 - **Years of supply** is the stock divided by the yearly usage, which is issues less their returns over the last `usage_years`. A part that wasn't used lasts forever.
 - **Bands.** A band applies if both of its thresholds are reached, and the highest one wins. Pieces that a machine still needs lose at most `max_percent_if_needed`.
-- **Changes.** Pieces that left take last year's reduction with them, as `usage` or `scrapping`. A rise on the rest is `aging`, and a fall is `recovery`.
+- **Changes.** Pieces that left take last year's reduction with them, as `usage` or `scrapping`. The part's other pieces are taken together: a rise is `aging`, and a fall is `recovery`.
 
 ## Routes
-Bodies are JSON, amounts are euros, and a field with a ? may be left out. Lists take `limit` (up to 100) and `after`, which is the last page's `next`. A write that's repeated with the same `Idempotency-Key` header is done once, apart from issuing a token. A refusal is `{"error": …}`, often with a `code` or a `field`.
+Bodies are JSON, amounts are euros, and a field with a ? may be left out. Lists take `limit` (up to 100) and `after`, which is the last page's `next`. A write that's repeated within a day with the same `Idempotency-Key` header is done once, apart from issuing a token. A refusal is `{"error": …}`, often with a `code` or a `field`.
 
 | Who | Route | Body, or what it gives |
 |-|-|-|
@@ -64,14 +64,14 @@ Bodies are JSON, amounts are euros, and a field with a ? may be left out. Lists 
 ## What's proved, and what's tested
 ### Proved
 These hold for every calculation that gives an answer.
-- **Shuffling changes nothing.** Transfers, and issues that come back in any number of returns, change no age, value or explanation. An issue that partly comes back counts as a smaller issue. A year that was closed before a return was recorded keeps its figures.
+- **Shuffling changes nothing.** Transfers, and issues that come back in any number of returns, change no age, value or explanation. An issue that partly comes back counts as a smaller issue. The pieces count as having stayed on the shelf, so if newer ones were used while they were out, they take those ones' age and cost. A year that was closed before a return was recorded keeps its figures.
 - **The pieces left are the newest.** All that were received and haven't left for good are valued, each at its receipt's age. Only those that were issued for good count as used.
 - **A piece loses the percentage of the highest band that it reaches,** and more age or supply never gives a lower one. As many of the newest pieces as are needed are capped. Each receipt's cost and reduction are right to the nearest cent. Years of supply follow from the stock, the usage and the months since the first receipt, up to `usage_years`.
 - **No value is above its cost or below zero,** for a part or for the firm.
-- **Last year's reduction plus the four changes equals this year's,** to the cent, and each change is the amount on its own pieces. Scrapping never raises the reduction, and is zero if nothing was scrapped. The same goes for usage, unless a late return or its cancellation has changed last year's stock.
+- **Last year's reduction plus the four changes equals this year's,** to the cent, and usage and scrapping are each the amount on their own pieces. Aging or recovery is the net change on the part's other pieces. Scrapping never raises the reduction, and is zero if nothing was scrapped. The same goes for usage, unless a late return or its cancellation has changed last year's stock.
 - **The ledger refuses exactly the impossible histories:** a store below zero at the end of a day, a return that's without its issue or before it, or more returned than was issued. That check runs whenever a movement is recorded or canceled, and no route can leave it out.
-- **A close only succeeds with the approved cost and reduction.**
-- **Each job's check admits just its own role.** That each route asks for the right job is only tested.
+- **A close only succeeds with the approved cost and reduction.** The four changes aren't compared.
+- **The checks for a storekeeper, an engineer and an accountant each admit just that role.** The admin's role, and that each route asks for the right check, are only tested.
 
 The proofs stop at the database. They start from a part's movements, policy, need and last line, and take it that no two issues share an id and that a return is read with its issue's date. Saving and finding those is only tested, and so is adding every part to the firm's totals.
 
@@ -83,12 +83,14 @@ Each route refuses a movement, a cancellation or bands that are dated in a close
 - close a year out of order, without a line for each part that it had received, with totals that aren't the sums of its lines, or from another reduction than the last year's;
 - save a line whose value is above its cost or below zero, or whose changes don't add up.
 
-It doesn't run the ledger's check, so another program that writes to it has to do that itself. The rules on closing apply as a year is closed, and weren't run on years that were closed before they were added.
+It doesn't run the ledger's check, so another program that writes to it has to do that itself. One impossible movement can make the year's proposal fail until it's canceled. The rules on closing apply as a year is closed, and weren't run on years that were closed before they were added.
 
 ### Only tested
 - The calculation and the whole server are compared with a model that follows each piece, through three closes. That has costs in cents, changing needs and bands, and returns and cancellations after a close.
 - Which machines are still in service, which year's policy applies, sign-in, retries, and a close that fails partway.
+- No route saves anything with a token that has ended, even if its request began earlier.
+- A proposal stays quick when Postgres's statistics are old or missing (test/query_plans.py).
 - Races. Receipts, issues, scrappings, returns, cancellations, needs, retired machines and bands each race a close in a simulation. test/races.py also forces each of those overlaps, in both orders, and that of two closes, across two copies of the server.
 
 ## Speed
-Measured on four cores: with 50,000 parts and a million movements, a proposal takes 3 to 5 s and a close about 8 s. Movements wait while a year is being closed. Parts are valued 100 at a time, and those 100 can have about three million movements between them before a request reaches its 1 GB of memory.
+Measured on four cores: with 50,000 parts and a million movements, a proposal takes 2 to 5 s and a close 4 to 8 s, depending on the machine. Movements wait while a year is being closed, and if more than a dozen are waiting, so do reads of a part's stock. Parts are valued 100 at a time, and those 100 can have about three million movements between them before a request reaches its 1 GB of memory.

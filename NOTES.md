@@ -1,18 +1,7 @@
 # Notes
 
 ## Open questions
-SPEC.md is a brief. These are the readings that were chosen, and that the accounts office should confirm.
-
-- **May old pieces that come back be valued as newer ones?** Today they can. Ten pieces from 2015 that cost 100 euros are issued. Ten new ones are bought for 5,000 and used up, and then the old ten are returned. They're valued as the new ones, at 5,000 with no reduction, just as if they had stayed on the shelf. If "never younger" means those very pieces, that's wrong. A return could instead bring back the receipts that its issue took, but then issuing and returning could steer which pieces count as used, and so change the value.
-- **Which pieces are left?** First in, first out, across all stores together. Issues and scrapping take the oldest pieces, and a piece is as old as its receipt.
-- **What about an issue in December that's returned in January?** It's treated as never having happened, so the pieces are in December's stock, at their old age. The valued quantity can then be higher than the stores' count on 31 December. If those pieces are also booked as work in progress, they're counted twice. If the year is closed before the return is recorded, the issue stays usage in that year, and can lower the reduction on the rest.
-- **What does a machine's need do?** It caps the reduction on as many pieces as are needed, at a percentage that the accountant sets. The newest pieces are the ones that are capped, which is the prudent choice.
-- **Where do new bands, a retired machine or an oversized purchase show up?** The brief names four causes. A rise on the pieces in stock counts as aging, and a fall as recovery.
-- **Can one part show both aging and recovery?** No, they're netted. If six pieces age by 180 euros and a new need recovers 160 on four others, the part shows aging of 20, and so does the firm. The alternative is to add up rises and falls piece by piece.
 - **Does the accountant approve the explanation too?** No, just the total cost and reduction. If a scrapping is rebooked as an issue after the accountant has looked, the year can close for good with other causes than were shown. The alternative is to send all of the figures with the close.
-- **What about old pieces that come in as a receipt?** They count as new. That covers pieces that are scrapped and received again, and those found in a stock count after the first close, since a receipt can't be dated in a closed year. The alternative is a date of origin on a receipt.
-- **What's last year's reduction in the first year?** Zero, so all of the first reduction is aging. To start from a real figure, record the history and close the year before.
-- **May the accountant overrule one part's value, or reopen a year?** No. The brief asks for neither.
 
 ## Rules that must always hold
 1. Moving a part between stores, or issuing and returning it, never makes it younger than if it had stayed on the shelf, and never counts as usage.
@@ -24,6 +13,15 @@ SPEC.md is a brief. These are the readings that were chosen, and that the accoun
 7. Once a token has been revoked or replaced, nothing more is saved with it.
 
 ## Other rules
+- Pieces are used first in, first out, across all stores together. Issues and scrapping take the oldest, and a piece is as old as its receipt.
+- Returned pieces count as having stayed on the shelf. So if newer ones were used up while they were out, they take those ones' age and cost.
+- An issue in December that's returned in January is treated as never having happened, so the pieces are valued in December's stock, at their old age. If the year is closed before the return is recorded, the issue stays usage in that year.
+- Every receipt counts as new, even one of old pieces.
+- A machine's need caps the reduction on as many of the newest pieces as are needed, at a percentage that the accountant sets.
+- A rise on the pieces in stock is aging and a fall is recovery, even if it comes from new bands, a retired machine or an oversized purchase. The two are netted within a part.
+- In the first year, last year's reduction is zero, so all of the reduction is aging. To start from a real figure, record the history and close the year before.
+- The accountant can't overrule one part's value, or reopen a year.
+- No other program writes to the database.
 - Quantities are whole pieces. One movement has at most 1,000,000 of them and costs at most 100,000,000 euros. A policy has at most 200 bands, with whole percentages, and counts 1 to 30 years of usage.
 - A movement may be backdated into any open year, but can't be dated after today in Germany. A store only has to be at zero or more at the end of each day.
 - Opening stock is recorded as receipts with their original dates. Past issues have to be recorded too, or they don't count as usage.

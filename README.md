@@ -38,6 +38,10 @@ The last reply is:
 - **Bands.** A band applies if both of its thresholds are reached, and the highest one wins. Pieces that a machine still needs lose at most `max_percent_if_needed`.
 - **Changes.** Pieces that left take last year's reduction with them, as `usage` or `scrapping`. The part's other pieces are taken together: a rise is `aging`, and a fall is `recovery`.
 
+### Limits
+- **Old pieces that are booked as a receipt count as new.** That covers pieces that are scrapped and received again, and those found in a stock count after the first close, since a receipt can't be dated in a closed year.
+- **An issue whose return is recorded after the close stays usage in the closed year,** and can lower that year's reduction on the rest. The return corrects `usage` in the open year.
+
 ## Routes
 Bodies are JSON, amounts are euros, and a field with a ? may be left out. Lists take `limit` (up to 100) and `after`, which is the last page's `next`. A write that's repeated within a day with the same `Idempotency-Key` header is done once, apart from issuing a token. A refusal is `{"error": …}`, often with a `code` or a `field`.
 
@@ -83,7 +87,7 @@ Each route refuses a movement, a cancellation or bands that are dated in a close
 - close a year out of order, without a line for each part that it had received, with totals that aren't the sums of its lines, or from another reduction than the last year's;
 - save a line whose value is above its cost or below zero, or whose changes don't add up.
 
-It doesn't run the ledger's check, so another program that writes to it has to do that itself. One impossible movement can make the year's proposal fail until it's canceled. The rules on closing apply as a year is closed, and weren't run on years that were closed before they were added.
+It doesn't run the ledger's check, so no other program may write to it. One impossible movement can make the year's proposal fail until it's canceled.
 
 ### Only tested
 - The calculation and the whole server are compared with a model that follows each piece, through three closes. That has costs in cents, changing needs and bands, and returns and cancellations after a close.

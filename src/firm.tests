@@ -77,3 +77,15 @@ pub fn approval(ada: TestClient, year: Int) -> Text {
 pub fn close(ada: TestClient, year: Int) {
   expect ada.post("/years/{year}/close", approval(ada, year)).status() == 200
 }
+
+// A storekeeper and an accountant with just the store Ulm, and ten of P-100 from 2021 at 100 each.
+// From 2024 on, the one band takes 50% off a year-old piece.
+pub fn one_part_in_ulm() -> (TestClient, TestClient) {
+  (sam, ada) = (hire("sam", "storekeeper"), hire("ada", "accountant"))
+  expect sam.post("/stores", `{"name":"Ulm"}`).status() == 201
+  expect sam.post("/parts", `{"number":"P-100","name":"Pump"}`).status() == 201
+  expect record(sam, "1/receipts", "2021-06-01", 10, `,"cost":1000`).status() == 201
+  policy = `{"max_percent_if_needed":10,"bands":[{"min_age_months":12,"percent":50}]}`
+  expect ada.put("/years/2024/policy", policy).status() == 200
+  (sam, ada)
+}

@@ -143,16 +143,24 @@ test "a close is refused if the totals have changed since the accountant looked"
   })
 }
 
-test "a late entry that leaves the cost and the reduction alone is part of the close" {
+test "a close is refused if a scrapping was rebooked as an issue after the accountant looked" {
   with_server(() => {
-    (sam, ada) = (stocked(), accountant())
-    close(ada, 2025)
-    id = record(sam, "1/scrappings", "2026-03-01", 3).int_at("id")
-    seen = approval(ada, 2026)
+    (sam, ada) = firm.one_part_in_ulm()
+    close(ada, 2024)
+    id = record(sam, "1/scrappings", "2025-03-01", 4).int_at("id")
+    expect ada.get("/years/2025").json_at("figures")
+      == `{"cost":600.00,"reduction":300.00,"value":300.00,"last_reduction":500.00,`
+        + `"changes":{"usage":0.00,"scrapping":-200.00,"aging":0.00,"recovery":0.00}}`
+    seen = approval(ada, 2025)
     expect sam.post("/movements/{id}/cancel", "").status() == 200
-    expect record(sam, "1/issues", "2026-03-01", 3).status() == 201
-    expect ada.post("/years/2026/close", seen).json_at("figures.changes")
-      == `{"usage":-150.00,"scrapping":0.00,"aging":210.00,"recovery":0.00}`
+    expect record(sam, "1/issues", "2025-03-01", 4).status() == 201
+
+    refused = ada.post("/years/2025/close", seen)
+    expect refused.status() == 409 and refused.text_at("code") == "proposal_changed"
+    expect ada.get("/years/2025").text_at("status") == "proposed"
+    close(ada, 2025)
+    expect ada.get("/years/2025").json_at("figures.changes")
+      == `{"usage":-200.00,"scrapping":0.00,"aging":0.00,"recovery":0.00}`
   })
 }
 

@@ -71,7 +71,9 @@ pub fn accountant() -> TestClient {
 // Returns the body that approves the year's proposal as it stands.
 pub fn approval(ada: TestClient, year: Int) -> Text {
   proposal = ada.get("/years/{year}")
-  "\{\"cost\":{proposal.json_at("figures.cost")},\"reduction\":{proposal.json_at("figures.reduction")}}"
+  fields = ["cost", "reduction", "changes"]
+    .map(name => "\"{name}\":{proposal.json_at("figures.{name}")}")
+  "\{{fields.join(",")}}"
 }
 
 pub fn close(ada: TestClient, year: Int) {

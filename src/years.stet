@@ -72,12 +72,26 @@ fn show_year(accountant: Accountant, edit tx: Tx, year: Year) -> Summary {
 }
 
 // The totals that the accountant saw, so that a late entry can't change them unnoticed.
-data Approved is Json { cost: Euros, reduction: Euros }
+data Approved is Json { cost: Euros, reduction: Euros, changes: ApprovedChanges }
+
+// Unlike a Changes, this has no defaults, so one that's left out isn't taken as zero.
+data ApprovedChanges { usage: Euros, scrapping: Euros, aging: Euros, recovery: Euros }
+
+spec fn is_approved(figures: Figures, approved: Approved) -> Bool {
+  figures.cost == approved.cost
+    and figures.reduction == approved.reduction
+    and figures.changes.usage == approved.changes.usage
+    and figures.changes.scrapping == approved.changes.scrapping
+    and figures.changes.aging == approved.changes.aging
+    and figures.changes.recovery == approved.changes.recovery
+}
 
 fn close_year(accountant: Accountant, edit tx: Tx, year: Year, approved: Approved) -> Summary {
-  claim if succeeds {
-    result.figures.cost == approved.cost and result.figures.reduction == approved.reduction
+  claim before Tx.insert<access.ClosedYears, sql.Everyone, ClosedYear>(_, _, saved) {
+    is_approved(saved.figures, approved)
   }
+
+  claim if succeeds { is_approved(result.figures, approved) }
 
   if year >= calendar.today().year {
     fail error.conflict("{year} hasn't ended", code: "year_not_ended")

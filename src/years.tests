@@ -1,6 +1,7 @@
 import keys
 import tasks
 import server/scenarios { TestClient }
+import server/test_db
 import ./firm { accountant, approval, close, hire, record, storekeeper, test_keys, with_server }
 
 with scenarios
@@ -12,6 +13,22 @@ fn stocked() -> TestClient {
   expect record(sam, "1/receipts", "2021-06-01", 10, `,"cost":1000`).status() == 201
   expect record(sam, "2/receipts", "2024-06-01", 10, `,"cost":200`).status() == 201
   sam
+}
+
+// A close's body, from the cost, the reduction and the four changes. One that's none is left out.
+fn body_with(totals: [Euros?]) -> Text {
+  names = ["cost", "reduction", "usage", "scrapping", "aging", "recovery"]
+  var body = json.object(), changes = json.object()
+  for at, total in totals {
+    amount = total else continue
+    if at < 2 {
+      body = body.put(names[at], amount)
+    } else {
+      changes = changes.put(names[at], amount)
+    }
+  }
+
+  body.object("changes", changes).finish()
 }
 
 test "a proposal shows each part's value, and how it came about" {
@@ -116,7 +133,7 @@ test "nothing changes a closed year, and a late return is explained in the next"
 
 test "years are closed once each, in order, and after they end" {
   with_server(() => {
-    (_, ada, any_totals) = (stocked(), accountant(), `{"cost":0,"reduction":0}`)
+    (_, ada, any_totals) = (stocked(), accountant(), body_with([0, 0, 0, 0, 0, 0]))
     expect ada.post("/years/2027/close", any_totals).text_at("code") == "year_not_ended"
     close(ada, 2024)
     for year in [2023, 2024] {
@@ -140,6 +157,56 @@ test "a close is refused if the totals have changed since the accountant looked"
     _ = record(sam, "1/receipts", "2026-12-01", 1, `,"cost":5`)
     expect ada.post("/years/2026/close", seen).text_at("code") == "proposal_changed"
     close(ada, 2026)
+  })
+}
+
+test "a close has to send all six totals, even those that are zero" {
+  with_server(() => {
+    (_, ada) = firm.one_part_in_ulm()
+    for body in [
+      `{"cost":1000,"reduction":500}`,
+      `{"cost":1000,"reduction":500,"changes":{"aging":500}}`,
+    ] {
+      expect ada.post("/years/2024/close", body).status() == 400
+    }
+
+    totals: List<Euros?> = [1000, 500, 0, 0, 500, 0]
+    for at in 0..6 {
+      var sent = copy totals
+      sent[at] = none
+      expect ada.post("/years/2024/close", body_with(sent)).status() == 400
+    }
+
+    expect ada.post("/years/2024/close", body_with(totals)).status() == 200
+  })
+}
+
+test "a close saves nothing if any total is a cent off, even if another makes up for it" {
+  with_server(() => {
+    (sam, ada) = (stocked(), accountant())
+    close(ada, 2025)
+    _ = record(sam, "1/issues", "2026-02-01", 2)
+    _ = record(sam, "1/scrappings", "2026-03-01", 3)
+    _ = record(sam, "2/issues", "2026-04-01", 6)
+
+    // The place 6 is that of no total, so each is also too high or too low by itself.
+    totals: List<Euros> = [580, 400, -160, -150, 150, -40]
+    for too_high in 0..=6 {
+      for too_low in 0..=6 {
+        if too_high == too_low { continue }
+        sent = List.filled_by(6, at => {
+          some(totals[at] + if at == too_high { 0.01 } else if at == too_low { -0.01 } else { 0 })
+        })
+
+        reply = ada.post("/years/2026/close", body_with(sent))
+        expect reply.status() == 409 and reply.text_at("code") == "proposal_changed"
+      }
+    }
+
+    expect ada.get("/years/2026").text_at("status") == "proposed"
+    expect test_db.rows("select part_id from closed_line where year = 2026").is_empty()
+    expect ada.post("/years/2026/close", body_with(totals.map(total => some(total)))).status()
+      == 200
   })
 }
 

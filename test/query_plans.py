@@ -4,7 +4,7 @@ import os
 import subprocess
 import time
 
-from service import hire, ok, two_copies
+from service import approval, hire, ok, two_copies
 
 PARTS = 10000
 TABLES = ["part", "movement", "machine", "need", "closed_line"]
@@ -78,7 +78,7 @@ def check_nothing_is_compiled(year):
 def close(year):
     with two_copies():
         figures = ok(ada, "GET", f"/years/{year}")["figures"]
-        ok(ada, "POST", f"/years/{year}/close", {"cost": figures["cost"], "reduction": figures["reduction"]})
+        ok(ada, "POST", f"/years/{year}/close", approval(figures))
 
 
 with two_copies():

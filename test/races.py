@@ -10,7 +10,7 @@ from concurrent.futures import ThreadPoolExecutor
 from contextlib import contextmanager
 from itertools import count
 
-from service import call, hire, ok, two_copies
+from service import approval, call, hire, ok, two_copies
 
 PSQL = ["psql", "-qAtX", "-v", "ON_ERROR_STOP=1", os.environ["DATABASE_URL"]]
 
@@ -66,7 +66,7 @@ def prepare(year):
 
 def close_as_proposed(year):
     figures = ok(ada, "GET", f"/years/{year}")["figures"]
-    return ada, "POST", f"/years/{year}/close", {"cost": figures["cost"], "reduction": figures["reduction"]}
+    return ada, "POST", f"/years/{year}/close", approval(figures)
 
 
 def lines(year):

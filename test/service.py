@@ -46,6 +46,10 @@ def hire(role, name=None):
     return ok(ADMIN, "POST", f"/accounts/{account['id']}/token")["token"]
 
 
+def approval(figures):
+    return {name: figures[name] for name in ["cost", "reduction", "changes"]}
+
+
 @contextmanager
 def two_copies():
     servers = [

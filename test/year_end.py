@@ -9,7 +9,7 @@ import subprocess
 import time
 from concurrent.futures import ThreadPoolExecutor
 
-from service import call, hire, ok, two_copies
+from service import approval, call, hire, ok, two_copies
 
 PARTS = int(os.environ.get("PARTS", 5000))
 BUSY_ROUNDS = 20000
@@ -49,8 +49,7 @@ def load_history():
 
 def close(accountant, year):
     figures = timed(accountant, "GET", f"/years/{year}")["figures"]
-    approved = {"cost": figures["cost"], "reduction": figures["reduction"]}
-    assert timed(accountant, "POST", f"/years/{year}/close", approved)["figures"] == figures
+    assert timed(accountant, "POST", f"/years/{year}/close", approval(figures))["figures"] == figures
     return figures
 
 

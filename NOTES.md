@@ -1,13 +1,13 @@
 # Notes
 
 ## Open questions
-- **Does the accountant approve the explanation too?** No, just the total cost and reduction. If a scrapping is rebooked as an issue after the accountant has looked, the year can close for good with other causes than were shown. The alternative is to send all of the figures with the close.
+None.
 
 ## Rules that must always hold
 1. Moving a part between stores, or issuing and returning it, never makes it younger than if it had stayed on the shelf, and never counts as usage.
 2. No part is valued above its cost or below zero.
 3. Last year's reduction plus the explained changes equals this year's reduction, to the cent.
-4. A closed year's figures and bands never change, and no movement is added to it or canceled in it. Its totals are the sums of its lines, and its cost and reduction are the ones that the accountant approved.
+4. A closed year's figures and bands never change, and no movement is added to it or canceled in it. Its totals are the sums of its lines, and its cost, reduction and four changes are the ones that the accountant sent.
 5. No store ever holds less than nothing, and no more is returned than was issued.
 6. Only storekeepers record movements, only engineers note needs, and only accountants set bands and close a year.
 7. Once a token has been revoked or replaced, nothing more is saved with it.
@@ -33,6 +33,6 @@
 - An open year uses the needs as they're noted now, of machines whose `in_service_until` is empty or after that year's 31 December.
 - A policy carries forward until a later year has its own. A year with none can't be valued.
 - The first close may be of any year that has ended, and shuts all earlier ones. After that only the next year can be proposed or closed. The current year can be previewed, as if it were 31 December.
-- A close is refused unless the total cost and reduction are the ones that were sent. A closed year shows each part under its present number and name.
+- A closed year shows each part under its present number and name.
 - Each account has one role. The admin manages accounts, and can't do the other jobs.
 - Revoking or replacing a token waits for any write or valuation that's already running with it.

@@ -22,7 +22,8 @@ That serves 127.0.0.1:8080 on a development database. For a real one, set `DATAB
     api $sam POST /parts/1/receipts '{"date":"2021-06-01","store_id":1,"quantity":10,"cost":1000}'
     api $ada PUT /years/2025/policy '{"max_percent_if_needed":10,"bands":[
       {"min_age_months":12,"min_years_of_supply":2,"percent":50},{"min_age_months":60,"percent":80}]}'
-    api $ada POST /years/2025/close '{"cost":1000,"reduction":500}'
+    api $ada POST /years/2025/close '{"cost":1000,"reduction":500,
+      "changes":{"usage":0,"scrapping":0,"aging":500,"recovery":0}}'
 
     api $sam POST /parts/1/issues '{"date":"2026-02-01","store_id":1,"quantity":2}'
     api $sam POST /parts/1/scrappings '{"date":"2026-03-01","store_id":1,"quantity":3}'
@@ -61,7 +62,7 @@ Bodies are JSON, amounts are euros, and a field with a ? may be left out. Lists 
 | Accountant | `GET`, `PUT /years/:year/policy` | `bands` (each with `percent`, `min_age_months`?, `min_years_of_supply`?), `max_percent_if_needed`, `usage_years`? (3) |
 | | `GET /years/:year` | The firm's totals, proposed or closed |
 | | `GET /years/:year/parts`, `/parts/:id` | Each part's figures, and the receipts and rates behind them |
-| | `POST /years/:year/close` | The proposal's total `cost` and `reduction`. This is final |
+| | `POST /years/:year/close` | The proposal's total `cost`, `reduction` and `changes` (with `usage`, `scrapping`, `aging` and `recovery`). If any differs, it's 409 `proposal_changed` and nothing is saved. A close is final |
 | Anyone signed in | `GET /stores`, `/parts?number=`, `/machines`, `/needs?part_id=&machine_id=` | Lists. The filters are optional |
 | | `GET /parts/:id/stock`, `/parts/:id/movements` | What each store holds, and how it got there |
 
@@ -74,7 +75,7 @@ These hold for every calculation that gives an answer.
 - **No value is above its cost or below zero,** for a part or for the firm.
 - **Last year's reduction plus the four changes equals this year's,** to the cent, and usage and scrapping are each the amount on their own pieces. Aging or recovery is the net change on the part's other pieces. Scrapping never raises the reduction, and is zero if nothing was scrapped. The same goes for usage, unless a late return or its cancellation has changed last year's stock.
 - **The ledger refuses exactly the impossible histories:** a store below zero at the end of a day, a return that's without its issue or before it, or more returned than was issued. That check runs whenever a movement is recorded or canceled, and no route can leave it out.
-- **A close only succeeds with the approved cost and reduction.** The four changes aren't compared.
+- **A close only succeeds with the cost, reduction and four changes that the accountant sent.** Those are the firm's totals, so late entries that cancel out between parts aren't noticed. That the right totals are accepted, and that a refused close saves no line, is only tested.
 - **The checks for a storekeeper, an engineer and an accountant each admit just that role.** The admin's role, and that each route asks for the right check, are only tested.
 
 The proofs stop at the database. They start from a part's movements, policy, need and last line, and take it that no two issues share an id and that a return is read with its issue's date. Saving and finding those is only tested, and so is adding every part to the firm's totals.

@@ -71,8 +71,8 @@ pub fn accountant() -> TestClient {
 // Returns the body that approves the year's proposal as it stands.
 pub fn approval(ada: TestClient, year: Int) -> Text {
   proposal = ada.get("/years/{year}")
-  fields = ["cost", "reduction", "changes"]
-    .map(name => "\"{name}\":{proposal.json_at("figures.{name}")}")
+  fields =
+    ["cost", "reduction", "changes"].map(name => "\"{name}\":{proposal.json_at("figures.{name}")}")
   "\{{fields.join(",")}}"
 }
 

@@ -10,7 +10,7 @@ import ./access { Accountant, Bearer }
 import ./bands { Policy }
 import ./calendar
 import ./catalog { Paging, Part }
-import ./figures { Figures }
+import ./figures { Changes, Figures }
 import ./ledger { Euros }
 import ./policies
 import ./valuation { Line }
@@ -104,7 +104,10 @@ fn close_year(accountant: Accountant, edit tx: Tx, year: Year, approved: Approve
     valuation.save(accountant, edit same, books, year, lines)
   })
 
-  if figures.cost != approved.cost or figures.reduction != approved.reduction {
+  ApprovedChanges { usage, scrapping, aging, recovery } = approved.changes
+  if figures.cost != approved.cost
+      or figures.reduction != approved.reduction
+      or figures.changes != Changes { usage, scrapping, aging, recovery } {
     fail error.conflict("the proposal has other totals now", code: "proposal_changed")
   }
 

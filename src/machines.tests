@@ -17,6 +17,17 @@ test "an engineer adds a machine, and later notes its last day" {
   })
 }
 
+test "a machine's last day can't be before 1900, whether it's added or changed" {
+  with_server(() => {
+    eva = hire("eva", "engineer")
+    expect eva.post("/machines", `{"serial":"M-1","customer":"C"}`).status() == 201
+    mistyped = `{"serial":"M-2","customer":"C","in_service_until":"0030-12-31"}`
+    for reply in [eva.post("/machines", mistyped), eva.put("/machines/1", mistyped)] {
+      expect reply.status() == 400 and reply.text_at("field") == "in_service_until"
+    }
+  })
+}
+
 test "a need is noted, replaced and removed" {
   with_server(() => {
     (sam, eva) = (storekeeper(), hire("eva", "engineer"))

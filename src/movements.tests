@@ -66,6 +66,19 @@ test "a bad field is named" {
   })
 }
 
+test "a receipt from before 1900 is refused" {
+  with_server(() => {
+    sam = storekeeper()
+    for date in ["0026-11-01", "1899-12-31"] {
+      reply = firm.record(sam, "2/receipts", date, 1, `,"cost":100`)
+      expect reply.status() == 400 and reply.text_at("field") == "date"
+    }
+
+    expect firm.record(sam, "2/receipts", "1900-01-01", 1, `,"cost":100`).status() == 201
+    expect sam.post("/movements/1/cancel", "").status() == 200
+  })
+}
+
 test "when several storekeepers take the last pieces at once, no more go than there are" {
   with_server(() => {
     sam = storekeeper()

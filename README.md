@@ -46,6 +46,8 @@ The last reply is:
 ## Routes
 Bodies are JSON, amounts are euros, and a field with a ? may be left out. Lists take `limit` (up to 100) and `after`, which is the last page's `next`. A write that's repeated within a day with the same `Idempotency-Key` header is done once, apart from issuing a token. A refusal is `{"error": …}`, often with a `code` or a `field`.
 
+A movement's `date` or a machine's `in_service_until` before 1900-01-01 gets 400.
+
 | Who | Route | Body, or what it gives |
 |-|-|-|
 | Admin | `GET`, `POST /accounts` | `name`, `role` (storekeeper, engineer, accountant or admin) |

@@ -3,6 +3,9 @@ import zone
 
 const german_time: Str = "CET-1CEST,M3.5.0,M10.5.0/3"
 
+// A date that someone types in. One that's already saved may be earlier, so read that as a Date.
+pub type EnteredDate = Date where it.year >= 1900, "can't be before 1900"
+
 // The firm's days and years turn at midnight in Germany, wherever the server is.
 pub fn date_at(moment: Moment) -> Date {
   germany = zone.parse_posix(german_time) else panic("german_time is a valid zone")

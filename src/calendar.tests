@@ -1,5 +1,6 @@
 import json
 import keys
+import sql
 import server/scenarios { Reply }
 import ./firm { hire, record, test_keys, with_server }
 import ./histories { day }
@@ -46,5 +47,28 @@ test "every route that takes a date takes it just if it's from 1900 on" (years: 
         expect_taken_if(is_valid, eva.call(method, path, body), "in_service_until")
       }
     }
+  })
+}
+
+const mistyped_years: Sql = """
+  insert into store (name) values ('Ulm');
+  insert into part (number, name) values ('P-100', 'Pump');
+  insert into movement (part_id, kind, date, store_id, quantity, cost, recorded_by)
+  values (1, 'receipt', '0026-11-01', 1, 10, 1000, 1);
+  insert into machine (serial, customer, in_service_until) values ('M-1', 'C', '0030-12-31')
+  """
+
+test "an earlier date that's already saved still counts, and can be canceled or corrected" {
+  firm.with_saved([mistyped_years], () => {
+    (sam, eva, ada) = (hire("sam", "storekeeper"), hire("eva", "engineer"), firm.accountant())
+    expect sam.get("/parts/1/movements").text_at("items.0.date") == "0026-11-01"
+    expect ada.get("/years/2026/parts/1").int_at("appraisal.lots.0.age_months") == 24_001
+    expect record(sam, "1/receipts", "2026-11-01", 10, `,"cost":1000`).status() == 201
+    expect sam.post("/movements/1/cancel", "").status() == 200
+    expect ada.get("/years/2026").json_at("figures.value") == "1000.00"
+
+    expect eva.get("/machines").text_at("items.0.in_service_until") == "0030-12-31"
+    corrected = `{"serial":"M-1","customer":"C","in_service_until":"2030-12-31"}`
+    expect eva.put("/machines/1", corrected).status() == 200
   })
 }

@@ -9,6 +9,7 @@ import server/row
 import server/row_ids { Id }
 import server/verbs { Verbs }
 import ./access { Bearer, Engineer, Machines }
+import ./calendar { EnteredDate }
 import ./catalog { Name, Paging }
 import ./ledger { Quantity }
 
@@ -21,7 +22,7 @@ pub fn add_routes(edit router: http.Router<Bearer>) {
   router.change("DELETE /machines/:id/needs/:part_id", remove_need)
 }
 
-data NewMachine is Json { serial: Name, customer: Name, in_service_until: Date? = none }
+data NewMachine is Json { serial: Name, customer: Name, in_service_until: EnteredDate? = none }
 
 data Machine is Json, Row {
   id: Id<Machines>,

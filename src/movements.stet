@@ -10,7 +10,7 @@ import server/row
 import server/row_ids { Id }
 import server/verbs { Verbs }
 import ./access { Bearer, Movements, Storekeeper }
-import ./calendar
+import ./calendar { EnteredDate }
 import ./catalog { Name, Paging, Part, Store }
 import ./journal { Kind }
 import ./ledger { Cost, Quantity, StoreCount }
@@ -31,7 +31,12 @@ pub fn add_routes(edit router: http.Router<Bearer>) {
 }
 
 // What every kind of movement has.
-data Basics is Json, Row { date: Date, store_id: Int, quantity: Quantity, reference: Name? = none }
+data Basics is Json {
+  date: EnteredDate,
+  store_id: Int,
+  quantity: Quantity,
+  reference: Name? = none,
+}
 
 data NewReceipt is Json { basics: format.Flat<Basics>, cost: Cost }
 data NewReturn is Json { basics: format.Flat<Basics>, issue_id: Int }
@@ -110,9 +115,6 @@ fn record(
 
 fn check_fields(edit tx: Tx, part_id: Int, new: Basics, details: Details) {
   _ = catalog.find_part(edit tx, part_id)
-
-  // Postgres has no such year.
-  if new.date.year == 0 { fail bad_field("date", "is in the year 0") }
   if new.date > calendar.today() { fail bad_field("date", "is in the future") }
   if tx.find<Store>(access.stores(), new.store_id) is none {
     fail bad_field("store_id", "isn't a store")

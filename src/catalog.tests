@@ -35,3 +35,19 @@ test "stores have different names" {
     expect sam.get("/stores").int_at("items.size") == 1
   })
 }
+
+test "white space at an end doesn't make a second part or store" {
+  with_server(() => {
+    (sam, _) = firm.one_part_in_ulm()
+    for number in ["P-100 ", " P-100", " ", "P-100\u{a0}"] {
+      body = json.object().put("number", number).put("name", "Pump").finish()
+      for reply in [sam.post("/parts", body), sam.put("/parts/1", body)] {
+        expect reply.status() == 400 and reply.text_at("field") == "number"
+      }
+    }
+
+    expect sam.post("/parts", `{"number":"P 100","name":"Pump"}`).status() == 201
+    reply = sam.post("/stores", `{"name":"Ulm "}`)
+    expect reply.status() == 400 and reply.text_at("field") == "name"
+  })
+}

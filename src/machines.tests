@@ -28,6 +28,13 @@ test "a machine's last day can't be before 1900, whether it's added or changed" 
   })
 }
 
+test "a serial can't end with white space" {
+  with_server(() => {
+    reply = hire("eva", "engineer").post("/machines", `{"serial":"M-2\t","customer":"C"}`)
+    expect reply.status() == 400 and reply.text_at("field") == "serial"
+  })
+}
+
 test "a need is noted, replaced and removed" {
   with_server(() => {
     (sam, eva) = (storekeeper(), hire("eva", "engineer"))

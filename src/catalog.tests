@@ -51,3 +51,36 @@ test "white space at an end doesn't make a second part or store" {
     expect reply.status() == 400 and reply.text_at("field") == "name"
   })
 }
+
+// All that Unicode lists as White_Space.
+const white_space: Text =
+  "\t\n\u{b}\u{c}\r \u{85}\u{a0}\u{1680}\u{2000}\u{2001}\u{2002}\u{2003}\u{2004}"
+    + "\u{2005}\u{2006}\u{2007}\u{2008}\u{2009}\u{200a}\u{2028}\u{2029}\u{202f}\u{205f}\u{3000}"
+
+test "on every route, what identifies something may have white space inside, but not at an end" {
+  with_server(() => {
+    (sam, eva) = (firm.storekeeper(), hire("eva", "engineer"))
+    expect eva.post("/machines", `{"serial":"M-1","customer":"C"}`).status() == 201
+
+    // The other fields identify nothing, and may have white space anywhere.
+    for (person, method, path, field, others) in [
+      (sam, "POST", "/parts", "number", `,"name":" Pump "`),
+      (sam, "PUT", "/parts/1", "number", `,"name":" Pump "`),
+      (sam, "POST", "/stores", "name", ""),
+      (eva, "POST", "/machines", "serial", `,"customer":" C "`),
+      (eva, "PUT", "/machines/1", "serial", `,"customer":" C "`),
+    ] {
+      for space in white_space.chars {
+        for text in ["{space}A", "A{space}", "{space}"] {
+          reply = person.call(method, path, "\{\"{field}\":{json.quote(text)}{others}}")
+          expect reply.status() == 400 and reply.text_at("field") == field
+        }
+
+        // The last byte of "à" is that of a no-break space.
+        inside = "{method}{space}à"
+        reply = person.call(method, path, "\{\"{field}\":{json.quote(inside)}{others}}")
+        expect reply.status() < 300 and reply.text_at(field) == inside
+      }
+    }
+  })
+}

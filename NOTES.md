@@ -24,7 +24,7 @@
 - No other program writes to the database.
 - Quantities are whole pieces. One movement has at most 1,000,000 of them and costs at most 100,000,000 euros. A policy has at most 200 bands, with whole percentages, and counts 1 to 30 years of usage.
 - A movement may be backdated into any open year, but can't be dated after today in Germany. A store only has to be at zero or more at the end of each day.
-- A date before 1900 that's already saved stays and counts. Such a movement can be canceled, and such a machine needs a valid date when it's next changed.
+- A date before 1900 or a name with white space at an end stays and counts if it's already saved, and such a movement can be canceled. Any change to such a part or machine has to correct it too.
 - Opening stock is recorded as receipts with their original dates. Past issues have to be recorded too, or they don't count as usage.
 - An issue can be returned in parts, and to any store.
 - A canceled movement stays listed, with who canceled it. One that others depend on can't be canceled.

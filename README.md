@@ -46,7 +46,7 @@ The last reply is:
 ## Routes
 Bodies are JSON, amounts are euros, and a field with a ? may be left out. Lists take `limit` (up to 100) and `after`, which is the last page's `next`. A write that's repeated within a day with the same `Idempotency-Key` header is done once, apart from issuing a token. A refusal is `{"error": …}`, often with a `code` or a `field`.
 
-A movement's `date` or a machine's `in_service_until` before 1900-01-01 gets 400.
+A movement's `date` or a machine's `in_service_until` before 1900-01-01 gets 400. So does a part's `number`, a store's `name` or a machine's `serial` that begins or ends with white space, as Unicode defines it.
 
 | Who | Route | Body, or what it gives |
 |-|-|-|
@@ -95,6 +95,7 @@ It doesn't run the ledger's check, so no other program may write to it. One impo
 ### Only tested
 - The calculation and the whole server are compared with a model that follows each piece, through three closes. That has costs in cents, changing needs and bands, and returns and cancellations after a close.
 - Which machines are still in service, which year's policy applies, sign-in, retries, and a close that fails partway.
+- Dates before 1900 and white space at the end of a name are refused on each route, and those that were already saved still work.
 - No route saves anything with a token that has ended, even if its request began earlier.
 - A proposal stays quick when Postgres's statistics are old or missing (test/query_plans.py).
 - Races. Receipts, issues, scrappings, returns, cancellations, needs, retired machines and bands each race a close in a simulation. test/races.py also forces each of those overlaps, in both orders, and that of two closes, across two copies of the server.

@@ -2,6 +2,7 @@
 import error
 import json { Json }
 import sql { Row }
+import unicode
 import server/db { Page, Tx }
 import server/http { Created, SignedIn }
 import server/owned
@@ -22,7 +23,11 @@ pub type Paging = owned.Wanted<100>
 
 pub type Name = Text where 1 <= it.char_count() <= 200
 
-data NewPart is Json { number: Name, name: Name }
+// A name that tells one part, store or machine from the others. One that's already saved may have
+// white space at an end, so read that as a Text.
+pub type Identifier = Name where unicode.trim(it) == it, "can't begin or end with white space"
+
+data NewPart is Json { number: Identifier, name: Name }
 pub data Part is Json, Row { id: Id<Parts>, number: Text, name: Text }
 
 fn add_part(keeper: Storekeeper, edit tx: Tx, new: NewPart) -> Created<Part> {
@@ -50,7 +55,7 @@ fn list_parts(_: SignedIn<Bearer>, filter: PartFilter, paging: Paging) -> Page<P
   db.page<Part>(rows, "id", paging.page())
 }
 
-data NewStore is Json { name: Name }
+data NewStore is Json { name: Identifier }
 pub data Store is Json, Row { id: Id<Stores>, name: Text }
 
 fn add_store(keeper: Storekeeper, edit tx: Tx, new: NewStore) -> Created<Store> {

@@ -84,3 +84,26 @@ test "on every route, what identifies something may have white space inside, but
     }
   })
 }
+
+const untrimmed_names: Sql = """
+  insert into store (name) values ('Ulm ');
+  insert into part (number, name) values ('P-100 ', 'Pump');
+  insert into machine (serial, customer) values (' M-1', 'C')
+  """
+
+test "what's already saved with white space at an end can still be found, used and corrected" {
+  firm.with_saved([untrimmed_names], () => {
+    (sam, eva) = (hire("sam", "storekeeper"), hire("eva", "engineer"))
+    expect sam.get("/stores").text_at("items.0.name") == "Ulm "
+    expect sam.get("/parts?number=P-100%20").int_at("items.0.id") == 1
+    expect eva.get("/machines").text_at("items.0.serial") == " M-1"
+
+    expect firm.record(sam, "1/receipts", "2021-06-01", 10, `,"cost":1000`).status() == 201
+    expect eva.put("/machines/1/needs/1", `{"quantity":2}`).status() == 200
+    expect firm.accountant().get("/years/2026/parts/1").text_at("part.number") == "P-100 "
+
+    expect sam.put("/parts/1", `{"number":"P-100 ","name":"Pumpe"}`).status() == 400
+    expect sam.put("/parts/1", `{"number":"P-100","name":"Pumpe"}`).status() == 200
+    expect eva.put("/machines/1", `{"serial":"M-1","customer":"C"}`).status() == 200
+  })
+}

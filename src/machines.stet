@@ -10,7 +10,7 @@ import server/row_ids { Id }
 import server/verbs { Verbs }
 import ./access { Bearer, Engineer, Machines }
 import ./calendar { EnteredDate }
-import ./catalog { Name, Paging }
+import ./catalog { Identifier, Name, Paging }
 import ./ledger { Quantity }
 
 pub fn add_routes(edit router: http.Router<Bearer>) {
@@ -22,7 +22,11 @@ pub fn add_routes(edit router: http.Router<Bearer>) {
   router.change("DELETE /machines/:id/needs/:part_id", remove_need)
 }
 
-data NewMachine is Json { serial: Name, customer: Name, in_service_until: EnteredDate? = none }
+data NewMachine is Json {
+  serial: Identifier,
+  customer: Name,
+  in_service_until: EnteredDate? = none,
+}
 
 data Machine is Json, Row {
   id: Id<Machines>,

@@ -131,6 +131,34 @@ test "nothing changes a closed year, and a late return is explained in the next"
   })
 }
 
+// Part 1's valued quantity and its `on_hand`, which the list has to show too.
+fn quantities(ada: TestClient, year: Int) -> (Int, Int) {
+  line = ada.get("/years/{year}/parts/1")
+  expect ada.get("/years/{year}/parts").json_at("items.0") == line.body
+  (line.int_at("appraisal.quantity"), line.int_at("on_hand"))
+}
+
+test "a line shows what was on the shelves beside what's valued, and a close fixes both" {
+  with_server(() => {
+    (sam, ada) = firm.one_part_in_ulm()
+    close(ada, 2024)
+    expect record(sam, "1/issues", "2025-03-01", 4).status() == 201
+    close(ada, 2025)
+    issue_id = record(sam, "1/issues", "2026-12-20", 5).int_at("id")
+    return_id = record(sam, "1/returns", "2027-01-04", 3, ",\"issue_id\":{issue_id}").int_at("id")
+
+    expect quantities(ada, 2026) == (4, 1)
+    expect ada.get("/years/2026/parts/1").json_at("figures.cost") == "400.00"
+    expect ada.get("/years/2026/parts/1").json_at("figures.reduction") == "200.00"
+    expect quantities(ada, 2025) == (6, 6)
+
+    expect ada.post("/years/2026/close", body_with([400, 200, -100, 0, 0, 0])).status() == 200
+    expect quantities(ada, 2026) == (4, 1) and quantities(ada, 2027) == (4, 4)
+    expect sam.post("/movements/{return_id}/cancel", "").status() == 200
+    expect quantities(ada, 2026) == (4, 1) and quantities(ada, 2027) == (1, 1)
+  })
+}
+
 test "years are closed once each, in order, and after they end" {
   with_server(() => {
     (_, ada, any_totals) = (stocked(), accountant(), body_with([0, 0, 0, 0, 0, 0]))

@@ -41,6 +41,18 @@ pub fn value(history: [Movement], year: Int, policy: Policy, needed: Int) -> Val
   Valued { year, gone, in_stock }
 }
 
+// Counts both stores' shelves at the end of the year.
+pub fn count_shelves(history: [Movement], year: Int) -> Int {
+  var shelves = Map.of_pairs([(1, 0), (2, 0)])
+  for movement in history.filter(movement => movement.date.year <= year) {
+    comes_in = movement.action is :receipt(_) | :issue_return(_, _)
+    shelves[movement.store_id] += movement.quantity * if comes_in { 1 } else { -1 }
+    if movement.action is :transfer(to_store_id) { shelves[to_store_id] += movement.quantity }
+  }
+
+  shelves.values().sum()
+}
+
 fn age(receipt: Movement, year: Int) -> Int {
   (year * 12 + 12) - (receipt.date.year * 12 + receipt.date.month)
 }

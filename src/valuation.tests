@@ -65,6 +65,9 @@ fn line_of(accountant: TestClient, year: Int, part_id: Int, history: History) ->
   if history.movements.any(
     movement => movement.action is :receipt(_) and movement.date.year <= year
   ) {
+    line = accountant.get(path)
+    expect line.int_at("on_hand") == model.count_shelves(history.movements, year)
+    expect line.int_at("on_hand") <= line.int_at("appraisal.quantity")
     return figures_at(accountant, path)
   }
 

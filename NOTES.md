@@ -11,6 +11,7 @@
 5. No store ever holds less than nothing, and no more is returned than was issued.
 6. Only storekeepers record movements, only engineers note needs, and only accountants set bands and close a year.
 7. Once a token has been revoked or replaced, nothing more is saved with it.
+8. A line's valued quantity is never below its `on_hand`, and neither changes once the year is closed.
 
 ## Other rules
 - Pieces are used first in, first out, across all stores together. Issues and scrapping take the oldest, and a piece is as old as its receipt.

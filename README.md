@@ -38,6 +38,7 @@ The last reply is:
 - **Years of supply** is the stock divided by the yearly usage, which is issues less their returns over the last `usage_years`. A part that wasn't used lasts forever.
 - **Bands.** A band applies if both of its thresholds are reached, and the highest one wins. Pieces that a machine still needs lose at most `max_percent_if_needed`.
 - **Changes.** Pieces that left take last year's reduction with them, as `usage` or `scrapping`. The part's other pieces are taken together: a rise is `aging`, and a fall is `recovery`.
+- **On hand.** A line's `on_hand` is what all stores together held at the end of the year, by the uncanceled movements dated up to then. The valued `appraisal.quantity` also has the pieces that were out on an issue, and came back after the year end.
 
 ### Limits
 - **Old pieces that are booked as a receipt count as new.** That covers pieces that are scrapped and received again, and those found in a stock count after the first close, since a receipt can't be dated in a closed year.
@@ -63,7 +64,7 @@ A movement's `date` or a machine's `in_service_until` before 1900-01-01 gets 400
 | | `PUT`, `DELETE /machines/:id/needs/:part_id` | `quantity` |
 | Accountant | `GET`, `PUT /years/:year/policy` | `bands` (each with `percent`, `min_age_months`?, `min_years_of_supply`?), `max_percent_if_needed`, `usage_years`? (3) |
 | | `GET /years/:year` | The firm's totals, proposed or closed |
-| | `GET /years/:year/parts`, `/parts/:id` | Each part's figures, and the receipts and rates behind them |
+| | `GET /years/:year/parts`, `/parts/:id` | Each part's `figures` and `on_hand`, and the receipts and rates behind them |
 | | `POST /years/:year/close` | The proposal's total `cost`, `reduction` and `changes` (with `usage`, `scrapping`, `aging` and `recovery`). If any differs, it's 409 `proposal_changed` and nothing is saved. A close is final |
 | Anyone signed in | `GET /stores`, `/parts?number=`, `/machines`, `/needs?part_id=&machine_id=` | Lists. The filters are optional |
 | | `GET /parts/:id/stock`, `/parts/:id/movements` | What each store holds, and how it got there |
@@ -71,7 +72,7 @@ A movement's `date` or a machine's `in_service_until` before 1900-01-01 gets 400
 ## What's proved, and what's tested
 ### Proved
 These hold for every calculation that gives an answer.
-- **Shuffling changes nothing.** Transfers, and issues that come back in any number of returns, change no age, value or explanation. An issue that partly comes back counts as a smaller issue. The pieces count as having stayed on the shelf, so if newer ones were used while they were out, they take those ones' age and cost. A year that was closed before a return was recorded keeps its figures.
+- **Shuffling changes no valuation.** Transfers, and issues that come back in any number of returns, change no age, value or explanation. An issue that partly comes back counts as a smaller issue. The pieces count as having stayed on the shelf, so if newer ones were used while they were out, they take those ones' age and cost. A year that was closed before a return was recorded keeps its figures.
 - **The pieces left are the newest.** All that were received and haven't left for good are valued, each at its receipt's age. Only those that were issued for good count as used.
 - **A piece loses the percentage of the highest band that it reaches,** and more age or supply never gives a lower one. As many of the newest pieces as are needed are capped. Each receipt's cost and reduction are right to the nearest cent. Years of supply follow from the stock, the usage and the months since the first receipt, up to `usage_years`.
 - **No value is above its cost or below zero,** for a part or for the firm.

@@ -1,6 +1,6 @@
 // The movements of one part, and whether they could really have happened.
 import json { Json }
-import time { Date }
+import time { Date, Year }
 
 part proofs/ledger
 
@@ -243,4 +243,18 @@ pub fn store_counts(history: [Movement]) -> List<StoreCount> {
       StoreCount { store_id, quantity }
     })
     .sorted_by(count => count.store_id)
+}
+
+// Returns what all stores together held at the end of the year. Unlike a valuation, this counts a
+// return from its own date.
+pub fn on_hand(history: [Movement], year: Year) -> Int {
+  history.sum(movement => if movement.date.year <= year { total_gain(movement) } else { 0 })
+}
+
+fn total_gain(movement: Movement) -> Int {
+  match movement.action {
+    :receipt(_) | :issue_return(_, _) => movement.quantity
+    :issue | :scrap => -movement.quantity
+    :transfer(_) => 0
+  }
 }

@@ -11,9 +11,10 @@ import ./catalog { Part }
 import ./explanation
 import ./figures { Figures }
 import ./journal
+import ./ledger
 import ./machines
 
-pub data Line is Json { part: Part, figures: Figures, appraisal: Appraisal }
+pub data Line is Json { part: Part, figures: Figures, on_hand: Int, appraisal: Appraisal }
 
 // A year has a line for each part that had been received by its end, even if none is left.
 pub fn parts_of(year: Year) -> sql.Rows<Parts> {
@@ -48,12 +49,15 @@ fn find_closed(
   Map.of(rows, row => (row.part_id, row))
 }
 
-// Returns the lines that a year was closed with.
+// Returns the lines that a year was closed with. `on_hand` isn't saved, since the movements that it
+// counts can no longer change.
 pub fn closed(accountant: Accountant, edit tx: Tx, year: Year, parts: [Part]) -> List<Line> {
   found = find_closed(accountant, edit tx, year, parts)
+  histories = journal.histories(edit tx, parts.map(part => part.id.value))
   parts.map(part => {
     saved = found.get(part.id.value) else panic("a closed year has a line for each of its parts")
-    Line { part, figures: saved.figures, appraisal: saved.appraisal.value }
+    on_hand = ledger.on_hand(histories[part.id.value], year)
+    Line { part, figures: saved.figures, on_hand, appraisal: saved.appraisal.value }
   })
 }
 
@@ -83,7 +87,8 @@ pub fn propose(
     id = part.id.value
     last = last_year.get(id).map(line => line.appraisal.value)
     now = appraisal.appraise(histories[id], year, policy, needs.get(id) else 0)
-    Line { part, figures: explanation.explain(histories[id], year, last, now), appraisal: now }
+    figures = explanation.explain(histories[id], year, last, now)
+    Line { part, figures, on_hand: ledger.on_hand(histories[id], year), appraisal: now }
   })
 }
 

@@ -51,15 +51,17 @@ test "a proposal shows each part's value, and how it came about" {
   })
 }
 
-test "shuffling a part, even across the year end, changes nothing" {
+test "shuffling a part, even across the year end, changes nothing but what was on hand" {
   with_server(() => {
     (sam, ada) = (stocked(), accountant())
-    before = ada.get("/years/2026/parts").body
+    before = ada.get("/years/2026/parts")
     expect record(sam, "1/transfers", "2026-12-01", 10, `,"to_store_id":2`).status() == 201
     id = record(sam, "2/issues", "2026-12-30", 10).int_at("id")
-    expect ada.get("/years/2026/parts").body != before
+    shafts = before.json_at("items.1")
+    expected = before.body.replace(shafts, shafts.replace(`"on_hand":10`, `"on_hand":0`))
+    expect ada.get("/years/2026/parts").body != expected
     expect record(sam, "2/returns", "2027-01-04", 10, ",\"issue_id\":{id}").status() == 201
-    expect ada.get("/years/2026/parts").body == before
+    expect ada.get("/years/2026/parts").body == expected
   })
 }
 

@@ -63,6 +63,8 @@ def check_year_ends(accountant):
     assert close(accountant, 2024)["reduction"] == 5 * before
     timed(accountant, "GET", "/years/2025/parts")
     timed(accountant, "GET", f"/years/2025/parts/{BUSY_PART}")
+    timed(accountant, "GET", "/years/2024/parts?limit=100")
+    assert timed(accountant, "GET", f"/years/2024/parts/{BUSY_PART}")["on_hand"] == 3 * BUSY_ROUNDS
     assert close(accountant, 2025) == {
         "cost": 10 * left,
         "reduction": 8 * left,

@@ -1,6 +1,7 @@
 # Notes
 
 ## Open questions
+- **Is this year's preview wanted before last year is closed?** Case 5 of the ticket on approved closes reads one, so it's given. It shows just what it would if last year were closed as proposed, so its `last_reduction` and changes can still move. The alternative is 409 `not_next_year` until that close.
 - **Should a year in a path be 1900 or later too?** Today it needn't be. Bands can be set for the year 26, and the first close can be of that year, after which the years have to be closed one by one from 27.
 
 ## Rules that must always hold
@@ -34,7 +35,7 @@
 - Cost and reduction are each rounded once for each receipt, with half a cent going up.
 - An open year uses the needs as they're noted now, of machines whose `in_service_until` is empty or after that year's 31 December.
 - A policy carries forward until a later year has its own. A year with none can't be valued.
-- The first close may be of any year that has ended, and shuts all earlier ones. After that only the next year can be proposed or closed. The current year can be previewed, as if it were 31 December.
+- The first close may be of any year that has ended, and shuts all earlier ones. After that only the next year can be proposed or closed. The current year can be previewed, as if it were 31 December. If last year is the next to be closed, the preview starts from that year's proposal, and with more years open than that, there's none.
 - A closed year shows each part under its present number and name.
 - Each account has one role. The admin manages accounts, and can't do the other jobs.
 - Revoking or replacing a token waits for any write or valuation that's already running with it.

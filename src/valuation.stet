@@ -11,8 +11,9 @@ import ./catalog { Part }
 import ./explanation
 import ./figures { Figures }
 import ./journal
-import ./ledger
+import ./ledger { Movement }
 import ./machines
+import ./policies
 
 pub data Line is Json { part: Part, figures: Figures, on_hand: Int, appraisal: Appraisal }
 
@@ -82,13 +83,35 @@ pub fn propose(
   ids = parts.map(part => part.id.value)
   histories = journal.histories(edit tx, ids)
   needs = machines.needed_after(edit tx, year, ids)
-  last_year = find_closed(accountant, edit tx, year - 1, parts)
+  last_year = appraisals_before(accountant, edit tx, year, parts, histories)
   parts.map(part => {
     id = part.id.value
-    last = last_year.get(id).map(line => line.appraisal.value)
     now = appraisal.appraise(histories[id], year, policy, needs.get(id) else 0)
-    figures = explanation.explain(histories[id], year, last, now)
+    figures = explanation.explain(histories[id], year, last_year.get(id), now)
     Line { part, figures, on_hand: ledger.on_hand(histories[id], year), appraisal: now }
+  })
+}
+
+// Returns the appraisals that the year before was closed with. If it's the next to be closed,
+// they're the ones that are proposed for it.
+fn appraisals_before(
+  accountant: Accountant,
+  edit tx: Tx,
+  year: Year,
+  parts: [Part],
+  histories: Map<Int, List<Movement>>,
+) -> Map<Int, Appraisal> {
+  if access.closed_through(edit tx) != year - 2 {
+    lines = find_closed(accountant, edit tx, year - 1, parts)
+    return Map.of_pairs(lines.map((id, line) => (id, line.appraisal.value)))
+  }
+
+  in_force = policies.in_force(accountant, edit tx, year - 1)
+    else panic("a closed year's bands carry forward")
+  ids = parts.map(part => part.id.value)
+  needs = machines.needed_after(edit tx, year - 1, ids)
+  Map.of(ids, id => {
+    (id, appraisal.appraise(histories[id], year - 1, in_force.policy, needs.get(id) else 0))
   })
 }
 

@@ -26,10 +26,14 @@ pub fn add_routes(edit router: http.Router<Bearer>) {
 }
 
 // Returns the policy that a year is to be valued by, or fails if there can be no proposal for it.
-// Years are closed one after another, so that each starts from the last one's figures.
+// Years are closed one after another, so that each starts from the last one's figures. The current
+// year can't be closed, and its preview may start from last year's proposal instead.
 fn policy_to_propose(accountant: Accountant, edit tx: Tx, year: Year) -> Policy {
-  if year > calendar.today().year { fail error.not_found("{year} hasn't begun") }
-  if access.closed_through(edit tx) is some(closed) and year != closed + 1 {
+  this_year = calendar.today().year
+  if year > this_year { fail error.not_found("{year} hasn't begun") }
+  if access.closed_through(edit tx) is some(closed)
+      and year != closed + 1
+      and not (year == this_year and year == closed + 2) {
     fail error.conflict("the next year to value is {closed + 1}", code: "not_next_year")
   }
 

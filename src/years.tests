@@ -152,12 +152,44 @@ test "a line shows what was on the shelves beside what's valued, and a close fix
     expect quantities(ada, 2026) == (4, 1)
     expect ada.get("/years/2026/parts/1").json_at("figures.cost") == "400.00"
     expect ada.get("/years/2026/parts/1").json_at("figures.reduction") == "200.00"
-    expect quantities(ada, 2025) == (6, 6)
+    expect quantities(ada, 2025) == (6, 6) and quantities(ada, 2027) == (4, 4)
 
     expect ada.post("/years/2026/close", body_with([400, 200, -100, 0, 0, 0])).status() == 200
     expect quantities(ada, 2026) == (4, 1) and quantities(ada, 2027) == (4, 4)
     expect sam.post("/movements/{return_id}/cancel", "").status() == 200
     expect quantities(ada, 2026) == (4, 1) and quantities(ada, 2027) == (1, 1)
+  })
+}
+
+test "while last year is still to be closed, this year's preview starts from its proposal" {
+  with_server(() => {
+    (sam, ada, eva) = (stocked(), accountant(), hire("eva", "engineer"))
+    close(ada, 2024)
+    expect ada.get("/years/2027").text_at("code") == "not_next_year"
+    close(ada, 2025)
+
+    // The two years differ in their bands, their needs and their parts.
+    expect ada.put("/years/2027/policy", `{"max_percent_if_needed":0,"bands":[{"percent":90}]}`)
+        .status()
+      == 200
+    _ = eva.post("/machines", `{"serial":"A","customer":"C","in_service_until":"2027-06-30"}`)
+    expect eva.put("/machines/1/needs/1", `{"quantity":2}`).status() == 200
+    expect sam.post("/parts", `{"number":"Bolt","name":"Bolt"}`).int_at("id") == 3
+    expect record(sam, "3/receipts", "2027-01-05", 5, `,"cost":50`).status() == 201
+    for (path, date) in [
+      ("1/issues", "2026-02-01"),
+      ("1/scrappings", "2027-02-01"),
+      ("3/issues", "2027-02-01"),
+    ] {
+      expect record(sam, path, date, 1).status() == 201
+    }
+
+    (totals, lines) = (ada.get("/years/2027"), ada.get("/years/2027/parts").body)
+    expect totals.json_at("figures.last_reduction")
+      == ada.get("/years/2026").json_at("figures.reduction")
+    expect ada.post("/years/2027/close", approval(ada, 2027)).text_at("code") == "year_not_ended"
+    close(ada, 2026)
+    expect ada.get("/years/2027").body == totals.body and ada.get("/years/2027/parts").body == lines
   })
 }
 

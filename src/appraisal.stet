@@ -294,3 +294,14 @@ pub proof fn ignores_shuffling(
 
   stock.ignores_shuffling(plain, shuffled, year, policy.usage_years)
 }
+
+// No piece that was on a shelf at the year end goes unvalued.
+pub proof fn covers_what_is_on_hand(history: [Movement], year: Year, policy: Policy, needed: Size) {
+  require ledger.returns_match_issues(history), ledger.returns_follow_issues(history)
+
+  claim if appraise(history, year, policy, needed) returns valued {
+    ledger.on_hand(history, year) <= valued.quantity
+  }
+
+  stock.covers_what_is_on_hand(history, year)
+}

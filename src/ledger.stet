@@ -66,7 +66,7 @@ spec fn is_as_saved(history: [Movement]) -> Bool {
   }
 }
 
-spec fn returns_follow_issues(history: [Movement]) -> Bool {
+pub spec fn returns_follow_issues(history: [Movement]) -> Bool {
   every back in history {
     if back.action is :issue_return(_, issued_on) { issued_on <= back.date }
   }
@@ -257,4 +257,21 @@ fn total_gain(movement: Movement) -> Int {
     :issue | :scrap => -movement.quantity
     :transfer(_) => 0
   }
+}
+
+spec fn lists_each_store_once(store_ids: [Int], movement: Movement) -> Bool {
+  store_ids.count(id => id == movement.store_id) == 1
+    and if movement.action is :transfer(to_store_id) {
+      store_ids.count(id => id == to_store_id) == 1
+    }
+}
+
+// What's on hand is the sum of what each store held on 31 December.
+pub proof fn on_hand_is_the_stock_count(history: [Movement], store_ids: [Int], last_day: Date) {
+  require last_day.month == 12, last_day.day == 31
+  require every movement in history { lists_each_store_once(store_ids, movement) }
+
+  claim on_hand(history, last_day.year) == store_ids.sum(id => held_on(history, id, last_day))
+
+  stores_add_up(history, store_ids, last_day)
 }

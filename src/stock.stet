@@ -226,6 +226,13 @@ pub fn Stock.years_of_supply(self) -> YearsOfSupply? {
   YearsOfSupply.units(@quantity() * @usage_months * 10 / (@used * 12))
 }
 
+// A return only ever counts earlier here than it does on the shelves.
+pub proof fn covers_what_is_on_hand(history: [Movement], year: Year) {
+  require ledger.returns_follow_issues(history)
+
+  claim ledger.on_hand(history, year) <= quantity_through(history, year)
+}
+
 // No shuffling changes which pieces are left, their ages, or the usage.
 pub proof fn ignores_shuffling(
   plain: [Movement],

@@ -57,3 +57,22 @@ test "a need is noted, replaced and removed" {
     expect sam.get("/needs?machine_id=1").int_at("items.size") == 1
   })
 }
+
+test "removing one machine's need leaves another's, which still protects the part" {
+  with_server(() => {
+    (_, ada) = firm.one_part_in_ulm()
+    eva = hire("eva", "engineer")
+    for (id, quantity) in [(1, 2), (2, 3)] {
+      expect eva.post("/machines", "\{\"serial\":\"M-{id}\",\"customer\":\"C\"}").int_at("id") == id
+      expect eva.put("/machines/{id}/needs/1", "\{\"quantity\":{quantity}}").status() == 200
+    }
+
+    expect eva.delete("/machines/1/needs/1").status() == 204
+    expect eva.get("/needs").json_at("items")
+      == `[{"part_id":1,"machine_id":2,"quantity":3,"noted_by":4}]`
+    line = ada.get("/years/2026/parts/1")
+    expect line.int_at("appraisal.needed_by_machines") == 3
+    expect line.json_at("figures.reduction") == "380.00"
+    expect eva.delete("/machines/1/needs/1").status() == 404
+  })
+}

@@ -98,6 +98,8 @@ It doesn't run the ledger's check, so no other program may write to it. One impo
 - The calculation and the whole server are compared with a model that follows each piece, through three closes. That has costs in cents, changing needs and bands, and returns and cancellations after a close.
 - Which machines are still in service, which year's policy applies, sign-in, retries, and a close that fails partway.
 - Dates before 1900 and white space at the end of a name are refused on each route, and those that were already saved still work.
+- Days and years turn at midnight in Germany, in winter and in summer. Removing a need removes only that machine's.
+- This year's preview, while last year is still to be closed, is the same as after that close.
 - No route saves anything with a token that has ended, even if its request began earlier.
 - A proposal stays quick when Postgres's statistics are old or missing (test/query_plans.py).
 - Races. Receipts, issues, scrappings, returns, cancellations, needs, retired machines and bands each race a close in a simulation. test/races.py also forces each of those overlaps, in both orders, and that of two closes, across two copies of the server.

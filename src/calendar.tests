@@ -1,7 +1,7 @@
 import json
 import keys
 import sql
-import server/scenarios { Reply }
+import server/scenarios { Reply, checkpoint, move_clock }
 import ./firm { hire, record, test_keys, with_server }
 import ./histories { day }
 
@@ -70,5 +70,47 @@ test "an earlier date that's already saved still counts, and can be canceled or 
     expect eva.get("/machines").text_at("items.0.in_service_until") == "0030-12-31"
     corrected = `{"serial":"M-1","customer":"C","in_service_until":"2030-12-31"}`
     expect eva.put("/machines/1", corrected).status() == 200
+  })
+}
+
+fn set_clock(to: Str) {
+  moment = time.parse(to) else panic("a test's times are valid")
+  move_clock(moment - Moment.from_ms(checkpoint().at))
+}
+
+test "the year turns at midnight in Germany" {
+  with_server(() => {
+    (sam, ada) = firm.one_part_in_ulm()
+    totals =
+      `{"cost":1000,"reduction":500,"changes":{"usage":0,"scrapping":0,"aging":500,"recovery":0}}`
+
+    set_clock("2026-12-31T22:59:59Z")
+    expect_taken_if(false, record(sam, "1/receipts", "2027-01-01", 1, `,"cost":1`), "date")
+    early = ada.post("/years/2026/close", totals)
+    expect early.status() == 409 and early.text_at("code") == "year_not_ended"
+    expect ada.get("/years/2027").status() == 404
+
+    set_clock("2026-12-31T23:00:00Z")
+    expect record(sam, "1/receipts", "2027-01-01", 1, `,"cost":1`).status() == 201
+    expect ada.post("/years/2026/close", totals).status() == 200
+    expect ada.get("/years/2027").status() == 200
+  })
+}
+
+test "a day turns at midnight in Germany, on both sides of each change of the clocks" {
+  with_server(() => {
+    sam = firm.storekeeper()
+    for (last_second, midnight, new_day) in [
+      ("2027-03-27T22:59:59Z", "2027-03-27T23:00:00Z", "2027-03-28"),
+      ("2027-03-28T21:59:59Z", "2027-03-28T22:00:00Z", "2027-03-29"),
+      ("2027-10-30T21:59:59Z", "2027-10-30T22:00:00Z", "2027-10-31"),
+      ("2027-10-31T22:59:59Z", "2027-10-31T23:00:00Z", "2027-11-01"),
+    ] {
+      for moment in [last_second, midnight] {
+        set_clock(moment)
+        reply = record(sam, "1/receipts", new_day, 1, `,"cost":1`)
+        expect_taken_if(moment == midnight, reply, "date")
+      }
+    }
   })
 }

@@ -56,7 +56,6 @@ proof fn stores_add_up(history: [Movement], store_ids: [Int], last_day: Date) {
     stores_add_up(history[..history.size - 1], store_ids, last_day)
     one_more_movement(history[..history.size - 1], last, store_ids, last_day)
     gains_add_up(last, store_ids)
-    prove history == history[..history.size - 1] + [last]
   }
 }
 

@@ -97,7 +97,7 @@ It doesn't run the ledger's check, so no other program may write to it. One impo
 ### Only tested
 - The calculation and the whole server are compared with a model that follows each piece, through three closes. That has costs in cents, changing needs and bands, and returns and cancellations after a close.
 - Which machines are still in service, which year's policy applies, sign-in, retries, and a close that fails partway.
-- Dates before 1900 and white space at the end of a name are refused on each route, and those that were already saved still work.
+- Dates before 1900 and white space at either end of a name are refused on each route, and those that were already saved still work.
 - Days and years turn at midnight in Germany, in winter and in summer. Removing a need removes only that machine's.
 - This year's preview, while last year is still to be closed, is the same as after that close.
 - No route saves anything with a token that has ended, even if its request began earlier.
@@ -105,4 +105,4 @@ It doesn't run the ledger's check, so no other program may write to it. One impo
 - Races. Receipts, issues, scrappings, returns, cancellations, needs, retired machines and bands each race a close in a simulation. test/races.py also forces each of those overlaps, in both orders, and that of two closes, across two copies of the server.
 
 ## Speed
-Measured on four cores: with 50,000 parts and a million movements, a proposal takes 2 to 5 s and a close 4 to 8 s, depending on the machine. Movements wait while a year is being closed, and if more than a dozen are waiting, so do reads of a part's stock. Parts are valued 100 at a time, and those 100 can have about three million movements between them before a request reaches its 1 GB of memory.
+Measured on four cores: with 50,000 parts and a million movements, a proposal takes 2 to 5 s and a close 4 to 8 s, depending on the machine. Movements wait while a year is being closed, and if more than a dozen are waiting, so do reads of a part's stock. Parts are valued 100 at a time, and those 100 can have about three million movements between them before a request reaches its 1 GB of memory. A closed year's lines read their parts' movements too, for `on_hand`.

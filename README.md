@@ -47,7 +47,7 @@ The last reply is:
 ## Routes
 Bodies are JSON, amounts are euros, and a field with a ? may be left out. Lists take `limit` (up to 100) and `after`, which is the last page's `next`. A write that's repeated within a day with the same `Idempotency-Key` header is done once, apart from issuing a token. A refusal is `{"error": …}`, often with a `code` or a `field`.
 
-A movement's `date` or a machine's `in_service_until` before 1900-01-01 gets 400. So does a part's `number`, a store's `name` or a machine's `serial` that begins or ends with white space, as Unicode defines it.
+A movement's `date` or a machine's `in_service_until` before 1900-01-01 gets 400, and so does setting bands for a year before 1900, or making one the first close. So does a part's `number`, a store's `name` or a machine's `serial` that begins or ends with white space, as Unicode defines it.
 
 | Who | Route | Body, or what it gives |
 |-|-|-|
@@ -97,7 +97,7 @@ It doesn't run the ledger's check, so no other program may write to it. One impo
 ### Only tested
 - The calculation and the whole server are compared with a model that follows each piece, through three closes. That has costs in cents, changing needs and bands, and returns and cancellations after a close.
 - Which machines are still in service, which year's policy applies, sign-in, retries, and a close that fails partway.
-- Dates before 1900 and white space at either end of a name are refused on each route, and those that were already saved still work.
+- Dates and years before 1900 and white space at either end of a name are refused on each route, and those that were already saved still work.
 - Days and years turn at midnight in Germany, in winter and in summer. Removing a need removes only that machine's.
 - This year's preview, while last year is still to be closed, is the same as after that close.
 - No route saves anything with a token that has ended, even if its request began earlier.

@@ -73,6 +73,48 @@ test "an earlier date that's already saved still counts, and can be canceled or 
   })
 }
 
+const no_bands: Str = `{"max_percent_if_needed":0,"bands":[]}`
+
+const no_totals: Str =
+  `{"cost":0,"reduction":0,"changes":{"usage":0,"scrapping":0,"aging":0,"recovery":0}}`
+
+test "bands and the first close are for a year from 1900 on" {
+  with_server(() => {
+    ada = hire("ada", "accountant")
+    for year in [0, 26, 1899, 1900] {
+      expect_taken_if(year == 1900, ada.put("/years/{year}/policy", no_bands), "year")
+      expect_taken_if(year == 1900, ada.post("/years/{year}/close", no_totals), "year")
+    }
+
+    expect_taken_if(false, ada.put("/years/1899/policy", no_bands), "year")
+    expect ada.post("/years/1899/close", no_totals).text_at("code") == "year_closed"
+  })
+}
+
+const bands_for_26: Sql = """
+  insert into policy values (26, '\{"max_percent_if_needed":0,"bands":[]}', 1)
+  """
+
+const close_of_26: Sql = """
+  with shut as (update books set closed_through = 26)
+  insert into closed_year values (26, 1, now(), 0, 0, 0, 0, 0, 0, 0, 0)
+  """
+
+test "bands that are already saved for an earlier year carry forward, but it can't be closed" {
+  firm.with_saved([bands_for_26], () => {
+    ada = hire("ada", "accountant")
+    expect ada.get("/years/26/policy").status() == 200
+    expect_taken_if(false, ada.post("/years/26/close", no_totals), "year")
+    expect ada.post("/years/2026/close", no_totals).status() == 200
+  })
+}
+
+test "books that were already closed in an earlier year go on from there" {
+  firm.with_saved([bands_for_26, close_of_26], () => {
+    expect hire("ada", "accountant").post("/years/27/close", no_totals).status() == 200
+  })
+}
+
 fn set_clock(to: Str) {
   moment = time.parse(to) else panic("a test's times are valid")
   move_clock(moment - Moment.from_ms(checkpoint().at))

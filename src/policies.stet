@@ -8,6 +8,7 @@ import server/http
 import server/verbs { Verbs }
 import ./access { Accountant, Bearer }
 import ./bands { Policy }
+import ./calendar
 
 pub fn add_routes(edit router: http.Router<Bearer>) {
   router.query("GET /years/:year/policy", show_policy)
@@ -17,6 +18,7 @@ pub fn add_routes(edit router: http.Router<Bearer>) {
 pub data InForce is Json { since_year: Year, set_by: Int, policy: Policy }
 
 fn set_policy(accountant: Accountant, edit tx: Tx, year: Year, policy: Policy) -> InForce {
+  calendar.refuse_if_too_early(year)
   books = access.lock_books(edit tx)
   books.refuse_if_closed(year)
   tx.execute("""

@@ -103,6 +103,7 @@ fn close_year(accountant: Accountant, edit tx: Tx, year: Year, approved: Approve
 
   books = access.lock_books(edit tx)
   books.refuse_if_closed(year)
+  if books.closed_through is none { calendar.refuse_if_too_early(year) }
   policy = policy_to_propose(accountant, edit tx, year)
   figures = valuation.propose_all(accountant, edit tx, year, policy, (same, lines) => {
     valuation.save(accountant, edit same, books, year, lines)

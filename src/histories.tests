@@ -1,7 +1,7 @@
 // Builds the movements of one part, for tests of the rules.
 import time { Date }
 import ./bands { Band, Percent, Policy }
-import ./ledger { Action, Cost, Movement, Quantity }
+import ./ledger { Action, Cost, Movement, Pieces, Quantity }
 import ./stock
 
 pub fn day(text: Str) -> Date { Date.parse(text) else panic("a test's dates are valid") }
@@ -12,7 +12,7 @@ pub data History { movements: List<Movement> = [] }
 pub fn History.add(
   edit self,
   date: Str,
-  quantity: Quantity,
+  quantity: Pieces,
   action: Action,
   store_id: Int = 1,
 ) -> Movement {
@@ -33,6 +33,13 @@ pub fn History.scrap(edit self, date: Str, quantity: Quantity) { _ = @add(date, 
 pub fn History.give_back(edit self, date: Str, quantity: Quantity, issue: Movement) {
   _ = @add(date, quantity, :issue_return(issue.id, issue.date))
 }
+
+pub fn History.count(edit self, date: Str, quantity: Pieces, store_id: Int = 1) {
+  _ = @add(date, quantity, :count(0), store_id)
+}
+
+// The movements as the journal would give them to the rules.
+pub fn History.settled(self) -> List<Movement> { ledger.settled(@movements) }
 
 // Few days, stores and pieces, so that generated movements often meet.
 const days: List<Text> = [

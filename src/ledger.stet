@@ -10,7 +10,11 @@ pub type Euros = Decimal(2)
 pub type Quantity = Int where 1 <= it <= 1_000_000
 pub type Cost = Euros where 0 <= it <= 100_000_000
 
-pub data Movement { id: Int, date: Date, store_id: Int, quantity: Quantity, action: Action }
+// A count may find an empty shelf, or what many receipts have brought.
+pub type Pieces = Int where 0 <= it <= 1_000_000_000
+
+pub data Movement { id: Int, date: Date, store_id: Int, quantity: Pieces, action: Action }
+  where action is :count(_) or 1 <= quantity <= 1_000_000
 
 pub type Action =
   | receipt(cost: Cost)  // The cost is for the whole quantity.
@@ -18,12 +22,14 @@ pub type Action =
   | issue_return(issue_id: Int, issued_on: Date)
   | transfer(to_store_id: Int)
   | scrap
+  | count(difference: Int)  // The quantity is what was counted, and `settled` gives the difference.
 
 pub type Fault =
   | overdrawn(store_id: Int, date: Date)
   | unknown_issue(issue_id: Int)
   | returned_before_issue(issue_id: Int)
   | returned_too_many(issue_id: Int)
+  | never_received
 
 // How many pieces of an issue have come back.
 pub spec fn returned(history: [Movement], issue_id: Int) -> Int {
@@ -47,7 +53,7 @@ pub spec fn returns_match_issues(history: [Movement]) -> Bool {
       :issue => returned(history, movement.id) <= movement.quantity
       :issue_return(id, issued_on) => history.count(issue => is_issue(issue, id)) == 1
         and every issue in history { not is_issue(issue, id) or issue.date == issued_on }
-      :receipt(_) | :transfer(_) | :scrap => true
+      :receipt(_) | :transfer(_) | :scrap | :count(_) => true
     }
   }
 }
@@ -72,12 +78,21 @@ pub spec fn returns_follow_issues(history: [Movement]) -> Bool {
   }
 }
 
+spec fn counts_follow_a_receipt(history: [Movement]) -> Bool {
+  every count in history {
+    if count.action is :count(_) {
+      any receipt in history { receipt.action is :receipt(_) and receipt.date <= count.date }
+    }
+  }
+}
+
 spec fn gain_of(store_id: Int, movement: Movement) -> Int {
   here = if movement.store_id == store_id { movement.quantity } else { 0 }
   match movement.action {
     :receipt(_) | :issue_return(_, _) => here
     :issue | :scrap => -here
     :transfer(to_store_id) => if to_store_id == store_id { movement.quantity - here } else { -here }
+    :count(difference) => if movement.store_id == store_id { difference } else { 0 }
   }
 }
 
@@ -96,16 +111,72 @@ spec fn is_never_overdrawn(history: [Movement]) -> Bool {
   }
 }
 
+// A day's counts come after its other movements, in the order that they were recorded.
+fn Movement.turn(self) -> (Date, Bool, Int) { (@date, @action is :count(_), @id) }
+
+spec fn is_recorded_as(movement: Movement, recorded: Movement) -> Bool {
+  if recorded.action is not :count(_) { return movement == recorded }
+  movement.action is :count(_)
+    and (movement.id, movement.date, movement.store_id, movement.quantity)
+      == (recorded.id, recorded.date, recorded.store_id, recorded.quantity)
+}
+
+spec fn is_last_count_of_its_day(history: [Movement], at: Int) -> Bool {
+  0 <= at < history.size and history[at].action is :count(_) and every i, other in history {
+    if i != at
+        and other.action is :count(_)
+        and (other.date, other.store_id) == (history[at].date, history[at].store_id) {
+      other.id < history[at].id
+    }
+  }
+}
+
+// Puts the movements in order, and gives each count its difference, whatever it had before. That
+// depends on all that came earlier, so it's never saved. Every other rule takes a history from
+// here.
+pub fn settled(recorded: [Movement]) -> List<Movement> {
+  // Nothing but the differences is changed.
+  spec in_turn = recorded.sorted_by(movement => movement.turn())
+  claim result.size == recorded.size
+    and every at, movement in result { is_recorded_as(movement, in_turn[at]) }
+
+  // A difference is the counted quantity less what the store would otherwise have held.
+  claim every at, count in result {
+    if count.action is :count(difference) {
+      difference == count.quantity - held_after(result[..at], count.store_id)
+    }
+  }
+
+  // At the end of a counted day, a store holds what its last count of that day says.
+  claim every at, count in result {
+    if is_last_count_of_its_day(result, at) {
+      held_on(result, count.store_id, count.date) == count.quantity
+    }
+  }
+
+  var history = recorded.sorted_by(movement => movement.turn()), held = Map<Int, Int>()
+  for edit movement in history {
+    if movement.action is :count(_) {
+      movement.action = :count(movement.quantity - (held.get(movement.store_id) else 0))
+    }
+
+    book(edit held, movement)
+  }
+
+  history
+}
+
 // Returns why these movements can't all have happened, or none if they can.
 pub fn fault(history: [Movement]) -> Fault? {
   claim if is_as_saved(history) {
     (result is none)
       == (returns_match_issues(history)
         and returns_follow_issues(history)
+        and counts_follow_a_receipt(history)
         and is_never_overdrawn(history))
   }
 
-  return_fault(history) else store_fault(history)
+  return_fault(history) else count_fault(history) else store_fault(history)
 }
 
 fn return_fault(history: [Movement]) -> Fault? {
@@ -162,6 +233,19 @@ fn return_fault(history: [Movement]) -> Fault? {
   }
 
   none
+}
+
+fn count_fault(history: [Movement]) -> Fault? {
+  claim (result is none) == counts_follow_a_receipt(history)
+
+  first_receipt =
+    history.filter(movement => movement.action is :receipt(_)).min_by(receipt => receipt.date)
+  has_early_count = history.any(movement => {
+    movement.action is :count(_)
+      and (first_receipt is not some(receipt) or movement.date < receipt.date)
+  })
+
+  if has_early_count { :never_received } else { none }
 }
 
 // Movements have no time of day, so a store only has to be right at the end of each day.
@@ -223,6 +307,7 @@ fn book(edit counts: Map<Int, Int>, movement: Movement) {
   counts.get_or_insert(movement.store_id, 0) += match movement.action {
     :receipt(_) | :issue_return(_, _) => movement.quantity
     :issue | :transfer(_) | :scrap => -movement.quantity
+    :count(difference) => difference
   }
 
   if movement.action is :transfer(to_store_id) {
@@ -256,6 +341,7 @@ fn total_gain(movement: Movement) -> Int {
     :receipt(_) | :issue_return(_, _) => movement.quantity
     :issue | :scrap => -movement.quantity
     :transfer(_) => 0
+    :count(difference) => difference
   }
 }
 

@@ -37,6 +37,53 @@ test "a return follows its issue, and is no larger" {
   expect fault(history.movements) == :returned_too_many(2)
 }
 
+fn differences(history: History) -> List<Int> {
+  history.settled().filter_map(movement => {
+    :count(difference) = movement.action else return none
+    difference
+  })
+}
+
+test "a count stands, and its difference follows what's recorded or canceled before it" {
+  var history = History {}
+  history.receive("2025-01-10", 10, 50)
+  history.count("2025-12-31", 7)
+  history.count("2025-12-31", 1, store_id: 2)
+  expect differences(history) == [-3, 1]
+
+  _ = history.add("2025-12-31", 2, :transfer(2))
+  expect differences(history) == [-1, -1]
+  expect store_counts(history.settled())
+    == [StoreCount { store_id: 1, quantity: 7 }, StoreCount { store_id: 2, quantity: 1 }]
+  expect on_hand(history.settled(), 2025) == 8
+
+  history.count("2025-06-30", 0, store_id: 2)
+  history.count("2025-12-31", 9)
+  expect differences(history) == [0, -1, -1, 2]
+}
+
+test "a count can't leave too few for what comes later, and makes up for its own day" {
+  var history = History {}
+  history.receive("2025-01-10", 10, 50)
+  history.issue("2025-05-01", 11)
+  history.count("2025-05-01", 3)
+  history.issue("2025-06-01", 3)
+  expect fault(history.settled()) is none and differences(history) == [4]
+
+  history.count("2025-05-01", 2)
+  expect fault(history.settled()) == :overdrawn(1, day("2025-06-01"))
+}
+
+test "a count needs a receipt by its day, in any store" {
+  var history = History {}
+  history.count("2025-05-01", 0, store_id: 2)
+  expect fault(history.settled()) == :never_received
+  history.receive("2025-05-02", 1, 5)
+  expect fault(history.settled()) == :never_received
+  history.receive("2025-05-01", 1, 5)
+  expect fault(history.settled()) is none
+}
+
 fn plain_count(history: [Movement], store_id: Int, date: Date) -> Int {
   var count = 0
   for movement in history.filter(movement => movement.date <= date) {

@@ -179,6 +179,8 @@ fn refuse_if_impossible(edit tx: Tx, part_id: Int) {
       error.conflict("the return is dated before issue {issue_id}", code: "returned_before_issue")
     :returned_too_many(issue_id) =>
       error.conflict("that's more than is still out on issue {issue_id}", code: "returned_too_many")
+    :never_received =>
+      error.conflict("a count can't come before the part's first receipt", code: "never_received")
   }
 }
 

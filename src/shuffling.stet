@@ -46,7 +46,7 @@ fn unsorted_outflows(history: [Movement]) -> List<Outflow> {
         }
       }
       :scrap => found.push(Outflow { id, date, cause: :scrapping, quantity })
-      :receipt(_) | :issue_return(_, _) | :transfer(_) => {}
+      :receipt(_) | :issue_return(_, _) | :transfer(_) | :count(_) => {}
     }
   }
 
@@ -95,7 +95,7 @@ pub spec fn is_shuffle(movement: Movement, issue_ids: [Int]) -> Bool {
     :issue => issue_ids.has(movement.id)
     :issue_return(issue_id, _) => issue_ids.has(issue_id)
     :transfer(_) => true
-    :receipt(_) | :scrap => false
+    :receipt(_) | :scrap | :count(_) => false
   }
 }
 

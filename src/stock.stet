@@ -147,7 +147,7 @@ fn gain_through(movement: Movement, year: Int) -> Int {
     :receipt(_) => if movement.date.year <= year { movement.quantity } else { 0 }
     :issue | :scrap => if movement.date.year <= year { -movement.quantity } else { 0 }
     :issue_return(_, issued_on) => if issued_on.year <= year { movement.quantity } else { 0 }
-    :transfer(_) => 0
+    :transfer(_) | :count(_) => 0
   }
 }
 
@@ -159,7 +159,7 @@ fn use_between(movement: Movement, first: Int, last: Int) -> Int {
     } else {
       0
     }
-    :receipt(_) | :transfer(_) | :scrap => 0
+    :receipt(_) | :transfer(_) | :scrap | :count(_) => 0
   }
 }
 

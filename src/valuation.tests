@@ -21,6 +21,7 @@ fn send(keeper: TestClient, part_id: Int, movement: Movement) -> Reply {
     :issue_return(issue_id, _) => ("returns", body.put("issue_id", issue_id))
     :transfer(to_store_id) => ("transfers", body.put("to_store_id", to_store_id))
     :scrap => ("scrappings", body)
+    :count(_) => ("counts", body)
   }
 
   keeper.post("/parts/{part_id}/{kind}", whole.finish())

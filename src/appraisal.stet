@@ -53,7 +53,8 @@ pub type Appraisal {
   pub readonly needed_by_machines: Size,
   pub readonly lots: List<Lot>,  // The newest comes first.
 }
-  claim @quantity == pieces_in(@lots)
+  // Pieces that were found beyond all receipts are in no lot.
+  claim @quantity >= pieces_in(@lots)
 
 pub Appraisal is Json {
   is_saved = true
@@ -74,6 +75,9 @@ pub fn appraise(history: [Movement], year: Year, policy: Policy, needed: Size) -
         year,
       )
   }
+
+  // A piece is only left out of the lots if it's beyond all that were received.
+  claim pieces_in(result.lots) == min(result.quantity, shuffling.received_through(history, year))
 
   claim result.years_of_supply
     == stock.at_year_end(history, year, policy.usage_years).years_of_supply()
@@ -111,7 +115,8 @@ pub fn appraise(history: [Movement], year: Year, policy: Policy, needed: Size) -
 
 fn write_down(held: Stock, year: Year, policy: Policy, needed: Size) -> Appraisal {
   // These spare `appraise` a slow search through the loop.
-  claim result.quantity == held.holdings.sum(holding => holding.quantity)
+  claim result.quantity == held.pieces()
+  claim pieces_in(result.lots) == held.holdings.sum(holding => holding.quantity)
   claim result.used == held.used
   claim result.years_of_supply == held.years_of_supply()
   claim every lot in result.lots {
@@ -196,6 +201,13 @@ fn share_of_cost(receipt: Receipt, points: Size) -> Cost {
   claim result.units == nearest_cent(receipt, points)
 
   Euros.units((receipt.cost.units * points + receipt.quantity * 50) / (receipt.quantity * 100))
+}
+
+// The pieces beyond all receipts. They have no cost or reduction, and are the oldest of all.
+pub fn Appraisal.without_cost(self) -> Size {
+  claim result == @quantity - pieces_in(@lots)
+
+  @quantity - @lots.sum(lot => Int(lot.quantity))
 }
 
 pub fn Appraisal.cost(self) -> Euros {

@@ -63,6 +63,35 @@ test "pieces that were used while others were out count as the older ones, once 
   expect appraisal.cost() == 5000 and appraisal.reduction() == 0
 }
 
+fn pieces_by_lot(history: History) -> (List<Int>, Int) {
+  appraisal = appraise(history.settled(), 2026, policy, 0)
+  expect appraisal.used == 0
+  (appraisal.lots.map(lot => Int(lot.quantity)), appraisal.without_cost())
+}
+
+test "a shortage takes the oldest pieces, and a surplus brings back those that left last" {
+  var history = three_receipts()
+  history.count("2026-06-01", 3)
+  expect pieces_by_lot(history) == ([1, 2], 0)
+  history.count("2026-07-01", 6)
+  expect pieces_by_lot(history) == ([1, 4, 1], 0)
+  history.count("2026-08-01", 17)
+  expect pieces_by_lot(history) == ([1, 4, 10], 2)
+  history.count("2027-01-01", 0)
+  expect pieces_by_lot(history) == ([1, 4, 10], 2)
+}
+
+test "pieces beyond all receipts have no cost, but add to the supply" {
+  var history = three_receipts()
+  history.issue("2026-06-01", 3)
+  for store_id in 1..=3 { history.count("2026-07-01", 1_000_000_000, store_id) }
+  appraisal = appraise(history.settled(), 2026, policy, 0)
+  expect appraisal.cost() == 210 and appraisal.reduction() == 140
+  expect appraisal.quantity == 3_000_000_000 and appraisal.without_cost() == 2_999_999_985
+  expect appraisal.years_of_supply == 3_000_000_000.0
+  expect json.try_decode<Appraisal>(json.encode(appraisal)) == appraisal
+}
+
 test "shuffling doesn't change an appraisal" (
   steps: List<Step>,
   shuffles: List<Shuffle>,

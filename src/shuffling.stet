@@ -78,16 +78,33 @@ pub spec fn gone_between(outflows: [Outflow], cause: Cause, first: Int, last: In
   })
 }
 
-// What had been received by the end of `year`, and hadn't left for good.
-pub spec fn pieces_left(history: [Movement], year: Int) -> Int {
+pub spec fn received_through(history: [Movement], year: Int) -> Int {
   receipts(history).sum(receipt => if receipt.date.year <= year { receipt.quantity } else { 0 })
+}
+
+// What counts had found by the end of `year`, less what they had missed.
+pub spec fn found_through(history: [Movement], year: Int) -> Int {
+  history.sum(count => if count.action is :count(difference) and count.date.year <= year {
+    difference
+  } else {
+    0
+  })
+}
+
+// What had been received or found by the end of `year`, and hadn't left for good.
+pub spec fn pieces_left(history: [Movement], year: Int) -> Int {
+  received_through(history, year)
+    + found_through(history, year)
     - gone_between(all_outflows(history), :usage, 0, year)
     - gone_between(all_outflows(history), :scrapping, 0, year)
 }
 
-// The same pieces came in, and the same number left for good on the same days.
+// The same pieces came in, the same number left for good on the same days, and each year's counts
+// have the same net difference.
 pub spec fn differ_only_by_shuffling(a: [Movement], b: [Movement]) -> Bool {
-  receipts(a) == receipts(b) and all_outflows(a) == all_outflows(b)
+  receipts(a) == receipts(b)
+    and all_outflows(a) == all_outflows(b)
+    and every year: Int { found_through(a, year) == found_through(b, year) }
 }
 
 pub spec fn is_shuffle(movement: Movement, issue_ids: [Int]) -> Bool {
@@ -99,7 +116,8 @@ pub spec fn is_shuffle(movement: Movement, issue_ids: [Int]) -> Bool {
   }
 }
 
-// That covers any number of transfers, and of issues that came back, in any number of returns.
+// That covers any number of transfers, and of issues that came back, in any number of returns, so
+// long as they leave each count's difference as it was.
 pub proof fn transfers_and_reversed_issues_are_shuffling(
   plain: [Movement],
   shuffled: [Movement],
@@ -136,6 +154,7 @@ proof fn shuffles_add_nothing(
 
   spec rest = start.filter(movement => not is_shuffle(movement, reversed_ids))
   claim receipts(rest) == receipts(start)
+  claim every year: Int { found_through(rest, year) == found_through(start, year) }
   claim rest.filter_map(movement => outflow_of(plain, movement))
     == start.filter_map(movement => outflow_of(shuffled, movement))
 

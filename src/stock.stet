@@ -1,7 +1,8 @@
 // What the firm really holds of one part at a year end, and how much of it was really used.
 //
 // Stores play no part here, and a return is set against its issue on the issue's own date. So a
-// transfer or a reversed issue leaves no trace, even if it straddles the year end.
+// transfer or a reversed issue leaves no trace, even if it straddles the year end, unless it
+// changes a count's difference.
 import json { Json }
 import time { Date, Year }
 import ./ledger { Cost, Movement, Quantity, is_issue, returned, returns_match_issues }
@@ -19,6 +20,7 @@ pub data Holding { receipt: Receipt, quantity: Quantity } where quantity <= rece
 
 pub data Stock {
   holdings: List<Holding>,  // The newest comes first.
+  without_cost: Size,       // Pieces that were found beyond all receipts. They're the oldest.
   used: Size,               // Pieces that were issued during usage_months, and not returned.
   usage_months: Size,
 }
@@ -45,6 +47,8 @@ pub spec fn held_since(holdings: [Holding], day: Date) -> Int {
   holdings.sum(holding => if day <= holding.receipt.date { holding.quantity } else { 0 })
 }
 
+pub spec fn Stock.pieces(self) -> Int { @holdings.sum(holding => holding.quantity) + @without_cost }
+
 spec fn pieces_since(receipts: [Receipt], day: Date) -> Int {
   receipts.sum(receipt => if day <= receipt.date { receipt.quantity } else { 0 })
 }
@@ -55,14 +59,12 @@ spec fn months_since(day: Date, year: Year) -> Int { 12 * (year + 1 - day.year) 
 // `history` may be in any order, and may go on past the year, but must have no `ledger.fault`.
 pub fn at_year_end(history: [Movement], year: Year, usage_years: UsageYears) -> Stock {
   claim every holding in result.holdings { is_recorded(holding.receipt, history) }
-  claim result.holdings.sum(holding => holding.quantity) == quantity_through(history, year)
-  claim if returns_match_issues(history) {
-    result.holdings.sum(holding => holding.quantity) == shuffling.pieces_left(history, year)
-  }
+  claim result.pieces() == quantity_through(history, year)
+  claim if returns_match_issues(history) { result.pieces() == shuffling.pieces_left(history, year) }
+  claim result.without_cost == max(result.pieces() - shuffling.received_through(history, year), 0)
 
   claim every day: Date {
-    held_since(result.holdings, day)
-      == min(result.holdings.sum(holding => holding.quantity), received_since(history, day, year))
+    held_since(result.holdings, day) == min(result.pieces(), received_since(history, day, year))
   }
 
   claim every at in 1..result.holdings.size {
@@ -109,11 +111,8 @@ pub fn at_year_end(history: [Movement], year: Year, usage_years: UsageYears) -> 
     0
   }
 
-  Stock {
-    holdings: newest_pieces(oldest_first, quantity),
-    used,
-    usage_months: min(months_stocked, usage_years * 12),
-  }
+  (holdings, without_cost) = newest_pieces(oldest_first, quantity)
+  Stock { holdings, without_cost, used, usage_months: min(months_stocked, usage_years * 12) }
 }
 
 // All that `at_year_end` takes from the movements. The proofs at the end of this file are about
@@ -147,7 +146,8 @@ fn gain_through(movement: Movement, year: Int) -> Int {
     :receipt(_) => if movement.date.year <= year { movement.quantity } else { 0 }
     :issue | :scrap => if movement.date.year <= year { -movement.quantity } else { 0 }
     :issue_return(_, issued_on) => if issued_on.year <= year { movement.quantity } else { 0 }
-    :transfer(_) | :count(_) => 0
+    :count(difference) => if movement.date.year <= year { difference } else { 0 }
+    :transfer(_) => 0
   }
 }
 
@@ -163,17 +163,22 @@ fn use_between(movement: Movement, first: Int, last: Int) -> Int {
   }
 }
 
-// The oldest pieces leave first, so those that remain are the newest.
-fn newest_pieces(oldest_first: [Receipt], quantity: Size) -> List<Holding> {
+// The oldest pieces leave first, so those that remain are the newest. Also returns how many
+// pieces are beyond all of the receipts.
+fn newest_pieces(oldest_first: [Receipt], quantity: Size) -> (List<Holding>, Size) {
   proved require every i in 0..oldest_first.size {
     every j in 0..i { oldest_first[j].date <= oldest_first[i].date }
   }
 
-  claim result.sum(holding => holding.quantity) == quantity
-  claim result.size <= oldest_first.size
-  claim every at, holding in result { holding.receipt == oldest_first[oldest_first.size - 1 - at] }
+  claim result.0.sum(holding => holding.quantity) + result.1 == quantity
+  claim result.1 == max(quantity - oldest_first.sum(receipt => receipt.quantity), 0)
+  claim result.0.size <= oldest_first.size
+  claim every at, holding in result.0 {
+    holding.receipt == oldest_first[oldest_first.size - 1 - at]
+  }
+
   claim every day: Date {
-    held_since(result, day) == min(quantity, pieces_since(oldest_first, day))
+    held_since(result.0, day) == min(quantity, pieces_since(oldest_first, day))
   }
 
   var holdings = List<Holding>(), left = quantity
@@ -194,8 +199,7 @@ fn newest_pieces(oldest_first: [Receipt], quantity: Size) -> List<Holding> {
     left -= taken
   }
 
-  if left > 0 { panic("no more is in stock than was received") }
-  holdings
+  (holdings, left)
 }
 
 // Counts the whole months from `date` to 31 December.
@@ -208,7 +212,9 @@ pub fn age_in_months(date: Date, year: Year) -> Size {
   (year - date.year) * 12 + 12 - date.month
 }
 
-pub fn Stock.quantity(self) -> Size { @holdings.sum(holding => Int(holding.quantity)) }
+pub fn Stock.quantity(self) -> Size {
+  @holdings.sum(holding => Int(holding.quantity)) + @without_cost
+}
 
 // Returns how long the stock would last at its rate of usage, or none if that's forever. It's
 // rounded down, so it reaches a band's threshold just when the exact figure does.
@@ -217,9 +223,7 @@ pub fn Stock.years_of_supply(self) -> YearsOfSupply? {
 
   // At this rate the stock covers that many tenths of a year, and not one more.
   claim if result is some(years) {
-    years.units * 12 * @used
-      <= @holdings.sum(holding => holding.quantity) * @usage_months * 10
-      < (years.units + 1) * 12 * @used
+    years.units * 12 * @used <= @pieces() * @usage_months * 10 < (years.units + 1) * 12 * @used
   }
 
   if @used == 0 { return none }
@@ -254,7 +258,8 @@ pub proof fn ignores_shuffling(
   usage_is_real(shuffled, year - usage_years + 1, year)
 }
 
-// Wherever a transfer comes in a history, it changes no piece's age and no figure for usage.
+// Wherever a transfer comes in a history, it changes no piece's age and no figure for usage, so
+// long as the counts' differences stay the same.
 pub proof fn transfer_leaves_no_trace(
   plain: [Movement],
   shuffled: [Movement],

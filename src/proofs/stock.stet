@@ -80,6 +80,7 @@ proof fn totals_so_far(history: [Movement], count: Int, first: Int, last: Int) {
   claim start.sum(movement => gain_through(movement, last))
     == shuffling.receipts(start)
         .sum(receipt => if receipt.date.year <= last { receipt.quantity } else { 0 })
+      + shuffling.found_through(start, last)
       - start.sum(movement => use_between(movement, 0, last))
       - gone_between(outflows, :scrapping, 0, last)
 

@@ -24,7 +24,7 @@ None.
 - A count says what its store held after that day's other movements, and several on one day apply in the order recorded. If an earlier movement is recorded or canceled later, the count's difference changes.
 - No count may be dated before the part's first receipt. Canceling a receipt that would leave one is 409 `never_received`, even if it would overdraw a store too.
 - Pieces beyond all that were received have no cost or reduction, and are the oldest of all. They're part of the stock in the years of supply.
-- A part's differences in a year are netted across its stores, and explained as `scrapping` after that year's issues and scrappings. A net shortage takes last year's reduction with it. A net surplus is the oldest pieces in stock, older than any that were returned late, and adds this year's reduction on them.
+- A part's differences in a year are netted across its stores, and explained as `scrapping` after that year's issues and scrappings. A net shortage takes last year's reduction with it, and like a scrapping, begins with any pieces that were returned late. A net surplus is the oldest pieces in stock, older than any that were returned late, and adds this year's reduction on them.
 - A machine's need caps the reduction on as many of the newest pieces as are needed, at a percentage that the accountant sets.
 - A rise on the pieces in stock is aging and a fall is recovery, even if it comes from new bands, a retired machine or an oversized purchase. The two are netted within a part.
 - In the first year, last year's reduction is zero, so all of the reduction is aging. The same goes for a part with no line last year, whatever was counted. To start from a real figure, record the history and close the year before.

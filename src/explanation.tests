@@ -11,9 +11,9 @@ const policy = Policy {
 
 // Closes 2025, lets `later` record more movements, and explains 2026.
 fn changes_after(take history: History, needed: Size = 0, later: fn(edit History)) -> Changes {
-  last = appraise(history.movements, 2025, policy, 0)
+  last = appraise(history.settled(), 2025, policy, 0)
   later(edit history)
-  explain(history.movements, 2026, last, appraise(history.movements, 2026, policy, needed)).changes
+  explain(history.settled(), 2026, last, appraise(history.settled(), 2026, policy, needed)).changes
 }
 
 fn ten_pieces_from(date: Str) -> History {
@@ -80,6 +80,50 @@ test "rounding never shows up as aging or recovery" {
   for quantity in 1..=6 {
     changes = changes_after(history, later => later.issue("2026-02-01", quantity))
     expect changes.aging == 0 and changes.recovery == 0
+  }
+}
+
+test "a shortage is taken after the year's issues, whatever its date" {
+  var two_lots = ten_pieces_from("2015-06-01")
+  two_lots.receive("2024-06-01", 10, 1000)
+  changes = changes_after(two_lots, history => {
+    history.count("2026-02-01", 16)
+    history.issue("2026-03-01", 9)
+  })
+
+  expect changes == Changes { usage: -720, scrapping: -230 }
+}
+
+test "a surplus brings this year's reduction, and is no part of aging" {
+  var history = ten_pieces_from("2021-06-01")
+  history.count("2025-12-31", 6)
+  expect changes_after(history, later => later.count("2026-12-31", 9))
+    == Changes { scrapping: 240, aging: 180 }
+}
+
+test "pieces without cost are the first to leave, and take no reduction with them" {
+  var history = ten_pieces_from("2015-06-01")
+  history.count("2025-12-31", 14)
+  expect changes_after(history, _ => {}) == Changes {}
+  expect changes_after(history, later => later.count("2026-12-31", 20)) == Changes {}
+  expect changes_after(history, later => later.issue("2026-02-01", 5)) == Changes { usage: -80 }
+}
+
+test "a surplus is older than the pieces that came back late, and a shortage takes those first" {
+  var history = ten_pieces_from("2015-06-01")
+  history.receive("2024-06-01", 10, 1000)
+  issue = history.add("2025-12-30", 13, :issue)
+  for (counted, expected) in [
+    (12, Changes { usage: 150, scrapping: 160 }),
+    (8, Changes { usage: 50 }),
+    (6, Changes { scrapping: -50 }),
+  ] {
+    changes = changes_after(history, later => {
+      later.give_back("2026-05-01", 3, issue)
+      later.count("2026-12-31", counted)
+    })
+
+    expect changes == expected
   }
 }
 

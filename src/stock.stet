@@ -151,6 +151,18 @@ fn gain_through(movement: Movement, year: Int) -> Int {
   }
 }
 
+// The year's differences, netted across the stores.
+pub fn count_difference(history: [Movement], year: Year) -> Int {
+  claim result
+    == shuffling.found_through(history, year) - shuffling.found_through(history, year - 1)
+
+  history.sum(count => if count.action is :count(difference) and count.date.year == year {
+    difference
+  } else {
+    0
+  })
+}
+
 fn use_between(movement: Movement, first: Int, last: Int) -> Int {
   match movement.action {
     :issue => if first <= movement.date.year <= last { movement.quantity } else { 0 }

@@ -38,6 +38,8 @@ test "every route that takes a date takes it just if it's from 1900 on" (years: 
         expect_taken_if(is_valid, record(sam, "1/{kind}", date, 1, more), "date")
       }
 
+      expect_taken_if(is_valid, record(sam, "1/counts", date, 100), "date")
+
       for (method, path) in [("POST", "/machines"), ("PUT", "/machines/1")] {
         body = json.object()
           .put("serial", "{method} {at}")

@@ -252,5 +252,21 @@ pub Migrations is db.Schema {
       "policy",
       "not exists (select from closed_year where year >= old.year)",
     ),
+    db.step(
+      "movement_may_be_a_count",
+      """
+        alter table movement
+          drop constraint movement_kind_check,
+          drop constraint movement_quantity_check,
+          add constraint known_kind
+            check (kind in ('receipt', 'issue', 'issue_return', 'transfer', 'scrap', 'count')) not valid,
+          add constraint only_a_count_is_zero
+            check (quantity > 0 or (quantity = 0 and kind = 'count')) not valid
+        """,
+    ),
+    db.step(
+      "validate_movement_checks",
+      "alter table movement validate constraint known_kind, validate constraint only_a_count_is_zero",
+    ),
   ]
 }

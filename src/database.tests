@@ -232,3 +232,19 @@ test "an upgrade ends a second token that the first admin was given" {
     expect breaks("first_admin_has_no_stored_token", "update account set token_hash = 'new'")
   })
 }
+
+test "only a count may be of no pieces" {
+  with_server(() => {
+    _ = storekeeper()
+    for (kind, quantity, rule) in [
+      ("issue", 0, "only_a_count_is_zero"),
+      ("count", -1, "only_a_count_is_zero"),
+      ("guess", 1, "known_kind"),
+    ] {
+      expect breaks(rule, """
+        insert into movement (part_id, kind, date, store_id, quantity, recorded_by)
+        values (1, {kind}, '2025-01-10', 1, {quantity}, 1)
+        """)
+    }
+  })
+}

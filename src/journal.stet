@@ -4,9 +4,9 @@ import sql { Row }
 import time { Date }
 import server/db { Tx }
 import ./access
-import ./ledger { Action, Cost, Movement, Quantity }
+import ./ledger { Action, Cost, Movement, Pieces }
 
-pub type Kind = receipt | issue | issue_return | transfer | scrap
+pub type Kind = receipt | issue | issue_return | transfer | scrap | count
 pub Kind is Json
 pub Kind is Row
 
@@ -16,7 +16,7 @@ data Saved is Row {
   kind: Kind,
   date: Date,
   store_id: Int,
-  quantity: Quantity,
+  quantity: Pieces,
   cost: Cost?,
   to_store_id: Int?,
   issue_id: Int?,
@@ -30,6 +30,7 @@ fn Saved.action(self) -> Action? {
     :issue_return => :issue_return(try @issue_id, try @issued_on)
     :transfer => :transfer(try @to_store_id)
     :scrap => :scrap
+    :count => :count(0)  // `histories` settles the difference.
   }
 }
 
@@ -55,6 +56,7 @@ pub fn histories(edit tx: Tx, part_ids: [Int]) -> Map<Int, List<Movement>> {
     })
   }
 
+  for _, edit history in found { history = ledger.settled(history) }
   found
 }
 

@@ -166,6 +166,13 @@ pub fn settled(recorded: [Movement]) -> List<Movement> {
   history
 }
 
+// Returns none unless the history has a count with this id.
+pub fn difference_of(history: [Movement], id: Int) -> Int? {
+  count = try history.first_where(movement => movement.id == id)
+  :count(difference) = count.action else return none
+  difference
+}
+
 // Returns why these movements can't all have happened, or none if they can.
 pub fn fault(history: [Movement]) -> Fault? {
   claim if is_as_saved(history) {

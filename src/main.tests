@@ -83,6 +83,7 @@ const jobs: List<(Text, Text, Text)> = [
   ("POST", "/parts/1/returns", "storekeeper"),
   ("POST", "/parts/1/transfers", "storekeeper"),
   ("POST", "/parts/1/scrappings", "storekeeper"),
+  ("POST", "/parts/1/counts", "storekeeper"),
   ("POST", "/movements/1/cancel", "storekeeper"),
   ("POST", "/machines", "engineer"),
   ("PUT", "/machines/1", "engineer"),

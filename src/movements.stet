@@ -1,4 +1,4 @@
-// Storekeepers record what comes in, goes out and moves between stores.
+// Storekeepers record what comes in, goes out and moves between stores, and what they count.
 import error
 import format
 import json { Json }
@@ -13,24 +13,24 @@ import ./access { Bearer, Movements, Storekeeper }
 import ./calendar { EnteredDate }
 import ./catalog { Name, Paging, Part, Store }
 import ./journal { Kind }
-import ./ledger { Cost, Quantity, StoreCount }
+import ./ledger { Cost, Movement, Pieces, Quantity, StoreCount }
 
 pub fn add_routes(edit router: http.Router<Bearer>) {
-  router.query("GET /parts/:id/movements", list_movements)
-
-  // Each of these reads the part's whole history.
+  // Each of these may read the part's whole history.
   router.with(http.Options { cpu: 5s }, group => {
+    group.query("GET /parts/:id/movements", list_movements)
     group.query("GET /parts/:id/stock", show_stock)
     group.change("POST /parts/:id/receipts", add_receipt)
     group.change("POST /parts/:id/issues", add_issue)
     group.change("POST /parts/:id/returns", add_return)
     group.change("POST /parts/:id/transfers", add_transfer)
     group.change("POST /parts/:id/scrappings", add_scrapping)
+    group.change("POST /parts/:id/counts", add_count)
     group.change("POST /movements/:id/cancel", cancel)
   })
 }
 
-// What every kind of movement has.
+// What every kind of movement but a count has.
 data Basics is Json {
   date: EnteredDate,
   store_id: Int,
@@ -42,7 +42,28 @@ data NewReceipt is Json { basics: format.Flat<Basics>, cost: Cost }
 data NewReturn is Json { basics: format.Flat<Basics>, issue_id: Int }
 data NewTransfer is Json { basics: format.Flat<Basics>, to_store_id: Int }
 
-data Details { kind: Kind, cost: Cost? = none, to_store_id: Int? = none, issue_id: Int? = none }
+data NewCount is Json {
+  date: EnteredDate,
+  store_id: Int,
+  quantity: Pieces,
+  reference: Name? = none,
+}
+
+// A movement of any kind that's about to be recorded.
+data Draft {
+  kind: Kind,
+  date: EnteredDate,
+  store_id: Int,
+  quantity: Pieces,
+  reference: Name?,
+  cost: Cost? = none,
+  to_store_id: Int? = none,
+  issue_id: Int? = none,
+}
+
+fn Basics.draft(self, kind: Kind) -> Draft {
+  Draft { kind, date: @date, store_id: @store_id, quantity: @quantity, reference: @reference }
+}
 
 data Entry is Json, Row {
   id: Id<Movements>,
@@ -50,7 +71,7 @@ data Entry is Json, Row {
   kind: Kind,
   date: Date,
   store_id: Int,
-  quantity: Quantity,
+  quantity: Pieces,
   cost: Cost?,
   to_store_id: Int?,
   issue_id: Int?,
@@ -61,71 +82,77 @@ data Entry is Json, Row {
   canceled_at: Moment?,
 }
 
-fn add_receipt(keeper: Storekeeper, edit tx: Tx, id: Int, new: NewReceipt) -> Created<Entry> {
-  record(keeper, edit tx, id, new.basics.value, Details { kind: :receipt, cost: new.cost })
+// Only a count that isn't canceled has a difference.
+data EntryView is Json { entry: format.Flat<Entry>, difference: Int? }
+
+fn Entry.view(self, history: [Movement]) -> EntryView {
+  EntryView { entry: format.Flat(self), difference: ledger.difference_of(history, @id.value) }
 }
 
-fn add_issue(keeper: Storekeeper, edit tx: Tx, id: Int, new: Basics) -> Created<Entry> {
-  record(keeper, edit tx, id, new, Details { kind: :issue })
+fn add_receipt(keeper: Storekeeper, edit tx: Tx, id: Int, new: NewReceipt) -> Created<EntryView> {
+  record(keeper, edit tx, id, Draft { ..new.basics.value.draft(:receipt), cost: new.cost })
 }
 
-fn add_return(keeper: Storekeeper, edit tx: Tx, id: Int, new: NewReturn) -> Created<Entry> {
-  record(keeper, edit tx, id, new.basics.value, Details {
-    kind: :issue_return,
+fn add_issue(keeper: Storekeeper, edit tx: Tx, id: Int, new: Basics) -> Created<EntryView> {
+  record(keeper, edit tx, id, new.draft(:issue))
+}
+
+fn add_return(keeper: Storekeeper, edit tx: Tx, id: Int, new: NewReturn) -> Created<EntryView> {
+  record(keeper, edit tx, id, Draft {
+    ..new.basics.value.draft(:issue_return),
     issue_id: new.issue_id,
   })
 }
 
-fn add_transfer(keeper: Storekeeper, edit tx: Tx, id: Int, new: NewTransfer) -> Created<Entry> {
-  record(keeper, edit tx, id, new.basics.value, Details {
-    kind: :transfer,
+fn add_transfer(keeper: Storekeeper, edit tx: Tx, id: Int, new: NewTransfer) -> Created<EntryView> {
+  record(keeper, edit tx, id, Draft {
+    ..new.basics.value.draft(:transfer),
     to_store_id: new.to_store_id,
   })
 }
 
-fn add_scrapping(keeper: Storekeeper, edit tx: Tx, id: Int, new: Basics) -> Created<Entry> {
-  record(keeper, edit tx, id, new, Details { kind: :scrap })
+fn add_scrapping(keeper: Storekeeper, edit tx: Tx, id: Int, new: Basics) -> Created<EntryView> {
+  record(keeper, edit tx, id, new.draft(:scrap))
 }
 
-fn record(
-  keeper: Storekeeper,
-  edit tx: Tx,
-  part_id: Int,
-  new: Basics,
-  details: Details,
-) -> Created<Entry> {
+fn add_count(keeper: Storekeeper, edit tx: Tx, id: Int, new: NewCount) -> Created<EntryView> {
+  NewCount { date, store_id, quantity, reference } = new
+  record(keeper, edit tx, id, Draft { kind: :count, date, store_id, quantity, reference })
+}
+
+fn record(keeper: Storekeeper, edit tx: Tx, part_id: Int, new: Draft) -> Created<EntryView> {
   claim if succeeds {
     after Tx.execute_one<Entry>(_, _) returned _ { refuse_if_impossible(_, part_id) returned _ }
   }
 
-  check_fields(edit tx, part_id, new, details)
+  check_fields(edit tx, part_id, new)
   books = access.lock_books(edit tx)
   books.refuse_if_closed(new.date.year)
   entry = row.required(tx.execute_one<Entry>("""
     insert into {access.movements_to_change(keeper, books)}
       (part_id, kind, date, store_id, quantity, cost, to_store_id, issue_id, reference, recorded_by)
-    values ({part_id}, {details.kind}, {new.date}, {new.store_id}, {new.quantity}, {details.cost},
-      {details.to_store_id}, {details.issue_id}, {new.reference}, {keeper.account_id})
+    values ({part_id}, {new.kind}, {new.date}, {new.store_id}, {new.quantity}, {new.cost},
+      {new.to_store_id}, {new.issue_id}, {new.reference}, {keeper.account_id})
     returning *
     """))
 
-  refuse_if_impossible(edit tx, part_id)
-  Created(entry)
+  history = refuse_if_impossible(edit tx, part_id)
+  Created(entry.view(history))
 }
 
-fn check_fields(edit tx: Tx, part_id: Int, new: Basics, details: Details) {
+fn check_fields(edit tx: Tx, part_id: Int, new: Draft) {
   _ = catalog.find_part(edit tx, part_id)
   if new.date > calendar.today() { fail bad_field("date", "is in the future") }
   if tx.find<Store>(access.stores(), new.store_id) is none {
     fail bad_field("store_id", "isn't a store")
   }
 
-  if details.to_store_id is some(to_store_id)
+  if new.to_store_id is some(to_store_id)
       and (to_store_id == new.store_id or tx.find<Store>(access.stores(), to_store_id) is none) {
     fail bad_field("to_store_id", "isn't another store")
   }
 
-  if details.issue_id is some(issue_id)
+  if new.issue_id is some(issue_id)
       and tx.find<Entry>(
         access.movements().where("part_id = {part_id} and kind = 'issue'"),
         issue_id,
@@ -155,19 +182,21 @@ fn cancel(keeper: Storekeeper, edit tx: Tx, id: Int) -> Entry {
     else return error.found(tx.find<Entry>(access.movements(), id))
 
   books.refuse_if_closed(entry.date.year)
-  refuse_if_impossible(edit tx, entry.part_id)
+  _ = refuse_if_impossible(edit tx, entry.part_id)
   entry
 }
 
-// Checks the part's history as this transaction has changed it. A failure rolls the change back.
-fn refuse_if_impossible(edit tx: Tx, part_id: Int) {
+// Checks the part's history as this transaction has changed it, and returns it. A failure rolls the
+// change back.
+fn refuse_if_impossible(edit tx: Tx, part_id: Int) -> List<Movement> {
   claim if succeeds {
     any journal.history(_, asked) returned history {
       asked == part_id and ledger.fault(history) is none
     }
   }
 
-  fault = ledger.fault(journal.history(edit tx, part_id)) else return
+  changed = journal.history(edit tx, part_id)
+  fault = ledger.fault(changed) else return changed
   fail match fault {
     :overdrawn(store_id, date) => error.conflict(
       "store {store_id} would hold less than nothing on {date.day}.{date.month}.{date.year}",
@@ -184,9 +213,12 @@ fn refuse_if_impossible(edit tx: Tx, part_id: Int) {
   }
 }
 
-fn list_movements(_: SignedIn<Bearer>, edit tx: Tx, id: Int, paging: Paging) -> Page<Entry> {
+fn list_movements(_: SignedIn<Bearer>, edit tx: Tx, id: Int, paging: Paging) -> Page<EntryView> {
   _ = catalog.find_part(edit tx, id)
-  tx.page<Entry>(access.movements().where("part_id = {id}"), "id", paging.page())
+  page = tx.page<Entry>(access.movements().where("part_id = {id}"), "id", paging.page())
+  has_count = page.items.any(entry => entry.kind is :count)
+  history: List<Movement> = if has_count { journal.history(edit tx, id) } else { [] }
+  Page { items: page.items.map(entry => entry.view(history)), next: page.next }
 }
 
 data PartStock is Json { part: Part, quantity: Int, stores: List<StoreCount> }

@@ -48,6 +48,10 @@ test "a bad field is named" {
       ("1/issues", "2027-03-02", 1, "", "date"),
       ("1/receipts", "0000-01-01", 1, `,"cost":1`, "date"),
       ("1/issues", "2027-03-01", 0, "", "quantity"),
+      ("1/issues", "2027-03-01", 1_000_001, "", "quantity"),
+      ("1/counts", "2027-03-02", 1, "", "date"),
+      ("1/counts", "2027-03-01", -1, "", "quantity"),
+      ("1/counts", "2027-03-01", 1_000_000_001, "", "quantity"),
       ("1/receipts", "2027-03-01", 1, `,"cost":-1`, "cost"),
       ("1/receipts", "2027-03-01", 1, `,"cost":0.001`, "cost"),
       ("1/transfers", "2027-03-01", 1, `,"to_store_id":1`, "to_store_id"),
@@ -129,5 +133,57 @@ test "a movement can't be canceled while others depend on it" {
 
     expect firm.record(sam, "1/returns", "2025-02-02", 1, `,"issue_id":2`).text_at("code")
       == "issue_canceled"
+  })
+}
+
+test "a count shows its difference as it stands now, on any page, until it's canceled" {
+  with_server(() => {
+    sam = storekeeper()
+    expect not firm.record(sam, "1/receipts", "2025-01-10", 10, `,"cost":100`)
+      .contains("difference")
+    count = firm.record(sam, "1/counts", "2025-06-30", 0, `,"reference":"sheet 4"`)
+    expect count.status() == 201 and count.int_at("difference") == -10
+    expect count.text_at("kind") == "count" and count.text_at("reference") == "sheet 4"
+    expect sam.get("/parts/1/movements").json_at("items.1") == count.body
+    expect firm.record(sam, "1/counts", "2025-07-31", 1_000_000_000).int_at("difference")
+      == 1_000_000_000
+
+    expect firm.record(sam, "1/scrappings", "2025-06-30", 4).status() == 201
+    second_page =
+      "/parts/1/movements?limit=1&after={sam.get("/parts/1/movements?limit=1").text_at("next")}"
+    expect sam.get(second_page).int_at("items.0.difference") == -6
+
+    canceled = sam.post("/movements/2/cancel", "")
+    expect canceled.status() == 200 and not canceled.contains("difference")
+    expect sam.get(second_page).json_at("items.0") == canceled.body
+    expect sam.get("/parts/1/movements").int_at("items.2.difference") == 999_999_994
+    expect sam.get("/parts/1/stock").int_at("quantity") == 1_000_000_000
+  })
+}
+
+test "a receipt that a count needs can't be canceled, even if that would overdraw a store too" {
+  with_server(() => {
+    sam = storekeeper()
+    _ = firm.record(sam, "1/receipts", "2025-01-10", 10, `,"cost":100`)
+    _ = firm.record(sam, "1/issues", "2025-02-01", 4)
+    expect firm.record(sam, "1/counts", "2025-03-01", 6).status() == 201
+    expect firm.record(sam, "1/counts", "2025-01-09", 0).text_at("code") == "never_received"
+    expect sam.post("/movements/1/cancel", "").text_at("code") == "never_received"
+    _ = firm.record(sam, "1/receipts", "2025-02-01", 4, `,"cost":100`)
+    expect sam.post("/movements/1/cancel", "").status() == 200
+  })
+}
+
+test "when a store is counted and issued from at once, it holds what the last count says" {
+  with_server(() => {
+    sam = storekeeper()
+    _ = firm.record(sam, "1/receipts", "2025-01-10", 10, `,"cost":100`)
+    replies = tasks.map_index(6, i => {
+      firm.record(sam, if i % 2 == 0 { "1/counts" } else { "1/issues" }, "2025-02-01", i)
+    })
+
+    counts = [0, 2, 4].map(i => (replies[i].int_at("id"), i))
+    expect replies.all(reply => reply.status() == 201)
+    expect sam.get("/parts/1/stock").int_at("quantity") == counts.max()?.1
   })
 }

@@ -352,6 +352,20 @@ fn total_gain(movement: Movement) -> Int {
   }
 }
 
+// Returns how much of `on_hand` is in stores that have no count dated in the year.
+pub fn uncounted(history: [Movement], year: Year) -> Int {
+  var held = Map<Int, Int>(), counted = Set<Int>()
+  for movement in history {
+    if movement.date.year <= year { book(edit held, movement) }
+    if movement.date.year == year and movement.action is :count(_) {
+      counted.add(movement.store_id)
+    }
+  }
+
+  held.retain((store_id, _) => not counted.has(store_id))
+  held.values().sum()
+}
+
 spec fn lists_each_store_once(store_ids: [Int], movement: Movement) -> Bool {
   store_ids.count(id => id == movement.store_id) == 1
     and if movement.action is :transfer(to_store_id) {

@@ -14,8 +14,37 @@ import ./journal
 import ./ledger { Movement }
 import ./machines
 import ./policies
+import ./stock
 
-pub data Line is Json { part: Part, figures: Figures, on_hand: Int, appraisal: Appraisal }
+pub data Line is Json {
+  part: Part,
+  figures: Figures,
+  on_hand: Int,
+  count_difference: Int,
+  uncounted: Int,
+  without_cost: Int,
+  appraisal: Appraisal,
+}
+
+// The numbers of pieces aren't saved with a closed year, since neither its appraisal nor the
+// movements that are dated up to its end can change.
+fn Line.new(
+  part: Part,
+  history: [Movement],
+  year: Year,
+  figures: Figures,
+  take appraisal: Appraisal,
+) -> Line {
+  Line {
+    part,
+    figures,
+    on_hand: ledger.on_hand(history, year),
+    count_difference: stock.count_difference(history, year),
+    uncounted: ledger.uncounted(history, year),
+    without_cost: appraisal.without_cost(),
+    appraisal,
+  }
+}
 
 // A year has a line for each part that had been received by its end, even if none is left.
 pub fn parts_of(year: Year) -> sql.Rows<Parts> {
@@ -50,15 +79,13 @@ fn find_closed(
   Map.of(rows, row => (row.part_id, row))
 }
 
-// Returns the lines that a year was closed with. `on_hand` isn't saved, since the movements that it
-// counts can no longer change.
+// Returns the lines that a year was closed with.
 pub fn closed(accountant: Accountant, edit tx: Tx, year: Year, parts: [Part]) -> List<Line> {
   found = find_closed(accountant, edit tx, year, parts)
   histories = journal.histories(edit tx, parts.map(part => part.id.value))
   parts.map(part => {
     saved = found.get(part.id.value) else panic("a closed year has a line for each of its parts")
-    on_hand = ledger.on_hand(histories[part.id.value], year)
-    Line { part, figures: saved.figures, on_hand, appraisal: saved.appraisal.value }
+    Line(part, histories[part.id.value], year, saved.figures, saved.appraisal.value)
   })
 }
 
@@ -88,7 +115,7 @@ pub fn propose(
     id = part.id.value
     now = appraisal.appraise(histories[id], year, policy, needs.get(id) else 0)
     figures = explanation.explain(histories[id], year, last_year.get(id), now)
-    Line { part, figures, on_hand: ledger.on_hand(histories[id], year), appraisal: now }
+    Line(part, histories[id], year, figures, now)
   })
 }
 

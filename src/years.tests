@@ -58,7 +58,9 @@ test "shuffling a part, even across the year end, changes nothing but what was o
     expect record(sam, "1/transfers", "2026-12-01", 10, `,"to_store_id":2`).status() == 201
     id = record(sam, "2/issues", "2026-12-30", 10).int_at("id")
     shafts = before.json_at("items.1")
-    expected = before.body.replace(shafts, shafts.replace(`"on_hand":10`, `"on_hand":0`))
+    all_out =
+      shafts.replace(`"on_hand":10`, `"on_hand":0`).replace(`"uncounted":10`, `"uncounted":0`)
+    expected = before.body.replace(shafts, all_out)
     expect ada.get("/years/2026/parts").body != expected
     expect record(sam, "2/returns", "2027-01-04", 10, ",\"issue_id\":{id}").status() == 201
     expect ada.get("/years/2026/parts").body == expected

@@ -1,0 +1,197 @@
+// A stock count from the storekeeper's entry to the accountant's close. Each case goes on from the
+// last.
+import json
+import keys
+import server/scenarios { Reply, TestClient }
+import ./figures { Changes, Figures }
+import ./firm { hire, record, test_keys, with_server }
+import ./ledger { Euros }
+
+with scenarios
+with Keys, keys.KeyChecks = test_keys()
+
+// The parts' and the stores' ids.
+const a = 1
+const b = 2
+const c = 3
+const d = 4
+const e = 5
+const f = 6
+const g = 7
+const ulm = 1
+const cologne = 2
+
+data Firm { sam: TestClient, ada: TestClient }
+
+// A to F each have ten pieces from 2017, D has ten more from 2024, and 2024 is closed.
+fn Firm.new() -> Firm {
+  (sam, ada) = (hire("sam", "storekeeper"), hire("ada", "accountant"))
+  for name in ["Ulm", "Köln"] {
+    expect sam.post("/stores", json.object().put("name", name).finish()).status() == 201
+  }
+
+  for name in ["A", "B", "C", "D", "E", "F", "G"] {
+    expect sam.post("/parts", json.object().put("number", name).put("name", name).finish()).status()
+      == 201
+  }
+
+  for id in a..=f {
+    expect record(sam, "{id}/receipts", "2017-03-01", 10, `,"cost":10000`).status() == 201
+  }
+
+  expect record(sam, "{d}/receipts", "2024-06-01", 10, `,"cost":2000`).status() == 201
+  policy = `{"max_percent_if_needed":10,"bands":`
+    + `[{"min_age_months":12,"percent":50},{"min_age_months":60,"percent":90}]}`
+  expect ada.put("/years/2024/policy", policy).status() == 200
+  opened = Firm { sam, ada }
+  opened.close(2024, 62_000, 54_000, Changes { aging: 54_000 })
+  opened
+}
+
+fn Firm.close(self, year: Int, cost: Euros, reduction: Euros, changes: Changes) {
+  body = json.object().put("cost", cost).put("reduction", reduction).put("changes", changes)
+  expect @ada.post("/years/{year}/close", body.finish()).status() == 200
+}
+
+fn Firm.count(self, part_id: Int, date: Str, quantity: Int, store_id: Int = ulm) -> Reply {
+  body = json.object().put("date", date).put("store_id", store_id).put("quantity", quantity)
+  @sam.post("/parts/{part_id}/counts", body.finish())
+}
+
+fn Firm.line(self, part_id: Int, year: Int = 2025) -> Reply {
+  @ada.get("/years/{year}/parts/{part_id}")
+}
+
+// The valued quantity, `on_hand`, `count_difference`, `uncounted` and `without_cost`.
+fn pieces(line: Reply) -> List<Int> {
+  ["appraisal.quantity", "on_hand", "count_difference", "uncounted", "without_cost"].map(
+    name => line.int_at(name)
+  )
+}
+
+fn amounts(line: Reply) -> (Euros, Euros, Changes) {
+  figures = json.decode<Figures>(line.json_at("figures"))
+  (figures.cost, figures.reduction, figures.changes)
+}
+
+fn difference(count: Reply) -> Int {
+  expect count.status() == 201
+  count.int_at("difference")
+}
+
+fn is_conflict(reply: Reply, code: Str) -> Bool {
+  reply.status() == 409 and reply.text_at("code") == code
+}
+
+fn Firm.in_the_wrong_store(self) {
+  expect difference(@count(a, "2025-12-29", 4, cologne)) == 4
+  expect pieces(@line(a)) == [14, 14, 4, 10, 4]
+  expect amounts(@line(a)) == (10_000, 9_000, Changes {})
+
+  expect difference(@count(a, "2025-12-30", 6)) == -4
+  expect pieces(@line(a)) == [10, 10, 0, 0, 0]
+  expect amounts(@line(a)) == (10_000, 9_000, Changes {})
+  expect @sam.get("/parts/{a}/stock").json_at("stores")
+    == `[{"store_id":1,"quantity":6},{"store_id":2,"quantity":4}]`
+}
+
+fn Firm.a_slip_turns_up(self) {
+  expect difference(@count(b, "2025-12-31", 7)) == -3
+  expect @line(b).int_at("appraisal.used") == 0
+  expect amounts(@line(b)) == (7_000, 6_300, Changes { scrapping: -2_700 })
+
+  expect record(@sam, "{b}/issues", "2025-12-20", 2).status() == 201
+  expect @sam.get("/parts/{b}/movements").int_at("items.1.difference") == -1
+  expect pieces(@line(b)) == [7, 7, -1, 0, 0] and @line(b).int_at("appraisal.used") == 2
+  expect amounts(@line(b)) == (7_000, 6_300, Changes { usage: -1_800, scrapping: -900 })
+}
+
+fn Firm.a_surplus_across_two_receipts(self) {
+  expect record(@sam, "{d}/issues", "2025-03-01", 12).status() == 201
+  expect difference(@count(d, "2025-12-31", 11)) == 3
+  line = @line(d)
+  expect line.int_at("appraisal.used") == 12 and line.int_at("appraisal.lots.size") == 2
+  for at, (date, quantity) in [("2024-06-01", 10), ("2017-03-01", 1)] {
+    expect line.text_at("appraisal.lots.{at}.receipt.date") == date
+    expect line.int_at("appraisal.lots.{at}.quantity") == quantity
+  }
+
+  expect amounts(line) == (3_000, 1_900, Changes { usage: -9_000, scrapping: 1_100, aging: 800 })
+}
+
+fn Firm.out_on_the_day(self) {
+  issue_id = record(@sam, "{e}/issues", "2025-12-20", 4).int_at("id")
+  expect difference(@count(e, "2025-12-31", 6)) == 0
+  expect record(@sam, "{e}/returns", "2026-01-05", 4, ",\"issue_id\":{issue_id}").status() == 201
+  expect @sam.get("/parts/{e}/movements").int_at("items.2.difference") == 0
+  expect pieces(@line(e)) == [10, 6, 0, 0, 0]
+  expect amounts(@line(e)) == (10_000, 9_000, Changes {})
+}
+
+fn Firm.a_recount(self) {
+  first = @count(f, "2025-05-01", 12)
+  expect difference(first) == 2
+  expect record(@sam, "{f}/issues", "2025-06-01", 12).status() == 201
+  expect is_conflict(@sam.post("/movements/{first.int_at("id")}/cancel", ""), "overdrawn")
+  expect is_conflict(@count(f, "2025-05-01", 11), "overdrawn")
+  expect difference(@count(f, "2025-05-01", 13)) == 1
+  expect pieces(@line(f)) == [1, 1, 3, 0, 0]
+  expect amounts(@line(f)) == (1_000, 900, Changes { usage: -9_000, scrapping: 900 })
+}
+
+fn Firm.lost_and_found_after_the_close(self) {
+  expect difference(@count(c, "2025-06-30", 0)) == -10
+  expect pieces(@line(c)) == [0, 0, -10, 0, 0]
+  expect amounts(@line(c)) == (0, 0, Changes { scrapping: -9_000 })
+  @close(2025, 31_000, 27_100, Changes { usage: -19_800, scrapping: -7_900, aging: 800 })
+
+  expect record(@sam, "{c}/receipts", "2026-10-01", 5, `,"cost":6000`).status() == 201
+  expect difference(@count(c, "2026-12-31", 15)) == 10
+  expect amounts(@line(c, 2026)) == (16_000, 9_000, Changes { scrapping: 9_000 })
+  expect pieces(@line(c)) == [0, 0, -10, 0, 0]
+  expect pieces(@line(a, 2026)) == [10, 10, 0, 10, 0]
+  expect pieces(@line(a, 2024)) == [10, 10, 0, 10, 0]
+}
+
+fn Firm.refusals(self) {
+  for (date, quantity, field) in [("2026-05-01", -1, "quantity"), ("2027-03-02", 1, "date")] {
+    refused = @count(a, date, quantity)
+    expect refused.status() == 400 and refused.text_at("field") == field
+  }
+
+  expect record(hire("eva", "engineer"), "{a}/counts", "2026-05-01", 1).status() == 403
+  expect is_conflict(@count(a, "2025-12-31", 1), "year_closed")
+  count_id = @sam.get("/parts/{b}/movements").int_at("items.1.id")
+  expect is_conflict(@sam.post("/movements/{count_id}/cancel", ""), "year_closed")
+
+  expect is_conflict(@count(g, "2026-05-01", 1), "never_received")
+  receipt_id = record(@sam, "{g}/receipts", "2026-05-01", 1, `,"cost":1`).int_at("id")
+  expect difference(@count(g, "2026-05-01", 1)) == 0
+  expect is_conflict(@sam.post("/movements/{receipt_id}/cancel", ""), "never_received")
+}
+
+test "counts are valued and explained, before a close and after it" {
+  with_server(() => {
+    office = Firm()
+    office.in_the_wrong_store()
+    office.a_slip_turns_up()
+    office.a_surplus_across_two_receipts()
+    office.out_on_the_day()
+    office.a_recount()
+    office.lost_and_found_after_the_close()
+    office.refusals()
+  })
+}
+
+test "a closed line keeps its pieces without cost, whatever comes back later" {
+  with_server(() => {
+    office = Firm()
+    issue_id = record(office.sam, "{a}/issues", "2025-12-20", 4).int_at("id")
+    expect difference(office.count(a, "2025-12-31", 5, cologne)) == 5
+    firm.close(office.ada, 2025)
+    expect record(office.sam, "{a}/returns", "2026-01-05", 4, ",\"issue_id\":{issue_id}").status()
+      == 201
+    expect pieces(office.line(a)) == [11, 11, 5, 6, 1]
+    expect pieces(office.line(a, 2026)) == [15, 15, 0, 15, 5]
+  })
+}

@@ -195,3 +195,25 @@ test "a closed line keeps its pieces without cost, whatever comes back later" {
     expect pieces(office.line(a, 2026)) == [15, 15, 0, 15, 5]
   })
 }
+
+test "a surplus in a part's first year is aging, in the preview as after last year's close" {
+  with_server(() => {
+    office = Firm()
+    firm.close(office.ada, 2025)
+    policy = `{"max_percent_if_needed":0,"bands":[{"percent":50}]}`
+    expect office.ada.put("/years/2027/policy", policy).status() == 200
+    expect record(office.sam, "{g}/receipts", "2027-01-05", 10, `,"cost":100`).status() == 201
+    expect record(office.sam, "{g}/issues", "2027-01-06", 4).status() == 201
+    expect difference(office.count(g, "2027-01-07", 8)) == 2
+
+    // A part that had a line, though with no pieces, is explained as usual.
+    expect difference(office.count(a, "2026-12-31", 0)) == -10
+    expect difference(office.count(a, "2027-01-07", 2)) == 2
+
+    expect amounts(office.line(g, 2027)) == (80, 40, Changes { aging: 40 })
+    expect amounts(office.line(a, 2027)) == (2_000, 1_000, Changes { scrapping: 1_000 })
+    preview = office.ada.get("/years/2027/parts").body
+    firm.close(office.ada, 2026)
+    expect office.ada.get("/years/2027/parts").body == preview
+  })
+}

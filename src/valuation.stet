@@ -137,7 +137,11 @@ fn appraisals_before(
     else panic("a closed year's bands carry forward")
   ids = parts.map(part => part.id.value)
   needs = machines.needed_after(edit tx, year - 1, ids)
-  Map.of(ids, id => {
+  with_a_line = ids.filter(id => {
+    histories[id].any(movement => movement.action is :receipt(_) and movement.date.year < year)
+  })
+
+  Map.of(with_a_line, id => {
     (id, appraisal.appraise(histories[id], year - 1, in_force.policy, needs.get(id) else 0))
   })
 }

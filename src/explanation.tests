@@ -183,20 +183,22 @@ test "after any late entries, scrapping only lowers the reduction" (
 test "three closes match following each piece, whatever is recorded or canceled between them" (
   periods: [Period; 3],
 ) {
+  is_counted = each(false, true)
   var history = histories.with_straddling_returns()
   var last: Appraisal? = none, last_valued: model.Valued? = none
   for at, period in periods {
     year = 2024 + at
-    for entry in period.entries {
+    for entry in period.entries.filter(entry => is_counted or entry is not :count(_, _, _)) {
       var next = copy history
       _ = next.enter(entry, if last is none { 0 } else { year })
-      if ledger.fault(next.movements) is none { history = next }
+      if ledger.fault(next.settled()) is none { history = next }
     }
 
-    now = appraise(history.movements, year, period.policy(), period.needed)
+    now = appraise(history.settled(), year, period.policy(), period.needed)
     valued = model.value(history.movements, year, period.policy(), period.needed)
-    model.expect_figures(explain(history.movements, year, last, now), last_valued, valued)
-    last = now
+    model.expect_figures(explain(history.settled(), year, last, now), last_valued, valued)
+    expect now.without_cost() == valued.without_cost()
+    last = if valued.has_line { now } else { none }
     last_valued = valued
   }
 }

@@ -129,14 +129,17 @@ pub fn with_straddling_returns() -> History {
   history
 }
 
-pub type Entry = record(Step) | cancel(u8)
+pub type Counted = Int where 0 <= it <= 20
+pub type Entry = record(Step) | cancel(u8) | count(DayIndex, StoreId, Counted)
 
 // Makes the entry in `year` or later, whether or not it's possible. Returns the movement that it
 // recorded or canceled, or none if there's none to cancel or no issue to return.
 pub fn History.enter(edit self, entry: Entry, year: Int) -> Movement? {
+  (size, first) = (@movements.size, days.count(text => day(text).year < year))
   match entry {
+    :count(day, store_id, quantity) =>
+      @add(days[first + day % (days.size - first)], quantity, :count(0), store_id)
     :record(step) => {
-      (size, first) = (@movements.size, days.count(text => day(text).year < year))
       @take_step(Step { ..step, day: first + step.day % (days.size - first) })
       @movements.get(size)
     }

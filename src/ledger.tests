@@ -1,4 +1,5 @@
-import ./histories { History, Step, day }
+import ./histories { Entry, History, Step, day }
+import ./model
 
 test "a store can't give more than it holds, whatever another holds" {
   var history = History {}
@@ -120,5 +121,30 @@ test "exactly the impossible movements are refused" (steps: List<Step>) {
 
   for count in store_counts(history.movements) {
     expect count.quantity == plain_count(history.movements, count.store_id, day("2026-12-31"))
+  }
+}
+
+test "a counted day ends as its last count says, whatever is recorded or canceled" (
+  entries: [Entry; 30],
+) {
+  var history = histories.with_straddling_returns()
+  for entry in entries {
+    var next = copy history
+    _ = next.enter(entry, 0)
+    counts = next.movements.filter(movement => movement.action is :count(_))
+    for count in counts {
+      last =
+        counts.last_where(other => (other.date, other.store_id) == (count.date, count.store_id))
+      by_then = next.settled().filter(movement => movement.date <= count.date)
+      held = store_counts(by_then).first_where(store => store.store_id == count.store_id)
+      expect (held?.quantity else 0) == last?.quantity
+    }
+
+    receipts = next.movements.filter(movement => movement.action is :receipt(_))
+    is_possible = return_fault(next.movements) is none
+      and counts.all(count => receipts.any(receipt => receipt.date <= count.date))
+      and not model.count_shelves(next.movements, 2026).was_overdrawn
+    expect (fault(next.settled()) is none) == is_possible
+    if is_possible { history = next }
   }
 }

@@ -7,29 +7,43 @@ import ./ledger { Euros, Movement }
 // `place` counts from the first piece that the firm ever received.
 data Piece { place: Int, receipt: Movement, percent: Int }
 
+// A piece that's beyond all receipts has a place below zero, and isn't in `in_stock`.
 pub type Valued {
-  year: Int,
-  gone: List<Movement>,  // What took each piece that has left, by its place.
+  has_line: Bool,
+  oldest: Int,            // The place of the oldest piece in stock.
+  oldest_not_found: Int,  // The same, leaving out this year's surplus.
+  scrapped: Set<Int>,     // The places of those that were scrapped or missed this year.
   in_stock: List<Piece>,
 }
 
 pub fn value(history: [Movement], year: Int, policy: Policy, needed: Int) -> Valued {
-  var received = List<Movement>(), gone = List<Movement>()
+  var received = List<Movement>(), gone = 0, used = 0, scrapped = Set<Int>()
+  gone -= count_shelves(history, year - 1).all_differences
   for movement in history.sorted_by(movement => (movement.date, movement.id)) {
     if movement.date.year > year { break }
     returns = history.filter(other => other.action == :issue_return(movement.id, movement.date))
     pieces = movement.quantity - returns.sum(other => Int(other.quantity))
     if movement.action is :receipt(_) { received.grow_by(pieces, movement) }
-    if movement.action is :issue | :scrap { gone.grow_by(pieces, movement) }
+    if movement.action is :issue and movement.date.year > year - policy.usage_years {
+      used += pieces
+    }
+
+    if movement.action is :scrap and movement.date.year == year {
+      for place in gone..gone + pieces { scrapped.add(place) }
+    }
+
+    if movement.action is :issue | :scrap { gone += pieces }
   }
 
-  used = gone.count(exit => exit.action is :issue and exit.date.year > year - policy.usage_years)
+  oldest = gone - count_shelves(history, year).difference
+  for place in gone..max(gone, oldest) { scrapped.add(place) }
+
   var in_stock = List<Piece>()
-  for place in gone.size..received.size {
+  for place in max(oldest, 0)..received.size {
     months_of_usage = min(age(received[0], year) + 1, 12 * policy.usage_years)
     reached = policy.bands.filter(band => {
       age(received[place], year) >= band.min_age_months
-        and (received.size - gone.size) * months_of_usage * 10
+        and (received.size - oldest) * months_of_usage * 10
           >= i128(band.min_years_of_supply.units) * 12 * used
     })
 
@@ -38,19 +52,60 @@ pub fn value(history: [Movement], year: Int, policy: Policy, needed: Int) -> Val
     in_stock.push(Piece { place, receipt: received[place], percent })
   }
 
-  Valued { year, gone, in_stock }
+  Valued {
+    has_line: not received.is_empty(),
+    oldest,
+    oldest_not_found: max(gone, oldest),
+    scrapped,
+    in_stock,
+  }
 }
 
-// Counts both stores' shelves at the end of the year.
-pub fn count_shelves(history: [Movement], year: Int) -> Int {
-  var shelves = Map.of_pairs([(1, 0), (2, 0)])
-  for movement in history.filter(movement => movement.date.year <= year) {
-    comes_in = movement.action is :receipt(_) | :issue_return(_, _)
-    shelves[movement.store_id] += movement.quantity * if comes_in { 1 } else { -1 }
-    if movement.action is :transfer(to_store_id) { shelves[to_store_id] += movement.quantity }
+pub fn Valued.without_cost(self) -> Int { max(-@oldest, 0) }
+
+// Both stores at the end of a year.
+pub data Shelves {
+  held: Map<Int, Int> = Map.of_pairs([(1, 0), (2, 0)]),
+  counted: Set<Int> = Set(),  // The stores that were counted in that year.
+  difference: Int = 0,        // That year's, netted.
+  all_differences: Int = 0,
+  was_overdrawn: Bool = false,
+}
+
+// Goes through the days, and ignores the differences that the movements carry.
+pub fn count_shelves(history: [Movement], year: Int) -> Shelves {
+  var shelves = Shelves {}
+  in_order = history.sorted_by(movement => (movement.date, movement.id))
+  for day in in_order.chunks_by(movement => movement.date) {
+    if day[0].date.year > year { break }
+    for movement in day.filter(movement => movement.action is not :count(_)) {
+      comes_in = movement.action is :receipt(_) | :issue_return(_, _)
+      shelves.held[movement.store_id] += movement.quantity * if comes_in { 1 } else { -1 }
+      if movement.action is :transfer(to_store_id) {
+        shelves.held[to_store_id] += movement.quantity
+      }
+    }
+
+    for count in day.filter(movement => movement.action is :count(_)) {
+      difference = count.quantity - shelves.held[count.store_id]
+      shelves.held[count.store_id] = count.quantity
+      shelves.all_differences += difference
+      if count.date.year == year {
+        shelves.difference += difference
+        shelves.counted.add(count.store_id)
+      }
+    }
+
+    if shelves.held.any((_, pieces) => pieces < 0) { shelves.was_overdrawn = true }
   }
 
-  shelves.values().sum()
+  shelves
+}
+
+pub fn Shelves.on_hand(self) -> Int { @held.values().sum() }
+
+pub fn Shelves.uncounted(self) -> Int {
+  [1, 2].sum(store_id => if @counted.has(store_id) { 0 } else { @held[store_id] })
 }
 
 fn age(receipt: Movement, year: Int) -> Int {
@@ -68,17 +123,18 @@ fn reduction(pieces: [Piece]) -> Euros {
 
 fn changes(last: Valued, now: Valued) -> Changes {
   var found = Changes {}, kept = copy last.in_stock
-  while kept.first() is some(piece) and piece.place < now.gone.size {
-    // A piece that left in the closed year is only still here because of a return that's canceled.
-    is_scrapped =
-      now.gone[piece.place].action is :scrap and now.gone[piece.place].date.year > last.year
+  while kept.first() is some(piece) and piece.place < now.oldest_not_found {
+    // Any other was issued, this year or with a return that has since been canceled.
+    is_scrapped = now.scrapped.has(piece.place)
     change = reduction(kept[1..]) - reduction(kept)
     if is_scrapped { found.scrapping += change } else { found.usage += change }
     _ = kept.remove(0)
   }
 
-  never_left = now.in_stock.filter(piece => piece.place >= last.gone.size)
-  found.usage += reduction(now.in_stock) - reduction(never_left)
+  not_found = now.in_stock.filter(piece => piece.place >= now.oldest_not_found)
+  never_left = not_found.filter(piece => piece.place >= last.oldest)
+  found.scrapping += reduction(now.in_stock) - reduction(not_found)
+  found.usage += reduction(not_found) - reduction(never_left)
   difference = reduction(never_left) - reduction(kept)
   if difference > 0 { found.aging = difference } else { found.recovery = difference }
   found
@@ -86,9 +142,12 @@ fn changes(last: Valued, now: Valued) -> Changes {
 
 // `last` is how the year before was valued when it was closed, if it was.
 pub fn expect_figures(figures: Figures, last: Valued?, now: Valued) {
-  closed = last else Valued { year: now.year - 1, gone: [], in_stock: [] }
   expect figures.cost == reduction(now.in_stock.map(piece => Piece { ..piece, percent: 100 }))
   expect figures.reduction == reduction(now.in_stock)
-  expect figures.last_reduction == reduction(closed.in_stock)
-  expect figures.changes == changes(closed, now)
+  if last is some(closed) and closed.has_line {
+    expect figures.last_reduction == reduction(closed.in_stock)
+    expect figures.changes == changes(closed, now)
+  } else {
+    expect figures.last_reduction == 0 and figures.changes == Changes { aging: figures.reduction }
+  }
 }

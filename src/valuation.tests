@@ -38,18 +38,18 @@ fn enter_in_both(
   var next = copy history
   movement = next.enter(entry, earliest) else return
   reply = match entry {
-    :record(_) => send(keeper, 1, movement)
+    :record(_) | :count(_, _, _) => send(keeper, 1, movement)
     :cancel(_) => keeper.post("/movements/{movement.id}/cancel", "")
   }
 
-  if movement.date.year < first_open or ledger.fault(next.movements) is not none {
+  if movement.date.year < first_open or ledger.fault(next.settled()) is not none {
     expect reply.status() == 409
     expect (reply.text_at("code") == "year_closed") == (movement.date.year < first_open)
     return
   }
 
-  expect reply.status() == if entry is :record(_) { 201 } else { 200 }
-  if entry is :record(_) {
+  expect reply.status() == if entry is :cancel(_) { 200 } else { 201 }
+  if entry is not :cancel(_) {
     next.movements[next.movements.size - 1].id = reply.int_at("id")
   }
 
@@ -61,13 +61,20 @@ fn figures_at(accountant: TestClient, path: Str) -> Figures {
 }
 
 // A part has no line until it has a receipt that isn't canceled.
-fn line_of(accountant: TestClient, year: Int, part_id: Int, history: History) -> Figures {
+fn line_of(
+  accountant: TestClient,
+  year: Int,
+  part_id: Int,
+  history: History,
+  valued: Valued,
+) -> Figures {
   path = "/years/{year}/parts/{part_id}"
-  if history.movements.any(
-    movement => movement.action is :receipt(_) and movement.date.year <= year
-  ) {
-    line = accountant.get(path)
-    expect line.int_at("on_hand") == model.count_shelves(history.movements, year)
+  if valued.has_line {
+    (line, shelves) = (accountant.get(path), model.count_shelves(history.movements, year))
+    expect line.int_at("on_hand") == shelves.on_hand()
+    expect line.int_at("count_difference") == shelves.difference
+    expect line.int_at("uncounted") == shelves.uncounted()
+    expect line.int_at("without_cost") == valued.without_cost()
     expect line.int_at("on_hand") <= line.int_at("appraisal.quantity")
     return figures_at(accountant, path)
   }
@@ -109,7 +116,7 @@ test "the server matches the model through three closes, and a closed year stays
         model.value(pumps.movements, year, policy, period.needed),
         model.value(shafts.movements, year, policy, 0),
       ]
-      lines = [line_of(ada, year, 1, pumps), line_of(ada, year, 2, shafts)]
+      lines = [line_of(ada, year, 1, pumps, now[0]), line_of(ada, year, 2, shafts, now[1])]
       for i, line in lines { model.expect_figures(line, last.get(i), now[i]) }
 
       closed_lines.push(ada.get("/years/{year}/parts").body)

@@ -16,6 +16,8 @@ table Rival               | before: Int | after: Int {
   scrapping               | 201         | 409
   december_return         | 201         | 409
   january_return          | 201         | 201
+  count                   | 201         | 409
+  canceled_count          | 200         | 409
   canceled_scrapping      | 200         | 409
   canceled_january_return | 200         | 200
   need                    | 200         | 200
@@ -40,6 +42,7 @@ fn Office.new() -> Office {
   expect record(sam, "1/issues", "2026-12-01", 4).int_at("id") == 2
   expect record(sam, "1/returns", "2027-01-04", 1, `,"issue_id":2`).int_at("id") == 3
   expect record(sam, "1/scrappings", "2026-12-01", 1).int_at("id") == 4
+  expect record(sam, "1/counts", "2026-06-01", 9).int_at("id") == 5
   expect eva.post("/machines", `{"serial":"A","customer":"C"}`).status() == 201
   expect eva.put("/machines/1/needs/1", `{"quantity":1}`).status() == 200
   Office {
@@ -61,6 +64,8 @@ fn Office.send(self, rival: Rival) -> Reply {
     :scrapping => record(@sam, "1/scrappings", "2026-12-31", 1)
     :december_return => record(@sam, "1/returns", "2026-12-31", 1, `,"issue_id":2`)
     :january_return => record(@sam, "1/returns", "2027-01-01", 1, `,"issue_id":2`)
+    :count => record(@sam, "1/counts", "2026-12-31", 0)
+    :canceled_count => @sam.post("/movements/5/cancel", "")
     :canceled_scrapping => @sam.post("/movements/4/cancel", "")
     :canceled_january_return => @sam.post("/movements/3/cancel", "")
     :need => @eva.put("/machines/1/needs/1", `{"quantity":2}`)

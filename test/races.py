@@ -22,6 +22,8 @@ STATUSES = {
     "scrapping": (201, 409),
     "December return": (201, 409),
     "January return": (201, 201),
+    "count": (201, 409),
+    "canceled count": (200, 409),
     "canceled scrapping": (200, 409),
     "canceled January return": (200, 200),
     "need": (200, 200),
@@ -46,6 +48,7 @@ def prepare(year):
     issue = ok(*movement("issues", quantity=4))["id"]
     january_return = movement("returns", f"{year + 1}-01-01", issue_id=issue)
     returned, scrapped = ok(*january_return)["id"], ok(*movement("scrappings"))["id"]
+    counted = ok(*movement("counts", store_id=2))["id"]
     press = {"serial": str(year), "customer": "C"}
     machine = f"/machines/{ok(eva, 'POST', '/machines', press)['id']}"
     ok(eva, "PUT", f"{machine}/needs/{part}", {"quantity": 1})
@@ -55,6 +58,8 @@ def prepare(year):
         "scrapping": movement("scrappings"),
         "December return": movement("returns", issue_id=issue),
         "January return": january_return,
+        "count": movement("counts"),
+        "canceled count": (sam, "POST", f"/movements/{counted}/cancel"),
         "canceled scrapping": (sam, "POST", f"/movements/{scrapped}/cancel"),
         "canceled January return": (sam, "POST", f"/movements/{returned}/cancel"),
         "need": (eva, "PUT", f"{machine}/needs/{part}", {"quantity": 2}),
@@ -125,8 +130,9 @@ def check_two_closes(year):
 with two_copies():
     sam, eva = hire("storekeeper"), hire("engineer")
     ada, bea = hire("accountant", "ada"), hire("accountant", "bea")
-    ok(sam, "POST", "/stores", {"name": "Ulm"})
-    years = count(2000)
+    for name in ["Ulm", "Kiel"]:
+        ok(sam, "POST", "/stores", {"name": name})
+    years = count(1990)
     for kind in STATUSES:
         check_close_first(next(years), kind)
         check_entry_first(next(years), kind)

@@ -1,5 +1,5 @@
 #!/usr/bin/env python3
-"""Runs two copies of the built server on a large firm's stock, and closes two years.
+"""Runs two copies of the built server on a large firm's stock, and closes three years.
 
 PARTS sets how many ordinary parts there are, each with 20 movements. One more part has a very
 long history.
@@ -84,7 +84,44 @@ def check_race(storekeeper):
     assert ok(storekeeper, "GET", "/parts/1/stock")["stores"] == [{"store_id": 2, "quantity": 4}]
 
 
+def seconds_to_propose(accountant, year):
+    start = time.monotonic()
+    ok(accountant, "GET", f"/years/{year}")
+    return time.monotonic() - start
+
+
+def check_counts(accountant, storekeeper):
+    """Both stores are counted, and all but 5 of each part are missing. The busy one is counted often."""
+    usual = seconds_to_propose(accountant, 2026)
+    statement = f"""
+        insert into movement (part_id, kind, date, store_id, quantity, recorded_by)
+        select {BUSY_PART}, 'count', date '2026-01-01' + n % 364, 1, n, 1 from generate_series(1, {BUSY_ROUNDS}) n
+        union all select part, 'count', '2026-12-31', store, store + 1, 1
+        from generate_series(1, {BUSY_PART}) part, generate_series(1, 2) store"""
+    subprocess.run(["psql", "-q", os.environ["DATABASE_URL"], "-c", statement], check=True)
+    counted = seconds_to_propose(accountant, 2026)
+    assert counted < 3 * usual + 2, f"2026 took {counted:.1f} s with counts, and {usual:.1f} s without"
+
+    recount = {"date": "2026-12-31", "store_id": 1, "quantity": 2}
+    assert timed(storekeeper, "POST", f"/parts/{BUSY_PART}/counts", recount)["difference"] == 0
+    listing, after = f"/parts/{BUSY_PART}/movements?limit=100&after=", ""
+    for _ in range(3 * BUSY_ROUNDS // 100 + 1):
+        after = ok(storekeeper, "GET", listing + after)["next"]
+    assert all("difference" in count for count in timed(storekeeper, "GET", listing + after)["items"])
+
+    before, used, left = 16 * PARTS + BUSY_ROUNDS, 13, 5 * BUSY_PART
+    assert close(accountant, 2026) == {
+        "cost": 10 * left,
+        "reduction": 8 * left,
+        "value": 2 * left,
+        "last_reduction": 8 * before,
+        "changes": {"usage": -8 * used, "scrapping": -8 * (before - used - left), "aging": 0, "recovery": 0},
+    }
+
+
 with two_copies():
     load_history()
-    check_year_ends(hire("accountant"))
-    check_race(hire("storekeeper"))
+    ada, sam = hire("accountant"), hire("storekeeper")
+    check_year_ends(ada)
+    check_race(sam)
+    check_counts(ada, sam)

@@ -121,6 +121,27 @@ spec fn is_recorded_as(movement: Movement, recorded: Movement) -> Bool {
       == (recorded.id, recorded.date, recorded.store_id, recorded.quantity)
 }
 
+// The claims' own account of the order, so that they don't rest on `turn`.
+spec fn may_precede(first: Movement, second: Movement) -> Bool {
+  if first.date != second.date { return first.date < second.date }
+  first.action is not :count(_) or (second.action is :count(_) and first.id <= second.id)
+}
+
+spec fn is_in_turn(history: [Movement]) -> Bool {
+  every i in 0..history.size {
+    every j in 0..i { may_precede(history[j], history[i]) }
+  }
+}
+
+// A difference is the counted quantity less what the store would otherwise have held.
+spec fn has_its_differences(history: [Movement]) -> Bool {
+  every at, count in history {
+    if count.action is :count(difference) {
+      difference == count.quantity - held_after(history[..at], count.store_id)
+    }
+  }
+}
+
 spec fn is_last_count_of_its_day(history: [Movement], at: Int) -> Bool {
   0 <= at < history.size and history[at].action is :count(_) and every i, other in history {
     if i != at
@@ -140,12 +161,7 @@ pub fn settled(recorded: [Movement]) -> List<Movement> {
   claim result.size == recorded.size
     and every at, movement in result { is_recorded_as(movement, in_turn[at]) }
 
-  // A difference is the counted quantity less what the store would otherwise have held.
-  claim every at, count in result {
-    if count.action is :count(difference) {
-      difference == count.quantity - held_after(result[..at], count.store_id)
-    }
-  }
+  claim is_in_turn(result) and has_its_differences(result)
 
   // At the end of a counted day, a store holds what its last count of that day says.
   claim every at, count in result {
@@ -154,13 +170,31 @@ pub fn settled(recorded: [Movement]) -> List<Movement> {
     }
   }
 
-  var history = recorded.sorted_by(movement => movement.turn()), held = Map<Int, Int>()
-  for edit movement in history {
+  ordered = recorded.sorted_by(movement => movement.turn())
+  var history = List<Movement>(), held = Map<Int, Int>()
+  for at, next in ordered {
+    invariant history.size == at
+      and every i, movement in history { is_recorded_as(movement, ordered[i]) }
+    invariant every store_id: Int { (held.get(store_id) else 0) == held_after(history, store_id) }
+
+    invariant has_its_differences(history)
+
+    var movement = copy next
     if movement.action is :count(_) {
       movement.action = :count(movement.quantity - (held.get(movement.store_id) else 0))
     }
 
     book(edit held, movement)
+    history.push(movement)
+  }
+
+  prove is_in_turn(history)
+  prove every at, count in history {
+    if is_last_count_of_its_day(history, at) {
+      held_on(history, count.store_id, count.date) == count.quantity
+    }
+  } by {
+    last_count_stands(history, at)
   }
 
   history

@@ -103,6 +103,8 @@ pub fn at_year_end(history: [Movement], year: Year, usage_years: UsageYears) -> 
   }
 
   prove every receipt in oldest_first { is_recorded(receipt, history) }
+  proof every_piece_is_received(history, year)
+  prove oldest_first.sum(receipt => receipt.quantity) == shuffling.received_through(history, year)
 
   // A new part's usage isn't spread over the time before the firm first had it.
   months_stocked = if oldest_first.first() is some(first) {

@@ -41,6 +41,28 @@ proof fn only_its_own_store_is_overdrawn(before: [Movement], day: [Movement], to
   }
 }
 
+// All that follows a store's last count of a day is for another store or a later day.
+proof fn last_count_stands(history: [Movement], at: Int) {
+  require is_in_turn(history), has_its_differences(history), 0 <= at < history.size
+
+  spec count = history[at]
+  claim if is_last_count_of_its_day(history, at) {
+    held_on(history, count.store_id, count.date) == count.quantity
+  }
+
+  if is_last_count_of_its_day(history, at) {
+    prove every earlier in history[..at] { earlier.date <= count.date }
+    prove held_on(history[..at], count.store_id, count.date)
+      == held_after(history[..at], count.store_id)
+    prove every later in history[at + 1..] {
+      later.date > count.date or gain_of(count.store_id, later) == 0
+    }
+
+    prove held_on(history[at + 1..], count.store_id, count.date) == 0
+    prove history == history[..at] + [count] + history[at + 1..]
+  }
+}
+
 proof fn stores_add_up(history: [Movement], store_ids: [Int], last_day: Date) {
   require last_day.month == 12, last_day.day == 31
   require every movement in history { lists_each_store_once(store_ids, movement) }

@@ -10,6 +10,15 @@ proof fn every_receipt_is_found(history: [Movement], day: Date, year: Year) {
   }
 }
 
+proof fn every_piece_is_received(history: [Movement], year: Year) {
+  claim history
+      .filter_map(movement => receipt_through(movement, year))
+      .sum(receipt => receipt.quantity)
+    == shuffling.received_through(history, year)
+
+  if history.last() is some(last) { every_piece_is_received(history[..history.size - 1], year) }
+}
+
 // What `backs` returns of the issues that `history` has in these years.
 spec fn returned_of(history: [Movement], backs: [Movement], first: Int, last: Int) -> Int {
   history.sum(issue => {

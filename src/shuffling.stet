@@ -162,3 +162,56 @@ proof fn shuffles_add_nothing(
     shuffles_add_nothing(plain, shuffled, reversed_ids, start[..start.size - 1])
   }
 }
+
+pub spec fn without_counts(history: [Movement]) -> [Movement] {
+  history.filter(movement => movement.action is not :count(_))
+}
+
+pub spec fn net_difference(history: [Movement], year: Int) -> Int {
+  found_through(history, year) - found_through(history, year - 1)
+}
+
+// It also covers differences that cancel out within a year, in whichever stores and on whichever
+// days.
+pub proof fn only_net_differences_matter(a: [Movement], b: [Movement]) {
+  require without_counts(a) == without_counts(b)
+  require every year: Int { net_difference(a, year) == net_difference(b, year) }
+
+  claim differ_only_by_shuffling(a, b)
+
+  prove every id: Int { returned(a, id) == returned(without_counts(a), id) }
+  prove every id: Int { returned(b, id) == returned(without_counts(b), id) }
+
+  counts_are_no_receipts_or_outflows(a, without_counts(a), a)
+  counts_are_no_receipts_or_outflows(b, without_counts(b), b)
+  prove every year: Int { found_through(a, year) == found_through(b, year) } by {
+    years_add_up(a, b, year)
+  }
+}
+
+proof fn counts_are_no_receipts_or_outflows(
+  counted: [Movement],
+  plain: [Movement],
+  start: [Movement],
+) {
+  require every id: Int { returned(counted, id) == returned(plain, id) }
+
+  claim receipts(without_counts(start)) == receipts(start)
+  claim without_counts(start).filter_map(movement => outflow_of(plain, movement))
+    == start.filter_map(movement => outflow_of(counted, movement))
+
+  if start.size > 0 {
+    counts_are_no_receipts_or_outflows(counted, plain, start[..start.size - 1])
+  }
+}
+
+proof fn years_add_up(a: [Movement], b: [Movement], last: Int) {
+  require every year: Int { net_difference(a, year) == net_difference(b, year) }
+
+  claim found_through(a, last) == found_through(b, last)
+
+  if last >= 0 {
+    years_add_up(a, b, last - 1)
+    prove net_difference(a, last) == net_difference(b, last)
+  }
+}

@@ -155,8 +155,7 @@ fn gain_through(movement: Movement, year: Int) -> Int {
 
 // The year's differences, netted across the stores.
 pub fn count_difference(history: [Movement], year: Year) -> Int {
-  claim result
-    == shuffling.found_through(history, year) - shuffling.found_through(history, year - 1)
+  claim result == shuffling.net_difference(history, year)
 
   history.sum(count => if count.action is :count(difference) and count.date.year == year {
     difference

@@ -210,8 +210,5 @@ proof fn years_add_up(a: [Movement], b: [Movement], last: Int) {
 
   claim found_through(a, last) == found_through(b, last)
 
-  if last >= 0 {
-    years_add_up(a, b, last - 1)
-    prove net_difference(a, last) == net_difference(b, last)
-  }
+  if last >= 0 { years_add_up(a, b, last - 1) }
 }

@@ -51,15 +51,9 @@ proof fn last_count_stands(history: [Movement], at: Int) {
   }
 
   if is_last_count_of_its_day(history, at) {
-    prove every earlier in history[..at] { earlier.date <= count.date }
-    prove held_on(history[..at], count.store_id, count.date)
-      == held_after(history[..at], count.store_id)
     prove every later in history[at + 1..] {
       later.date > count.date or gain_of(count.store_id, later) == 0
     }
-
-    prove held_on(history[at + 1..], count.store_id, count.date) == 0
-    prove history == history[..at] + [count] + history[at + 1..]
   }
 }
 

@@ -3,7 +3,7 @@
 An HTTP service on Postgres that values an engineering firm's slow-moving spare parts at year end. It sees through transfers and reversed issues, proposes a value for each part, and explains the change since last year. NOTES.md has the open questions and the finer rules.
 
 ## Running it
-Build it with `stet build`. It needs Postgres 14 or later, and creates its own tables. Several copies can share a database.
+Build it with `stet build`. It needs Postgres 14 or later, and creates its own tables. Several copies can share a database. A build from before counts can't read a counted part, so upgrade them all before the first count.
 
     export ADMIN_TOKEN=$(openssl rand -hex 16)
     kit/bin/with-database tmp/main &
@@ -27,21 +27,25 @@ That serves 127.0.0.1:8080 on a development database. For a real one, set `DATAB
 
     api $sam POST /parts/1/issues '{"date":"2026-02-01","store_id":1,"quantity":2}'
     api $sam POST /parts/1/scrappings '{"date":"2026-03-01","store_id":1,"quantity":3}'
+    api $sam POST /parts/1/counts '{"date":"2026-12-31","store_id":1,"quantity":4}'
     api $ada GET /years/2026
 
-The last reply is:
+The count's reply has `"difference":-1`, and the last reply is:
 
-    {"year":2026,"status":"proposed","figures":{"cost":500.00,"reduction":400.00,"value":100.00,"last_reduction":500.00,"changes":{"usage":-100.00,"scrapping":-150.00,"aging":150.00,"recovery":0.00}}}
+    {"year":2026,"status":"proposed","figures":{"cost":400.00,"reduction":320.00,"value":80.00,"last_reduction":500.00,"changes":{"usage":-100.00,"scrapping":-200.00,"aging":120.00,"recovery":0.00}}}
 
 ## How a part is valued
 - **Age.** The pieces in stock are those of the newest receipts. Each receipt's pieces have its cost, and its age in whole months on 31 December.
 - **Years of supply** is the stock divided by the yearly usage, which is issues less their returns over the last `usage_years`. A part that wasn't used lasts forever.
 - **Bands.** A band applies if both of its thresholds are reached, and the highest one wins. Pieces that a machine still needs lose at most `max_percent_if_needed`.
-- **Changes.** Pieces that left take last year's reduction with them, as `usage` or `scrapping`. The part's other pieces are taken together: a rise is `aging`, and a fall is `recovery`.
+- **Counts.** A count says what a store held at the end of a day. Its `difference` is that less what the store would otherwise have held, and changes if an earlier movement is recorded or canceled. A shortage takes the oldest pieces, and a surplus brings back those that left last, with their age and cost. Neither is usage.
+- **Changes.** Pieces that left take last year's reduction with them, as `usage` or `scrapping`. A year's net shortage is scrapping too, and a net surplus adds this year's reduction on its pieces to `scrapping`, which can then be positive. The part's other pieces are taken together: a rise is `aging`, and a fall is `recovery`.
 - **On hand.** A line's `on_hand` is what all stores together held at the end of the year, by the uncanceled movements dated up to then. The valued `appraisal.quantity` also has the pieces that were out on an issue, and came back after the year end.
+- **Beside it,** `count_difference` is the year's net difference, and `uncounted` is how much of `on_hand` is in stores where the part has no count dated in that year. `without_cost` is the pieces beyond all receipts, which are in the valued quantity, but in no lot.
 
 ### Limits
-- **Old pieces that are booked as a receipt count as new.** That covers pieces that are scrapped and received again, and those found in a stock count after the first close, since a receipt can't be dated in a closed year.
+- **Old pieces that are booked as a receipt count as new.** So record found pieces as a count, which gives them their old age and cost, even after a close.
+- **Found pieces beyond all that were received have no cost,** and a part that was never received can't be counted.
 - **An issue whose return is recorded after the close stays usage in the closed year,** and can lower that year's reduction on the rest. The return corrects `usage` in the open year.
 
 ## Routes
@@ -59,26 +63,29 @@ A movement's `date` or a machine's `in_service_until` before 1900-01-01 gets 400
 | | `POST /parts/:id/receipts` | The same, and `cost` for the whole quantity |
 | | `POST /parts/:id/transfers` | The same, and `to_store_id` |
 | | `POST /parts/:id/returns` | The same, and `issue_id` |
+| | `POST /parts/:id/counts` | `date`, `store_id`, `quantity` (0 to 1,000,000,000), `reference`? It gives the `difference`, or 409 `never_received` before the part's first receipt |
 | | `POST /movements/:id/cancel` | Takes back a mistake |
 | Engineer | `POST /machines`, `PUT /machines/:id` | `serial`, `customer`, `in_service_until`? |
 | | `PUT`, `DELETE /machines/:id/needs/:part_id` | `quantity` |
 | Accountant | `GET`, `PUT /years/:year/policy` | `bands` (each with `percent`, `min_age_months`?, `min_years_of_supply`?), `max_percent_if_needed`, `usage_years`? (3) |
 | | `GET /years/:year` | The firm's totals, proposed or closed |
-| | `GET /years/:year/parts`, `/parts/:id` | Each part's `figures` and `on_hand`, and the receipts and rates behind them |
+| | `GET /years/:year/parts`, `/parts/:id` | Each part's `figures`, `on_hand`, `count_difference`, `uncounted` and `without_cost`, and the receipts and rates behind them |
 | | `POST /years/:year/close` | The proposal's total `cost`, `reduction` and `changes` (with `usage`, `scrapping`, `aging` and `recovery`). If any differs, it's 409 `proposal_changed` and nothing is saved. A close is final |
 | Anyone signed in | `GET /stores`, `/parts?number=`, `/machines`, `/needs?part_id=&machine_id=` | Lists. The filters are optional |
-| | `GET /parts/:id/stock`, `/parts/:id/movements` | What each store holds, and how it got there |
+| | `GET /parts/:id/stock`, `/parts/:id/movements` | What each store holds, and how it got there, with each uncanceled count's `difference` |
 
 ## What's proved, and what's tested
 ### Proved
 These hold for every calculation that gives an answer.
-- **Shuffling changes no valuation.** Transfers, and issues that come back in any number of returns, change no age, value or explanation. An issue that partly comes back counts as a smaller issue. The pieces count as having stayed on the shelf, so if newer ones were used while they were out, they take those ones' age and cost. A year that was closed before a return was recorded keeps its figures.
-- **The pieces left are the newest.** All that were received and haven't left for good are valued, each at its receipt's age. Only those that were issued for good count as used.
+- **Shuffling changes no valuation.** Transfers, and issues that come back in any number of returns, change no age, value or explanation, unless they change a count's difference. An issue that partly comes back counts as a smaller issue. The pieces count as having stayed on the shelf, so if newer ones were used while they were out, they take those ones' age and cost. A year that was closed before a return was recorded keeps its figures.
+- **At the end of a counted day, a store holds what its last count of that day says.** Each difference is the counted quantity less what the store would otherwise have held. That the routes work from those differences, and show them, is only tested.
+- **Differences that cancel out within a year change no value or explanation.** Only each year's net difference matters.
+- **The pieces left are the newest.** All that were received or found, and haven't left for good or been missed, are valued. Each has its receipt's age, and only those beyond all receipts have none, and no cost. So a found piece is never younger than another in stock. Only those that were issued for good count as used, and a count never does.
 - **A piece loses the percentage of the highest band that it reaches,** and more age or supply never gives a lower one. As many of the newest pieces as are needed are capped. Each receipt's cost and reduction are right to the nearest cent. Years of supply follow from the stock, the usage and the months since the first receipt, up to `usage_years`.
 - **No value is above its cost or below zero,** for a part or for the firm.
-- **Last year's reduction plus the four changes equals this year's,** to the cent, and usage and scrapping are each the amount on their own pieces. Aging or recovery is the net change on the part's other pieces. Scrapping never raises the reduction, and is zero if nothing was scrapped. The same goes for usage, unless a late return or its cancellation has changed last year's stock.
+- **Last year's reduction plus the four changes equals this year's,** to the cent, and usage and scrapping are each the amount on their own pieces. Aging or recovery is the net change on the part's other pieces. Scrapping only raises the reduction if there's a net surplus, and is zero if there's no scrapping and no net difference. Usage never raises it, and is zero if nothing was used, unless a late return or its cancellation has changed last year's stock.
 - **`on_hand` is the sum of what each store held on 31 December, and the valued quantity is never below it.** That a line shows those two, and that neither changes after the close, is only tested.
-- **The ledger refuses exactly the impossible histories:** a store below zero at the end of a day, a return that's without its issue or before it, or more returned than was issued. That check runs whenever a movement is recorded or canceled, and no route can leave it out.
+- **The ledger refuses exactly the impossible histories:** a store below zero at the end of a day, a return that's without its issue or before it, more returned than was issued, or a count before the first receipt. That check runs whenever a movement is recorded or canceled, and no route can leave it out.
 - **A close only succeeds with the cost, reduction and four changes that the accountant sent.** Those are the firm's totals, so late entries that cancel out between parts aren't noticed. That the right totals are accepted, and that a refused close saves no line, is only tested.
 - **The checks for a storekeeper, an engineer and an accountant each admit just that role.** The admin's role, and that each route asks for the right check, are only tested.
 
@@ -95,14 +102,16 @@ Each route refuses a movement, a cancellation or bands that are dated in a close
 It doesn't run the ledger's check, so no other program may write to it. One impossible movement can make the year's proposal fail until it's canceled.
 
 ### Only tested
-- The calculation and the whole server are compared with a model that follows each piece, through three closes. That has costs in cents, changing needs and bands, and returns and cancellations after a close.
+- The calculation and the whole server are compared with a model that follows each piece, through three closes. That has costs in cents, counts, changing needs and bands, and returns and cancellations after a close.
+- Each line's `count_difference`, `uncounted` and `without_cost`, and that a close fixes them.
+- A proposal stays about as quick when every part is counted (test/year_end.py).
 - Which machines are still in service, which year's policy applies, sign-in, retries, and a close that fails partway.
 - Dates and years before 1900 and white space at either end of a name are refused on each route, and those that were already saved still work.
 - Days and years turn at midnight in Germany, in winter and in summer. Removing a need removes only that machine's.
 - This year's preview, while last year is still to be closed, is the same as after that close.
 - No route saves anything with a token that has ended, even if its request began earlier.
 - A proposal stays quick when Postgres's statistics are old or missing (test/query_plans.py).
-- Races. Receipts, issues, scrappings, returns, cancellations, needs, retired machines and bands each race a close in a simulation. test/races.py also forces each of those overlaps, in both orders, and that of two closes, across two copies of the server.
+- Races. Receipts, issues, scrappings, returns, counts, cancellations, needs, retired machines and bands each race a close in a simulation. test/races.py also forces each of those overlaps, in both orders, and that of two closes, across two copies of the server.
 
 ## Speed
-Measured on four cores: with 50,000 parts and a million movements, a proposal takes 2 to 5 s and a close 4 to 8 s, depending on the machine. Movements wait while a year is being closed, and if more than a dozen are waiting, so do reads of a part's stock. Parts are valued 100 at a time, and those 100 can have about three million movements between them before a request reaches its 1 GB of memory. A closed year's lines read their parts' movements too, for `on_hand`.
+Measured on four cores: with 50,000 parts and a million movements, a proposal takes 2 to 5 s and a close 4 to 8 s, depending on the machine. Six yearly counts of every part add about a quarter, as that many other movements would. Movements wait while a year is being closed, and if more than a dozen are waiting, so do reads of a part's stock. Parts are valued 100 at a time, and those 100 can have about three million movements between them before a request reaches its 1 GB of memory. A closed year's lines read their parts' movements too, for the numbers of pieces, and so does a page of movements that has a count.

@@ -1,7 +1,8 @@
 # Notes
 
 ## Open questions
-None.
+- **Should pieces without cost lengthen the years of supply?** They do, since they're in the valued quantity. So a large surplus can move a part's other pieces into a higher band. The alternative is to count only the pieces in lots.
+- **Should a shortage take pieces that were returned late?** It does, as a scrapping would, since they're the oldest. They then never show as positive `usage`, and take no reduction with them. The alternative is to show them in both `usage` and `scrapping`, with the same total.
 
 ## Rules that must always hold
 1. Moving a part between stores, or issuing and returning it, never makes it younger than if it had stayed on the shelf, and never counts as usage. It changes a valuation only by changing a count's difference.

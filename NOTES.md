@@ -1,21 +1,22 @@
 # Notes
 
 ## Open questions
-- **Should pieces without cost lengthen the years of supply?** They do, since they're in the valued quantity. So a large surplus can move a part's other pieces into a higher band. The alternative is to count only the pieces in lots.
-- **Should a shortage take pieces that were returned late?** It does, as a scrapping would, since they're the oldest. They then never show as positive `usage`, and take no reduction with them. The alternative is to show them in both `usage` and `scrapping`, with the same total.
+None.
 
 ## Rules that must always hold
 1. Moving a part between stores, or issuing and returning it, never makes it younger than if it had stayed on the shelf, and never counts as usage. It changes a valuation only by changing a count's difference.
 2. No part is valued above its cost or below zero.
 3. Last year's reduction plus the explained changes equals this year's reduction, to the cent.
-4. A closed year's figures and bands never change, and no movement is added to it or canceled in it. Its totals are the sums of its lines, and its cost, reduction and four changes are the ones that the accountant sent.
+4. A closed year's figures, bands and scrap values never change, and no movement is added to it or canceled in it. Its totals are the sums of its lines, and its cost, reduction and four changes are the ones that the accountant sent.
 5. No store ever holds less than nothing, and no more is returned than was issued.
-6. Only storekeepers record movements, only engineers note needs, and only accountants set bands and close a year.
+6. Only storekeepers record movements, only engineers note needs, and only accountants set bands and scrap values and close a year.
 7. Once a token has been revoked or replaced, nothing more is saved with it.
 8. A line's valued quantity is never below its `on_hand`, and neither changes once the year is closed.
 9. At the end of a counted day, a store holds exactly what its last count of that day says, whatever is recorded or canceled around it.
 10. A count is never usage, a found piece is never younger than any other in stock, and differences that cancel out within a year change no value or explanation.
 11. A part that's never counted has the same figures as it had before there were counts, and the year end stays about as quick when every part is counted yearly.
+12. No reduction takes a piece below its scrap value, and setting one never makes a reduction larger than it would be without.
+13. A part with no scrap value has the same figures as it had before there were scrap values.
 
 ## Other rules
 - Pieces are used first in, first out, across all stores together. Issues, scrapping and shortages take the oldest, a surplus brings back those that left last, and a piece is as old as its receipt.
@@ -24,10 +25,11 @@
 - Every receipt counts as new, even one of old pieces.
 - A count says what its store held after that day's other movements, and several on one day apply in the order recorded. If an earlier movement is recorded or canceled later, the count's difference changes.
 - No count may be dated before the part's first receipt. Canceling a receipt that would leave one is 409 `never_received`, even if it would overdraw a store too.
-- Pieces beyond all that were received have no cost or reduction, and are the oldest of all. They're part of the stock in the years of supply.
-- A part's differences in a year are netted across its stores, and explained as `scrapping` after that year's issues and scrappings. A net shortage takes last year's reduction with it, and like a scrapping, begins with any pieces that were returned late. A net surplus is the oldest pieces in stock, older than any that were returned late, and adds this year's reduction on them.
+- Pieces beyond all that were received have no cost or reduction, and are the oldest of all. Every valued piece counts in the years of supply, so a large surplus can move a part's other pieces into a higher band.
+- A part's differences in a year are netted across its stores, and explained as `scrapping` after that year's issues and scrappings. A net shortage takes last year's reduction with it, and like a scrapping, begins with any pieces that were returned late, which then never show as positive `usage` and take no reduction with them. A net surplus is the oldest pieces in stock, older than any that were returned late, and adds this year's reduction on them.
 - A machine's need caps the reduction on as many of the newest pieces as are needed, at a percentage that the accountant sets.
-- A rise on the pieces in stock is aging and a fall is recovery, even if it comes from new bands, a retired machine or an oversized purchase. The two are netted within a part.
+- A scrap value only limits the reduction, and never lifts a value above cost. A piece that cost less than it has no reduction, and one without cost stays at zero.
+- A rise on the pieces in stock is aging and a fall is recovery, even if it comes from new bands, a new scrap value, a retired machine or an oversized purchase. The two are netted within a part.
 - In the first year, last year's reduction is zero, so all of the reduction is aging. The same goes for a part with no line last year, whatever was counted. To start from a real figure, record the history and close the year before.
 - The accountant can't overrule one part's value, or reopen a year.
 - No other program writes to the database.
@@ -41,6 +43,7 @@
 - A part that's newer than `usage_years` has its usage averaged over the months since its first receipt, counting that month. Years of supply are rounded down to a tenth.
 - Cost and reduction are each rounded once for each receipt, with half a cent going up.
 - An open year uses the needs as they're noted now, of machines whose `in_service_until` is empty or after that year's 31 December.
+- Every open year uses the scrap value that's set now. So does last year's proposal, when this year's preview starts from it. It can be set before the part's first receipt.
 - A policy carries forward until a later year has its own. A year with none can't be valued.
 - Bands can't be set for a year before 1900. Any that are already saved still carry forward, and books that were already closed in such a year go on from there.
 - The first close may be of any year from 1900 on that has ended, and shuts all earlier ones. After that only the next year can be proposed or closed. The current year can be previewed, as if it were 31 December. If last year is the next to be closed, the preview shows just what it would if that year were closed as proposed. With more years open than that, there's none.

@@ -14,6 +14,7 @@ pub type Lot {
   pub readonly percent: Percent,
   pub readonly needed_quantity: Size,  // These take needed_percent instead.
   pub readonly needed_percent: Percent,
+  pub readonly scrap_value: Cost = 0,  // Of one piece. The percentages take no account of it.
   pub readonly cost: Cost,
   pub readonly reduction: Cost,
 }
@@ -21,22 +22,33 @@ pub type Lot {
   claim @needed_quantity <= @quantity <= @receipt.quantity
   claim @needed_percent <= @percent
 
-  // Each piece loses its percentage of its cost.
+  // Each piece loses its percentage of its cost, but stops at its scrap value.
   claim @reduction.units == nearest_cent(
     @receipt,
-    @needed_quantity * @needed_percent + (@quantity - @needed_quantity) * @percent,
+    @needed_quantity * piece_loss(@receipt, @needed_percent, @scrap_value)
+      + (@quantity - @needed_quantity) * piece_loss(@receipt, @percent, @scrap_value),
   )
 
-pub Lot is Json
+pub Lot is Json { omits_defaults = true }
 
-// What `points` percent of one piece cost, in cents.
-pub spec fn nearest_cent(receipt: Receipt, points: Int) -> Int {
+// Until they're rounded, a receipt's amounts are counted in grains. A cent has 100 of them for each
+// piece that was received, so any whole percentage of one piece's cost is a whole number of grains.
+pub spec fn grains_per_cent(receipt: Receipt) -> Int { 100 * receipt.quantity }
+
+pub spec fn piece_cost(receipt: Receipt) -> Int { 100 * receipt.cost.units }
+
+// The reduction on one piece, in grains.
+pub spec fn piece_loss(receipt: Receipt, percent: Percent, scrap_value: Cost) -> Int {
+  (by_policy, scrap) = (receipt.cost.units * percent, scrap_value.units * grains_per_cent(receipt))
+  if piece_cost(receipt) - by_policy >= scrap { return by_policy }
+  if piece_cost(receipt) <= scrap { 0 } else { piece_cost(receipt) - scrap }
+}
+
+pub spec fn nearest_cent(receipt: Receipt, grains: Int) -> Int {
   // It's less than half a cent too low, and at most half a cent too high.
-  claim -50 * receipt.quantity
-    < result * 100 * receipt.quantity - receipt.cost.units * points
-    <= 50 * receipt.quantity
+  claim -50 * receipt.quantity < result * 100 * receipt.quantity - grains <= 50 * receipt.quantity
 
-  (receipt.cost.units * points + receipt.quantity * 50).floor_div(receipt.quantity * 100)
+  (grains + receipt.quantity * 50).floor_div(receipt.quantity * 100)
 }
 
 pub spec fn pieces_in(lots: [Lot]) -> Int { lots.sum(lot => lot.quantity) }
@@ -51,6 +63,7 @@ pub type Appraisal {
   pub readonly usage_months: Size,
   pub readonly years_of_supply: YearsOfSupply?,
   pub readonly needed_by_machines: Size,
+  pub readonly scrap_value: Cost = 0,
   pub readonly lots: List<Lot>,  // The newest comes first.
 }
   // Pieces that were found beyond all receipts are in no lot.
@@ -59,11 +72,18 @@ pub type Appraisal {
 pub Appraisal is Json {
   is_saved = true
   writes_null = true
+  omits_defaults = true
 }
 
 // `needed` is how many pieces the machines that are still in service need. It protects the newest
 // pieces, which is prudent, and leaves the protection in place as the oldest are used up.
-pub fn appraise(history: [Movement], year: Year, policy: Policy, needed: Size) -> Appraisal {
+pub fn appraise(
+  history: [Movement],
+  year: Year,
+  policy: Policy,
+  needed: Size,
+  scrap_value: Cost = 0,
+) -> Appraisal {
   // Every piece that hasn't left for good is valued, and only those that were issued for good count
   // as used.
   claim if ledger.returns_match_issues(history) {
@@ -82,7 +102,7 @@ pub fn appraise(history: [Movement], year: Year, policy: Policy, needed: Size) -
   claim result.years_of_supply
     == stock.at_year_end(history, year, policy.usage_years).years_of_supply()
   claim every lot in result.lots {
-    lot.cost.units == nearest_cent(lot.receipt, 100 * lot.quantity)
+    lot.cost.units == nearest_cent(lot.receipt, lot.quantity * piece_cost(lot.receipt))
   }
 
   // The pieces that are left are the newest: of those received since any day, all are in stock, or
@@ -110,20 +130,31 @@ pub fn appraise(history: [Movement], year: Year, policy: Policy, needed: Size) -
 
   claim result.lots.sum(lot => lot.needed_quantity) == min(needed, pieces_in(result.lots))
 
-  write_down(stock.at_year_end(history, year, policy.usage_years), year, policy, needed)
+  claim result.scrap_value == scrap_value
+  claim every lot in result.lots { lot.scrap_value == scrap_value }
+
+  held = stock.at_year_end(history, year, policy.usage_years)
+  write_down(held, year, policy, needed, scrap_value)
 }
 
-fn write_down(held: Stock, year: Year, policy: Policy, needed: Size) -> Appraisal {
+fn write_down(
+  held: Stock,
+  year: Year,
+  policy: Policy,
+  needed: Size,
+  scrap_value: Cost,
+) -> Appraisal {
   // These spare `appraise` a slow search through the loop.
   claim result.quantity == held.pieces()
   claim pieces_in(result.lots) == held.holdings.sum(holding => holding.quantity)
-  claim result.used == held.used
+  claim result.used == held.used and result.scrap_value == scrap_value
   claim result.years_of_supply == held.years_of_supply()
   claim every lot in result.lots {
-    lot.cost.units == nearest_cent(lot.receipt, 100 * lot.quantity)
+    lot.cost.units == nearest_cent(lot.receipt, lot.quantity * piece_cost(lot.receipt))
       and lot.age_months == stock.age_in_months(lot.receipt.date, year)
       and lot.percent == bands.percent(policy.bands, lot.age_months, result.years_of_supply)
       and lot.needed_percent == min(lot.percent, policy.max_percent_if_needed)
+      and lot.scrap_value == scrap_value
   }
 
   claim result.lots.size == held.holdings.size and every at, lot in result.lots {
@@ -150,7 +181,9 @@ fn write_down(held: Stock, year: Year, policy: Policy, needed: Size) -> Appraisa
 
     age_months = stock.age_in_months(holding.receipt.date, year)
     percent = bands.percent(policy.bands, age_months, years_of_supply)
-    lot = Lot.new(holding, age_months, percent, still_needed, policy.max_percent_if_needed)
+    lot = Lot.new(
+      holding, age_months, percent, still_needed, policy.max_percent_if_needed, scrap_value,
+    )
     still_needed -= lot.needed_quantity
     lots.push(lot)
   }
@@ -161,6 +194,7 @@ fn write_down(held: Stock, year: Year, policy: Policy, needed: Size) -> Appraisa
     usage_months: held.usage_months,
     years_of_supply,
     needed_by_machines: needed,
+    scrap_value,
     lots,
   }
 }
@@ -171,6 +205,7 @@ fn Lot.new(
   percent: Percent,
   needed: Size,
   cap: Percent,
+  scrap_value: Cost,
 ) -> Lot {
   // The cost is the pieces' share of what the receipt cost, to the nearest cent.
   claim (
@@ -181,7 +216,8 @@ fn Lot.new(
 
   Holding { receipt, quantity } = holding
   (needed_quantity, needed_percent) = (min(needed, quantity), min(percent, cap))
-  points = needed_quantity * needed_percent + (quantity - needed_quantity) * percent
+  lost = needed_quantity * grains_lost(receipt, needed_percent, scrap_value)
+    + (quantity - needed_quantity) * grains_lost(receipt, percent, scrap_value)
   Lot {
     receipt,
     quantity,
@@ -189,18 +225,27 @@ fn Lot.new(
     percent,
     needed_quantity,
     needed_percent,
-    cost: share_of_cost(receipt, quantity * 100),
-    reduction: share_of_cost(receipt, points),
+    scrap_value,
+    cost: share_of_cost(receipt, quantity * 100 * receipt.cost.units),
+    reduction: share_of_cost(receipt, lost),
   }
 }
 
-// A point is one percent of one piece. The result is rounded just once, with half a cent going up.
-fn share_of_cost(receipt: Receipt, points: Size) -> Cost {
-  require points <= receipt.quantity * 100
+// What one piece loses: its percentage, or all that it cost above its scrap value if that's less.
+fn grains_lost(receipt: Receipt, percent: Percent, scrap_value: Cost) -> Size {
+  claim result == piece_loss(receipt, percent, scrap_value)
 
-  claim result.units == nearest_cent(receipt, points)
+  above_scrap = max(receipt.cost.units - scrap_value.units * receipt.quantity, 0)
+  min(receipt.cost.units * percent, above_scrap * 100)
+}
 
-  Euros.units((receipt.cost.units * points + receipt.quantity * 50) / (receipt.quantity * 100))
+// The result is rounded just once, with half a cent going up.
+fn share_of_cost(receipt: Receipt, grains: Int) -> Cost {
+  require 0 <= grains <= receipt.quantity * 100 * receipt.cost.units
+
+  claim result.units == nearest_cent(receipt, grains)
+
+  Euros.units((grains + receipt.quantity * 50) / (receipt.quantity * 100))
 }
 
 // The pieces beyond all receipts. They have no cost or reduction, and are the oldest of all.
@@ -236,7 +281,11 @@ pub spec fn reduced_cents(lots: [Lot]) -> Int { lots.sum(lot => lot.reduction.un
 pub spec fn Lot.cents_on_newest(self, pieces: Int) -> Int {
   counted = min(max(pieces, 0), @quantity)
   needed = min(counted, @needed_quantity)
-  nearest_cent(@receipt, needed * @needed_percent + (counted - needed) * @percent)
+  nearest_cent(
+    @receipt,
+    needed * piece_loss(@receipt, @needed_percent, @scrap_value)
+      + (counted - needed) * piece_loss(@receipt, @percent, @scrap_value),
+  )
 }
 
 // The reduction on the newest `pieces` of all the lots.
@@ -273,7 +322,10 @@ pub fn remove_oldest(edit lots: List<Lot>, pieces: Size) -> Euros {
     released += lot.reduction
     if lot.quantity > left {
       holding = Holding { receipt: lot.receipt, quantity: lot.quantity - left }
-      rest = Lot(holding, lot.age_months, lot.percent, lot.needed_quantity, lot.needed_percent)
+      rest = Lot(
+        holding, lot.age_months, lot.percent, lot.needed_quantity, lot.needed_percent,
+        lot.scrap_value,
+      )
       prove every count: Int {
         count > rest.quantity or rest.cents_on_newest(count) == lot.cents_on_newest(count)
       }
@@ -295,12 +347,13 @@ pub proof fn ignores_shuffling(
   year: Year,
   policy: Policy,
   needed: Size,
+  scrap_value: Cost,
 ) {
   require ledger.returns_match_issues(plain), ledger.returns_match_issues(shuffled)
   require shuffling.differ_only_by_shuffling(plain, shuffled)
 
-  claim if appraise(plain, year, policy, needed) returns expected
-      and appraise(shuffled, year, policy, needed) returns found {
+  claim if appraise(plain, year, policy, needed, scrap_value) returns expected
+      and appraise(shuffled, year, policy, needed, scrap_value) returns found {
     found == expected
   }
 
@@ -308,10 +361,16 @@ pub proof fn ignores_shuffling(
 }
 
 // No piece that was on a shelf at the year end goes unvalued.
-pub proof fn covers_what_is_on_hand(history: [Movement], year: Year, policy: Policy, needed: Size) {
+pub proof fn covers_what_is_on_hand(
+  history: [Movement],
+  year: Year,
+  policy: Policy,
+  needed: Size,
+  scrap_value: Cost,
+) {
   require ledger.returns_match_issues(history), ledger.returns_follow_issues(history)
 
-  claim if appraise(history, year, policy, needed) returns valued {
+  claim if appraise(history, year, policy, needed, scrap_value) returns valued {
     ledger.on_hand(history, year) <= valued.quantity
   }
 

@@ -42,6 +42,39 @@ test "the largest receipt doesn't overflow" {
   expect appraise(history.movements, 2026, policy, 1).reduction() == 99_999_910
 }
 
+fn reductions(history: History, needed: Size, scrap_value: Cost) -> List<Euros> {
+  appraise(history.settled(), 2026, policy, needed, scrap_value).lots
+    .map(lot => Euros(lot.reduction))
+}
+
+// The three receipts' pieces cost 30, 20 and 10 each, from the newest to the oldest.
+test "each piece stops at the scrap value, and one that cost less isn't written down at all" {
+  expect reductions(three_receipts(), 0, 4) == [0, 40, 60]
+  expect reductions(three_receipts(), 0, 10) == [0, 40, 0]
+  expect reductions(three_receipts(), 0, 10.01) == [0, 39.96, 0]
+  expect reductions(three_receipts(), 0, 25) == [0, 0, 0]
+}
+
+test "needed pieces stop at the scrap value too, and don't make up for the others" {
+  expect reductions(three_receipts(), 3, 12) == [0, 20, 0]
+  expect reductions(three_receipts(), 3, 19) == [0, 4, 0]
+}
+
+test "a piece's cost isn't rounded before it's compared with the scrap value" {
+  var history = History {}
+  history.receive("2019-05-01", 300, 1000)
+  expect reductions(history, 0, 3.33) == [1] and reductions(history, 0, 3.34) == [0]
+}
+
+test "the largest scrap value doesn't overflow, on the largest receipt or the dearest piece" {
+  var history = History {}
+  history.receive("2019-05-01", 1_000_000, 100_000_000)
+  history.receive("2019-06-01", 1, 100_000_000)
+  expect reductions(history, 0, 100_000_000) == [0, 0]
+  expect reductions(history, 0, 99_999_999.99) == [0.01, 0]
+  expect reductions(history, 0, 0.01) == [99_999_999.99, 99_990_000]
+}
+
 test "old pieces that are moved, issued and returned in parts after a new receipt stay old" {
   var history = three_receipts()
   _ = history.add("2026-06-01", 15, :transfer(2))
@@ -112,6 +145,23 @@ test "shuffling doesn't change an appraisal" (
     expect explain(shuffled.movements, year, last, now) == explain(plain.movements, year, last, now)
     last = now
   }
+}
+
+test "an appraisal that was saved before there were scrap values reads back, and is written alike" {
+  saved = `{"quantity":2,"used":1,"usage_months":36,"years_of_supply":6.0,"needed_by_machines":0,`
+    + `"lots":[{"receipt":{"id":1,"date":"2017-03-01","quantity":3,"cost":1000.00},"quantity":2,`
+    + `"age_months":105,"percent":90,"needed_quantity":0,"needed_percent":10,`
+    + `"cost":666.67,"reduction":600.00}]}`
+  appraisal = json.decode<Appraisal>(saved)
+  expect appraisal.scrap_value == 0 and json.encode(appraisal) == saved
+}
+
+test "a saved appraisal keeps its scrap value, which its figures have to agree with" {
+  appraisal = appraise(three_receipts().movements, 2026, policy, 3, 12)
+  saved = json.encode(appraisal)
+  expect json.try_decode<Appraisal>(saved) == appraisal
+  expect json.try_decode<Appraisal>(saved.replace(`"scrap_value":12.00`, `"scrap_value":11`))
+    is none
 }
 
 test "a saved appraisal reads back, unless its figures disagree" {

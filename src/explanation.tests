@@ -1,6 +1,6 @@
 import ./appraisal { appraise }
 import ./bands { Band, Policy }
-import ./ledger { Euros }
+import ./ledger { Cost, Euros }
 import ./histories { History, Period, Step, possible_history }
 import ./model
 
@@ -127,6 +127,21 @@ test "a surplus is older than the pieces that came back late, and a shortage tak
   }
 }
 
+test "pieces leave with last year's scrap value, and a new one only changes those that stay" {
+  var history = ten_pieces_from("2015-06-01")
+  last = appraise(history.movements, 2025, policy, 0, 30)
+  history.issue("2026-02-01", 2)
+  history.scrap("2026-03-01", 3)
+  for (scrap_value, expected) in [
+    (30, Changes { usage: -140, scrapping: -210 }),
+    (45, Changes { usage: -140, scrapping: -210, recovery: -75 }),
+    (0, Changes { usage: -140, scrapping: -210, aging: 50 }),
+  ] {
+    now = appraise(history.movements, 2026, policy, 0, Euros(scrap_value))
+    expect explain(history.movements, 2026, last, now).changes == expected
+  }
+}
+
 // Each piece's reduction, oldest first.
 fn by_piece(appraisal: Appraisal) -> List<Euros> {
   appraisal.lots
@@ -183,7 +198,7 @@ test "after any late entries, scrapping only lowers the reduction" (
 test "three closes match following each piece, whatever is recorded or canceled between them" (
   periods: [Period; 3],
 ) {
-  is_counted = each(false, true)
+  (is_counted, has_scrap_value) = (each(false, true), each(false, true))
   var history = histories.with_straddling_returns()
   var last: Appraisal? = none, last_valued: model.Valued? = none
   for at, period in periods {
@@ -194,8 +209,9 @@ test "three closes match following each piece, whatever is recorded or canceled 
       if ledger.fault(next.settled()) is none { history = next }
     }
 
-    now = appraise(history.settled(), year, period.policy(), period.needed)
-    valued = model.value(history.movements, year, period.policy(), period.needed)
+    scrap_value: Cost = if has_scrap_value { period.scrap_value() } else { 0 }
+    now = appraise(history.settled(), year, period.policy(), period.needed, scrap_value)
+    valued = model.value(history.movements, year, period.policy(), period.needed, scrap_value)
     model.expect_figures(explain(history.settled(), year, last, now), last_valued, valued)
     expect now.without_cost() == valued.without_cost()
     last = if valued.has_line { now } else { none }

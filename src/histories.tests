@@ -1,7 +1,7 @@
 // Builds the movements of one part, for tests of the rules.
 import time { Date }
 import ./bands { Band, Percent, Policy }
-import ./ledger { Action, Cost, Movement, Pieces, Quantity }
+import ./ledger { Action, Cost, Euros, Movement, Pieces, Quantity }
 import ./stock
 
 pub fn day(text: Str) -> Date { Date.parse(text) else panic("a test's dates are valid") }
@@ -154,10 +154,29 @@ pub fn History.enter(edit self, entry: Entry, year: Int) -> Movement? {
 }
 
 pub type Needed = Int where 0 <= it <= 15
+pub type Digit = Int where 0 <= it <= 9
+pub type Scrap = unset | cents(Digit) | euros(Digit) | any_amount(Cost)
 
 // All that happens between one close and the next. A generated list of entries would mostly be too
 // short for them to meet.
-pub data Period { entries: [Entry; 12], needed: Needed, cap: Percent, usage_years: Few }
+pub data Period {
+  entries: [Entry; 12],
+  needed: Needed,
+  cap: Percent,
+  usage_years: Few,
+  scrap: Scrap,
+}
+
+// The pieces of `with_straddling_returns` cost about 9 cents and 8 euros, so this is often a part
+// of what one of them cost.
+pub fn Period.scrap_value(self) -> Cost {
+  match @scrap {
+    :unset => 0
+    :cents(cents) => Euros.units(cents)
+    :euros(euros) => Euros(euros)
+    :any_amount(amount) => amount
+  }
+}
 
 // Its bands are so narrow that a small error in an age or a supply changes the percentage.
 pub fn Period.policy(self) -> Policy {

@@ -5,7 +5,7 @@ import ./figures { Changes, Figures }
 import ./ledger { Euros, Movement }
 
 // `place` counts from the first piece that the firm ever received.
-data Piece { place: Int, receipt: Movement, percent: Int }
+data Piece { place: Int, receipt: Movement, percent: Int, scrap_value: Euros }
 
 // A piece that's beyond all receipts has a place below zero, and isn't in `in_stock`.
 pub type Valued {
@@ -16,7 +16,13 @@ pub type Valued {
   in_stock: List<Piece>,
 }
 
-pub fn value(history: [Movement], year: Int, policy: Policy, needed: Int) -> Valued {
+pub fn value(
+  history: [Movement],
+  year: Int,
+  policy: Policy,
+  needed: Int,
+  scrap_value: Euros = 0,
+) -> Valued {
   var received = List<Movement>(), gone = 0, used = 0, scrapped = Set<Int>()
   gone -= count_shelves(history, year - 1).all_differences
   for movement in history.sorted_by(movement => (movement.date, movement.id)) {
@@ -49,7 +55,7 @@ pub fn value(history: [Movement], year: Int, policy: Policy, needed: Int) -> Val
 
     var percent = reached.map(band => Int(band.percent)).max() else 0
     if place >= received.size - needed { percent = min(percent, policy.max_percent_if_needed) }
-    in_stock.push(Piece { place, receipt: received[place], percent })
+    in_stock.push(Piece { place, receipt: received[place], percent, scrap_value })
   }
 
   Valued {
@@ -115,8 +121,16 @@ fn age(receipt: Movement, year: Int) -> Int {
 fn reduction(pieces: [Piece]) -> Euros {
   pieces.chunks_by(piece => piece.receipt.id).sum(lot => {
     :receipt(cost) = lot[0].receipt.action else panic("a piece comes from a receipt")
-    cents =
-      cost.units.mul_div(lot.sum(piece => piece.percent), 100 * lot[0].receipt.quantity, :half_up)
+
+    // These are the amounts for a whole receipt of such pieces, in hundredths of a cent.
+    lost = lot.sum(piece => {
+      by_policy = cost.units * (100 - piece.percent)
+      as_scrap = piece.scrap_value.units * piece.receipt.quantity * 100
+      worth = min(max(by_policy, as_scrap), cost.units * 100)
+      cost.units * 100 - worth
+    })
+
+    cents = lost.mul_div(1, 100 * lot[0].receipt.quantity, :half_up)
     Euros.units(cents else panic("a share of a cost fits"))
   })
 }
@@ -142,7 +156,8 @@ fn changes(last: Valued, now: Valued) -> Changes {
 
 // `last` is how the year before was valued when it was closed, if it was.
 pub fn expect_figures(figures: Figures, last: Valued?, now: Valued) {
-  expect figures.cost == reduction(now.in_stock.map(piece => Piece { ..piece, percent: 100 }))
+  expect figures.cost
+    == reduction(now.in_stock.map(piece => Piece { ..piece, percent: 100, scrap_value: 0 }))
   expect figures.reduction == reduction(now.in_stock)
   if last is some(closed) and closed.has_line {
     expect figures.last_reduction == reduction(closed.in_stock)

@@ -255,6 +255,18 @@ pub fn policies_to_change(_: Accountant, _: LockedBooks) -> sql.Writable<Policie
   Policies.rows()
 }
 
+pub type ScrapValues {}
+ScrapValues is tables.Shared { name = "scrap_value" }
+
+pub fn scrap_values(_: Accountant) -> sql.Rows<ScrapValues> { ScrapValues.rows().read_only() }
+
+pub fn scrap_values_to_change(
+  _: Accountant,
+  _: LockedBooks,
+) -> sql.Writable<ScrapValues, sql.Everyone> {
+  ScrapValues.rows()
+}
+
 pub type ClosedYears {}
 ClosedYears is tables.Shared { name = "closed_year" }
 

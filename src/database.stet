@@ -268,5 +268,14 @@ pub Migrations is db.Schema {
       "validate_movement_checks",
       "alter table movement validate constraint known_kind, validate constraint only_a_count_is_zero",
     ),
+    db.step(
+      "create_scrap_value",
+      """
+        create table scrap_value (
+          part_id bigint primary key references part,
+          scrap_value numeric(11, 2) not null check (scrap_value between 0 and 100000000),
+          set_by bigint not null references account)
+        """,
+    ),
   ]
 }

@@ -16,6 +16,7 @@ import ./movements
 import ./years
 import ./policies
 import ./machines
+import ./scrap_values
 
 // These two end with the ledger's check, so a route that's added later can't skip it.
 claim never uses access.movements_to_change except [movements.record, movements.cancel]
@@ -26,6 +27,7 @@ fn add_routes(edit router: http.Router<Bearer>) {
   movements.add_routes(edit router)
   machines.add_routes(edit router)
   policies.add_routes(edit router)
+  scrap_values.add_routes(edit router)
   years.add_routes(edit router)
   router.health("/healthz", () => true)
 }

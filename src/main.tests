@@ -91,6 +91,7 @@ const jobs: List<(Text, Text, Text)> = [
   ("DELETE", "/machines/1/needs/1", "engineer"),
   ("GET", "/years/2026/policy", "accountant"),
   ("PUT", "/years/2026/policy", "accountant"),
+  ("PUT", "/parts/1/scrap-value", "accountant"),
   ("GET", "/years/2026", "accountant"),
   ("GET", "/years/2026/parts", "accountant"),
   ("GET", "/years/2026/parts/1", "accountant"),

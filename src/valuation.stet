@@ -11,15 +11,17 @@ import ./catalog { Part }
 import ./explanation
 import ./figures { Figures }
 import ./journal
-import ./ledger { Movement }
+import ./ledger { Cost, Movement }
 import ./machines
 import ./policies
+import ./scrap_values
 import ./stock
 
 pub data Line is Json {
   part: Part,
   figures: Figures,
   on_hand: Int,
+  scrap_value: Cost,
   count_difference: Int,
   uncounted: Int,
   without_cost: Int,
@@ -39,6 +41,7 @@ fn Line.new(
     part,
     figures,
     on_hand: ledger.on_hand(history, year),
+    scrap_value: appraisal.scrap_value,
     count_difference: stock.count_difference(history, year),
     uncounted: ledger.uncounted(history, year),
     without_cost: appraisal.without_cost(),
@@ -110,10 +113,17 @@ pub fn propose(
   ids = parts.map(part => part.id.value)
   histories = journal.histories(edit tx, ids)
   needs = machines.needed_after(edit tx, year, ids)
-  last_year = appraisals_before(accountant, edit tx, year, parts, histories)
+  scrap = scrap_values.of_parts(accountant, edit tx, ids)
+  last_year = appraisals_before(accountant, edit tx, year, parts, histories, scrap)
   parts.map(part => {
     id = part.id.value
-    now = appraisal.appraise(histories[id], year, policy, needs.get(id) else 0)
+    now = appraisal.appraise(
+      histories[id],
+      year,
+      policy,
+      needs.get(id) else 0,
+      scrap.get(id) else 0,
+    )
     figures = explanation.explain(histories[id], year, last_year.get(id), now)
     Line(part, histories[id], year, figures, now)
   })
@@ -127,6 +137,7 @@ fn appraisals_before(
   year: Year,
   parts: [Part],
   histories: Map<Int, List<Movement>>,
+  scrap: Map<Int, Cost>,
 ) -> Map<Int, Appraisal> {
   if access.closed_through(edit tx) != year - 2 {
     lines = find_closed(accountant, edit tx, year - 1, parts)
@@ -142,7 +153,16 @@ fn appraisals_before(
   })
 
   Map.of(with_a_line, id => {
-    (id, appraisal.appraise(histories[id], year - 1, in_force.policy, needs.get(id) else 0))
+    (
+      id,
+      appraisal.appraise(
+        histories[id],
+        year - 1,
+        in_force.policy,
+        needs.get(id) else 0,
+        scrap.get(id) else 0,
+      ),
+    )
   })
 }
 

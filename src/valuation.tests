@@ -1,5 +1,5 @@
-// The proofs begin with a part's history, policy, need and last appraisal. This checks that the
-// server saves and finds the right ones.
+// The proofs begin with a part's history, policy, need, scrap value and last appraisal. This checks
+// that the server saves and finds the right ones.
 import keys
 import server/scenarios { Reply, TestClient }
 import ./firm { test_keys, with_server }
@@ -112,8 +112,11 @@ test "the server matches the model through three closes, and a closed year stays
         eva.put("/machines/1/needs/1", json.object().put("quantity", period.needed).finish())
       }
 
+      scrap = json.object().put("scrap_value", period.scrap_value()).finish()
+      expect ada.put("/parts/1/scrap-value", scrap).status() == 200
+
       now: List<Valued> = [
-        model.value(pumps.movements, year, policy, period.needed),
+        model.value(pumps.movements, year, policy, period.needed, period.scrap_value()),
         model.value(shafts.movements, year, policy, 0),
       ]
       lines = [line_of(ada, year, 1, pumps, now[0]), line_of(ada, year, 2, shafts, now[1])]

@@ -24,6 +24,7 @@ table Rival               | before: Int | after: Int {
   removed_need            | 204         | 204
   retired_machine         | 200         | 200
   bands                   | 200         | 409
+  scrap_value             | 200         | 200
 }
 
 data Office {
@@ -73,6 +74,7 @@ fn Office.send(self, rival: Rival) -> Reply {
     :retired_machine =>
       @eva.put("/machines/1", `{"serial":"A","customer":"C","in_service_until":"2026-12-31"}`)
     :bands => @bea.put("/years/2026/policy", `{"max_percent_if_needed":0,"bands":[]}`)
+    :scrap_value => @bea.put("/parts/1/scrap-value", `{"scrap_value":50}`)
   }
 }
 

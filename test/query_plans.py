@@ -7,7 +7,7 @@ import time
 from service import approval, hire, ok, two_copies
 
 PARTS = 10000
-TABLES = ["part", "movement", "machine", "need", "closed_line"]
+TABLES = ["part", "movement", "machine", "need", "scrap_value", "closed_line"]
 MAX_READS_PER_ROW = 10
 
 
@@ -17,12 +17,13 @@ def sql(statements):
 
 
 def add_parts():
-    """Each has two receipts, an issue that's partly returned, and a machine that needs it."""
+    """Each has two receipts, an issue that's partly returned, a machine that needs it, and a scrap value."""
     ids = f"generate_series(1, {PARTS}) n"
     sql(f"""
         insert into part select n, n, 'Pump' from {ids};
         insert into machine select n, n, 'Customer' from {ids};
         insert into need select n, n, 1, 1 from {ids};
+        insert into scrap_value select n, 7, 1 from {ids};
         insert into movement (part_id, kind, date, store_id, quantity, cost, recorded_by)
         select n, kind, '2010-06-01', 1, 10, cost, 1
         from (values ('receipt', 100), ('receipt', 120), ('issue', null)) step (kind, cost), {ids};

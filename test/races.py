@@ -30,6 +30,7 @@ STATUSES = {
     "removed need": (204, 204),
     "retired machine": (200, 200),
     "bands": (200, 409),
+    "scrap value": (200, 200),
 }
 
 
@@ -66,6 +67,7 @@ def prepare(year):
         "removed need": (eva, "DELETE", f"{machine}/needs/{part}"),
         "retired machine": (eva, "PUT", machine, {**press, "in_service_until": f"{year}-12-31"}),
         "bands": bands(70),
+        "scrap value": (bea, "PUT", f"/parts/{part}/scrap-value", {"scrap_value": 50}),
     }
 
 

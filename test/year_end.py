@@ -119,9 +119,20 @@ def check_counts(accountant, storekeeper):
     }
 
 
+def check_scrap_values(accountant):
+    """Each part's 5 pieces were closed at 2 euros each, and now fetch 3."""
+    statement = f"insert into scrap_value select n, 3, 1 from generate_series(1, {PARTS}) n"
+    subprocess.run(["psql", "-q", os.environ["DATABASE_URL"], "-c", statement], check=True)
+    timed(accountant, "PUT", f"/parts/{BUSY_PART}/scrap-value", {"scrap_value": 3})
+    figures, left = timed(accountant, "GET", "/years/2027")["figures"], 5 * BUSY_PART
+    assert figures["value"] == 3 * left
+    assert figures["changes"] == {"usage": 0, "scrapping": 0, "aging": 0, "recovery": -left}
+
+
 with two_copies():
     load_history()
     ada, sam = hire("accountant"), hire("storekeeper")
     check_year_ends(ada)
     check_race(sam)
     check_counts(ada, sam)
+    check_scrap_values(ada)

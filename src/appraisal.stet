@@ -6,6 +6,8 @@ import ./ledger { Cost, Euros, Movement, Quantity }
 import ./shuffling
 import ./stock { Holding, Receipt, Stock, YearsOfSupply }
 
+part proofs/appraisal
+
 // The pieces that are left of one receipt, and how far they're written down.
 pub type Lot {
   pub readonly receipt: Receipt,
@@ -39,6 +41,10 @@ pub spec fn piece_cost(receipt: Receipt) -> Int { 100 * receipt.cost.units }
 
 // The reduction on one piece, in grains.
 pub spec fn piece_loss(receipt: Receipt, percent: Percent, scrap_value: Cost) -> Int {
+  // It never leaves the piece below its scrap value, nor takes more than the percentage.
+  claim result == 0 or piece_cost(receipt) - result >= scrap_value.units * grains_per_cent(receipt)
+  claim 0 <= result <= receipt.cost.units * percent
+
   (by_policy, scrap) = (receipt.cost.units * percent, scrap_value.units * grains_per_cent(receipt))
   if piece_cost(receipt) - by_policy >= scrap { return by_policy }
   if piece_cost(receipt) <= scrap { 0 } else { piece_cost(receipt) - scrap }
@@ -49,6 +55,11 @@ pub spec fn nearest_cent(receipt: Receipt, grains: Int) -> Int {
   claim -50 * receipt.quantity < result * 100 * receipt.quantity - grains <= 50 * receipt.quantity
 
   (grains + receipt.quantity * 50).floor_div(receipt.quantity * 100)
+}
+
+// The percentages of all of a lot's pieces, added up.
+spec fn Lot.points(self) -> Int {
+  @needed_quantity * @needed_percent + (@quantity - @needed_quantity) * @percent
 }
 
 pub spec fn pieces_in(lots: [Lot]) -> Int { lots.sum(lot => lot.quantity) }
@@ -133,6 +144,21 @@ pub fn appraise(
   claim result.scrap_value == scrap_value
   claim every lot in result.lots { lot.scrap_value == scrap_value }
 
+  // Even after rounding, no reduction leaves a lot worth less than it would fetch as scrap.
+  claim every lot in result.lots {
+    lot.reduction == 0 or lot.cost.units - lot.reduction.units >= lot.quantity * scrap_value.units
+  } by {
+    keeps_its_scrap_value(lot)
+  }
+
+  // With no scrap value, each piece loses its whole percentage.
+  claim every lot in result.lots {
+    scrap_value != 0
+      or lot.reduction.units == nearest_cent(lot.receipt, lot.points() * lot.receipt.cost.units)
+  } by {
+    if scrap_value == 0 { loses_its_whole_percentage(lot) }
+  }
+
   held = stock.at_year_end(history, year, policy.usage_years)
   write_down(held, year, policy, needed, scrap_value)
 }
@@ -159,6 +185,7 @@ fn write_down(
 
   claim result.lots.size == held.holdings.size and every at, lot in result.lots {
     lot.receipt == held.holdings[at].receipt
+      and lot.quantity == held.holdings[at].quantity
       and lot.needed_quantity == min(max(needed - pieces_in(result.lots[..at]), 0), lot.quantity)
   }
 
@@ -171,7 +198,10 @@ fn write_down(
   years_of_supply = held.years_of_supply()
   var lots = List<Lot>(), still_needed = needed
   for at, holding in held.holdings {
-    invariant lots.size == at and every i, lot in lots { lot.receipt == held.holdings[i].receipt }
+    invariant lots.size == at and every i, lot in lots {
+      lot.receipt == held.holdings[i].receipt and lot.quantity == held.holdings[i].quantity
+    }
+
     invariant every day: Date {
       pieces_since(lots, day) == stock.held_since(held.holdings[..at], day)
     }
@@ -358,6 +388,40 @@ pub proof fn ignores_shuffling(
   }
 
   stock.ignores_shuffling(plain, shuffled, year, policy.usage_years)
+}
+
+// Setting a scrap value, or raising it, changes no cost and makes no reduction larger.
+pub proof fn scrap_value_never_adds(
+  history: [Movement],
+  year: Year,
+  policy: Policy,
+  needed: Size,
+  lower: Cost,
+  higher: Cost,
+) {
+  require lower <= higher
+
+  claim if appraise(history, year, policy, needed, lower) returns before
+      and appraise(history, year, policy, needed, higher) returns after {
+    after.lots.size == before.lots.size
+      and every at, lot in after.lots {
+        lot.cost == before.lots[at].cost and lot.reduction <= before.lots[at].reduction
+      }
+      and reduced_cents(after.lots) <= reduced_cents(before.lots)
+  }
+
+  if appraise(history, year, policy, needed, lower) returns before
+      and appraise(history, year, policy, needed, higher) returns after {
+    prove every at, lot in after.lots { lot.quantity == before.lots[at].quantity }
+    prove every at in 0..after.lots.size {
+      pieces_in(after.lots[..at]) == pieces_in(before.lots[..at])
+    }
+
+    prove every at, lot in after.lots { has_the_same_rates(before.lots[at], lot) }
+    prove every at, lot in after.lots { lot.reduction <= before.lots[at].reduction } by {
+      lot_loses_less(before.lots[at], lot)
+    }
+  }
 }
 
 // No piece that was on a shelf at the year end goes unvalued.

@@ -155,8 +155,6 @@ pub fn appraise(
   claim every lot in result.lots {
     scrap_value != 0
       or lot.reduction.units == nearest_cent(lot.receipt, lot.points() * lot.receipt.cost.units)
-  } by {
-    if scrap_value == 0 { loses_its_whole_percentage(lot) }
   }
 
   held = stock.at_year_end(history, year, policy.usage_years)
@@ -200,10 +198,6 @@ fn write_down(
   for at, holding in held.holdings {
     invariant lots.size == at and every i, lot in lots {
       lot.receipt == held.holdings[i].receipt and lot.quantity == held.holdings[i].quantity
-    }
-
-    invariant every day: Date {
-      pieces_since(lots, day) == stock.held_since(held.holdings[..at], day)
     }
 
     invariant still_needed == max(needed - pieces_in(lots), 0)

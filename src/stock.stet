@@ -196,6 +196,7 @@ fn newest_pieces(oldest_first: [Receipt], quantity: Size) -> (List<Holding>, Siz
 
   var holdings = List<Holding>(), left = quantity
   for at, receipt in reverse oldest_first {
+    // Each piece is either in a holding already, or still to be placed.
     invariant holdings.sum(holding => holding.quantity) == quantity - left
     invariant every day: Date {
       held_since(holdings, day) + min(left, pieces_since(oldest_first[..at], day))

@@ -15,25 +15,13 @@ proof fn keeps_its_scrap_value(lot: Lot) {
     or lot.cost.units - lot.reduction.units >= lot.quantity * lot.scrap_value.units
 
   above_scrap = piece_cost(lot.receipt) - lot.scrap_value.units * grains_per_cent(lot.receipt)
-  if above_scrap <= 0 {
-    prove lot.loss() == 0
-  } else {
-    prove lot.loss() <= lot.quantity * above_scrap
-    (cost, scrap) = (lot.quantity * piece_cost(lot.receipt), lot.quantity * lot.scrap_value.units)
-    rounding_keeps_whole_cents(lot.receipt, lot.loss(), cost, scrap)
-  }
+  if above_scrap > 0 { prove lot.loss() <= lot.quantity * above_scrap }
 }
 
-proof fn rounding_keeps_whole_cents(receipt: Receipt, less: Int, more: Int, cents: Int) {
-  require less + cents * grains_per_cent(receipt) <= more
+proof fn rounding_keeps_order(receipt: Receipt, less: Int, more: Int) {
+  require less <= more
 
-  claim nearest_cent(receipt, less) + cents <= nearest_cent(receipt, more)
-}
-
-proof fn loses_its_whole_percentage(lot: Lot) {
-  require lot.scrap_value == 0
-
-  claim lot.reduction.units == nearest_cent(lot.receipt, lot.points() * lot.receipt.cost.units)
+  claim nearest_cent(receipt, less) <= nearest_cent(receipt, more)
 }
 
 spec fn has_the_same_rates(a: Lot, b: Lot) -> Bool {
@@ -49,7 +37,7 @@ proof fn lot_loses_less(before: Lot, after: Lot) {
   (receipt, lower, higher) = (before.receipt, before.scrap_value, after.scrap_value)
   pieces_lose_less(receipt, before.needed_quantity, before.needed_percent, lower, higher)
   pieces_lose_less(receipt, before.quantity - before.needed_quantity, before.percent, lower, higher)
-  rounding_keeps_whole_cents(receipt, after.loss(), before.loss(), 0)
+  rounding_keeps_order(receipt, after.loss(), before.loss())
 }
 
 proof fn pieces_lose_less(
@@ -63,6 +51,4 @@ proof fn pieces_lose_less(
 
   claim pieces * piece_loss(receipt, percent, higher)
     <= pieces * piece_loss(receipt, percent, lower)
-
-  prove piece_loss(receipt, percent, higher) <= piece_loss(receipt, percent, lower)
 }

@@ -3,7 +3,7 @@
 An HTTP service on Postgres that values an engineering firm's slow-moving spare parts at year end. It sees through transfers and reversed issues, proposes a value for each part, and explains the change since last year. NOTES.md has the open questions and the finer rules.
 
 ## Running it
-Build it with `stet build`. It needs Postgres 14 or later, and creates its own tables. Several copies can share a database. A build from before counts can't read a counted part, so upgrade them all before the first count.
+Build it with `stet build`. It needs Postgres 14 or later, and creates its own tables. Several copies can share a database. A build from before counts can't read a counted part, and one from before scrap values would ignore them, so upgrade them all before the first of either.
 
     export ADMIN_TOKEN=$(openssl rand -hex 16)
     kit/bin/with-database tmp/main &
@@ -38,10 +38,11 @@ The count's reply has `"difference":-1`, and the last reply is:
 - **Age.** The pieces in stock are those of the newest receipts. Each receipt's pieces have its cost, and its age in whole months on 31 December.
 - **Years of supply** is the stock divided by the yearly usage, which is issues less their returns over the last `usage_years`. A part that wasn't used lasts forever.
 - **Bands.** A band applies if both of its thresholds are reached, and the highest one wins. Pieces that a machine still needs lose at most `max_percent_if_needed`.
+- **Scrap value.** A piece isn't written down below what it fetches as scrap. That goes piece by piece: one that its band or a need leaves at that value or more keeps its reduction, and one that cost less stays at its cost. The reduction is still rounded once for each receipt, and a lot's `percent` and `needed_percent` show what the policy gives. Every open year uses the scrap value that's set now.
 - **Counts.** A count says what a store held at the end of a day. Its `difference` is that less what the store would otherwise have held, and changes if an earlier movement is recorded or canceled. A shortage takes the oldest pieces, and a surplus brings back those that left last, with their age and cost. Neither is usage.
-- **Changes.** Pieces that left take last year's reduction with them, as `usage` or `scrapping`. A year's net shortage is scrapping too, and a net surplus adds this year's reduction on its pieces to `scrapping`, which can then be positive. The part's other pieces are taken together: a rise is `aging`, and a fall is `recovery`.
+- **Changes.** Pieces that left take last year's reduction with them, as `usage` or `scrapping`. A year's net shortage is scrapping too, and a net surplus adds this year's reduction on its pieces to `scrapping`, which can then be positive. The part's other pieces are taken together: a rise is `aging`, and a fall is `recovery`, even if it comes from a new scrap value.
 - **On hand.** A line's `on_hand` is what all stores together held at the end of the year, by the uncanceled movements dated up to then. The valued `appraisal.quantity` also has the pieces that were out on an issue, and came back after the year end.
-- **Beside it,** `count_difference` is the year's net difference, and `uncounted` is how much of `on_hand` is in stores where the part has no count dated in that year. `without_cost` is the pieces beyond all receipts, which are in the valued quantity, but in no lot.
+- **Beside it,** `count_difference` is the year's net difference, and `uncounted` is how much of `on_hand` is in stores where the part has no count dated in that year. `without_cost` is the pieces beyond all receipts, which are in the valued quantity, but in no lot. `scrap_value` is what the line was valued with, so a close fixes it, and it's 0 in years that were closed before there were any. If it isn't 0, the appraisal and its lots repeat it.
 
 ### Limits
 - **Old pieces that are booked as a receipt count as new.** So record found pieces as a count, which gives them their old age and cost, even after a close.
@@ -68,8 +69,9 @@ A movement's `date` or a machine's `in_service_until` before 1900-01-01 gets 400
 | Engineer | `POST /machines`, `PUT /machines/:id` | `serial`, `customer`, `in_service_until`? |
 | | `PUT`, `DELETE /machines/:id/needs/:part_id` | `quantity` |
 | Accountant | `GET`, `PUT /years/:year/policy` | `bands` (each with `percent`, `min_age_months`?, `min_years_of_supply`?), `max_percent_if_needed`, `usage_years`? (3) |
+| | `PUT /parts/:id/scrap-value` | `scrap_value`, for one piece (0 to 100,000,000, in whole cents). It gives that and `part_id`. It's 0 until it's set, and 0 takes it away |
 | | `GET /years/:year` | The firm's totals, proposed or closed |
-| | `GET /years/:year/parts`, `/parts/:id` | Each part's `figures`, `on_hand`, `count_difference`, `uncounted` and `without_cost`, and the receipts and rates behind them |
+| | `GET /years/:year/parts`, `/parts/:id` | Each part's `figures`, `on_hand`, `scrap_value`, `count_difference`, `uncounted` and `without_cost`, and the receipts and rates behind them |
 | | `POST /years/:year/close` | The proposal's total `cost`, `reduction` and `changes` (with `usage`, `scrapping`, `aging` and `recovery`). If any differs, it's 409 `proposal_changed` and nothing is saved. A close is final |
 | Anyone signed in | `GET /stores`, `/parts?number=`, `/machines`, `/needs?part_id=&machine_id=` | Lists. The filters are optional |
 | | `GET /parts/:id/stock`, `/parts/:id/movements` | What each store holds, and how it got there, with each uncanceled count's `difference` |
@@ -81,7 +83,8 @@ These hold for every calculation that gives an answer.
 - **At the end of a counted day, a store holds what its last count of that day says.** Each difference is the counted quantity less what the store would otherwise have held. That the routes work from those differences, and show them, is only tested.
 - **Differences that cancel out within a year change no value or explanation.** Only each year's net difference matters.
 - **The pieces left are the newest.** All that were received or found, and haven't left for good or been missed, are valued. Each has its receipt's age, and only those beyond all receipts have none, and no cost. So a found piece is never younger than another in stock. Only those that were issued for good count as used, and a count never does.
-- **A piece loses the percentage of the highest band that it reaches,** and more age or supply never gives a lower one. As many of the newest pieces as are needed are capped. Each receipt's cost and reduction are right to the nearest cent. Years of supply follow from the stock, the usage and the months since the first receipt, up to `usage_years`.
+- **A piece loses the percentage of the highest band that it reaches, unless its scrap value stops it first.** More age or supply never gives a lower percentage. As many of the newest pieces as are needed are capped. Each receipt's cost and reduction are right to the nearest cent. Years of supply follow from the stock, the usage and the months since the first receipt, up to `usage_years`.
+- **No reduction takes a piece below its scrap value,** nor a receipt's pieces together, once they're rounded. Setting or raising a scrap value changes no cost, and makes no receipt's or part's reduction larger. With none, each piece loses its whole percentage.
 - **No value is above its cost or below zero,** for a part or for the firm.
 - **Last year's reduction plus the four changes equals this year's,** to the cent, and usage and scrapping are each the amount on their own pieces. Aging or recovery is the net change on the part's other pieces. Scrapping only raises the reduction if there's a net surplus, and is zero if there's no scrapping and no net difference. Usage never raises it, and is zero if nothing was used, unless a late return or its cancellation has changed last year's stock.
 - **`on_hand` is the sum of what each store held on 31 December, and the valued quantity is never below it.** That a line shows those two, and that neither changes after the close, is only tested.
@@ -89,7 +92,7 @@ These hold for every calculation that gives an answer.
 - **A close only succeeds with the cost, reduction and four changes that the accountant sent.** Those are the firm's totals, so late entries that cancel out between parts aren't noticed. That the right totals are accepted, and that a refused close saves no line, is only tested.
 - **The checks for a storekeeper, an engineer and an accountant each admit just that role.** The admin's role, and that each route asks for the right check, are only tested.
 
-The proofs stop at the database. They start from a part's movements, policy, need and last line, and take it that no two issues share an id and that a return is read with its issue's date. Saving and finding those is only tested, and so is adding every part to the firm's totals.
+The proofs stop at the database. They start from a part's movements, policy, need, scrap value and last line, and take it that no two issues share an id and that a return is read with its issue's date. Saving and finding those is only tested, and so is adding every part to the firm's totals.
 
 ### Checked as it runs
 Each route refuses a movement, a cancellation or bands that are dated in a closed year. Whoever sends the statement, the database refuses to:
@@ -102,8 +105,9 @@ Each route refuses a movement, a cancellation or bands that are dated in a close
 It doesn't run the ledger's check, so no other program may write to it. One impossible movement can make the year's proposal fail until it's canceled.
 
 ### Only tested
-- The calculation and the whole server are compared with a model that follows each piece, through three closes. That has costs in cents, counts, changing needs and bands, and returns and cancellations after a close.
+- The calculation and the whole server are compared with a model that follows each piece, through three closes. That has costs in cents, counts, changing needs, bands and scrap values, and returns and cancellations after a close.
 - Each line's `count_difference`, `uncounted` and `without_cost`, and that a close fixes them.
+- That a line shows the scrap value that it was valued with, that a close fixes it, and that an appraisal that was saved before there were any reads as it did.
 - A proposal stays about as quick when every part is counted (test/year_end.py).
 - Which machines are still in service, which year's policy applies, sign-in, retries, and a close that fails partway.
 - Dates and years before 1900 and white space at either end of a name are refused on each route, and those that were already saved still work.
@@ -111,7 +115,7 @@ It doesn't run the ledger's check, so no other program may write to it. One impo
 - This year's preview, while last year is still to be closed, is the same as after that close.
 - No route saves anything with a token that has ended, even if its request began earlier.
 - A proposal stays quick when Postgres's statistics are old or missing (test/query_plans.py).
-- Races. Receipts, issues, scrappings, returns, counts, cancellations, needs, retired machines and bands each race a close in a simulation. test/races.py also forces each of those overlaps, in both orders, and that of two closes, across two copies of the server.
+- Races. Receipts, issues, scrappings, returns, counts, cancellations, needs, retired machines, bands and scrap values each race a close in a simulation. test/races.py also forces each of those overlaps, in both orders, and that of two closes, across two copies of the server.
 
 ## Speed
 Measured on four cores: with 50,000 parts and a million movements, a proposal takes 2 to 5 s and a close 4 to 8 s, depending on the machine. Six yearly counts of every part add about a quarter, as that many other movements would. Movements wait while a year is being closed, and if more than a dozen are waiting, so do reads of a part's stock. Parts are valued 100 at a time, and those 100 can have about three million movements between them before a request reaches its 1 GB of memory. A closed year's lines read their parts' movements too, for the numbers of pieces, and so does a page of movements that has a count.

@@ -78,21 +78,25 @@ A movement's `date` or a machine's `in_service_until` before 1900-01-01 gets 400
 
 ## What's proved, and what's tested
 ### Proved
-These hold for every calculation that gives an answer.
-- **Shuffling changes no valuation.** Transfers, and issues that come back in any number of returns, change no age, value or explanation, unless they change a count's difference. An issue that partly comes back counts as a smaller issue. The pieces count as having stayed on the shelf, so if newer ones were used while they were out, they take those ones' age and cost. A year that was closed before a return was recorded keeps its figures.
+These hold whenever a calculation gives an answer. That it always gives one, and never stops on a number that's too large, isn't proved.
+- **Moving pieces between stores, or issuing and returning them, changes no age, value or explanation,** unless it changes a count's difference. An issue that partly comes back counts as a smaller issue. Returned pieces count as having stayed on the shelf, so if newer ones were used while they were out, they take those ones' age and cost. This only covers returns that are recorded before the issue's year is closed (see Limits).
 - **At the end of a counted day, a store holds what its last count of that day says.** Each difference is the counted quantity less what the store would otherwise have held. That the routes work from those differences, and show them, is only tested.
 - **Differences that cancel out within a year change no value or explanation.** Only each year's net difference matters.
-- **The pieces left are the newest.** All that were received or found, and haven't left for good or been missed, are valued. Each has its receipt's age, and only those beyond all receipts have none, and no cost. So a found piece is never younger than another in stock. Only those that were issued for good count as used, and a count never does.
-- **A piece loses the percentage of the highest band that it reaches, unless its scrap value stops it first.** More age or supply never gives a lower percentage. As many of the newest pieces as are needed are capped. Each receipt's cost and reduction are right to the nearest cent. Years of supply follow from the stock, the usage and the months since the first receipt, up to `usage_years`.
-- **No reduction takes a piece below its scrap value,** nor a receipt's pieces together, once they're rounded. Setting or raising a scrap value changes no cost, and makes no receipt's or part's reduction larger. With none, each piece loses its whole percentage.
+- **The pieces left are the newest.** Every piece that was received or found is valued, unless it was issued for good, scrapped or missing at a count. Each has its receipt's age. Pieces beyond all receipts have no cost and count as the oldest, so a found piece is never younger than another in stock. That the last recorded of one day's receipts counts as the newest is only tested.
+- **Only pieces that were issued and not returned count as used.** A count never adds to them or takes from them. Years of supply follow from the stock, those pieces and the months since the first receipt, up to `usage_years`.
+- **A piece loses the percentage of the highest band that it reaches, unless a need or its scrap value limits that.** More age or supply never gives a lower percentage. The pieces that machines need are the newest, and lose at most `max_percent_if_needed`. Each receipt's cost and reduction are right to the nearest cent.
+- **No reduction takes a piece below its scrap value.** That also holds for a receipt's pieces together, after rounding to cents. Setting or raising a scrap value changes no cost, and makes no receipt's or part's reduction larger. Without one, each piece loses its whole percentage.
 - **No value is above its cost or below zero,** for a part or for the firm.
-- **Last year's reduction plus the four changes equals this year's,** to the cent, and usage and scrapping are each the amount on their own pieces. Aging or recovery is the net change on the part's other pieces. Scrapping only raises the reduction if there's a net surplus, and is zero if there's no scrapping and no net difference. Usage never raises it, and is zero if nothing was used, unless a late return or its cancellation has changed last year's stock.
+- **Last year's reduction plus the four changes equals this year's,** to the cent. For a part with no line last year, it's all `aging`. For any other:
+  - `usage` and `scrapping` are each the reduction on their own pieces, and `aging` or `recovery` is the net change on the rest.
+  - `scrapping` is only positive if the year's counts found a net surplus. It's zero if nothing was scrapped and the counts have no net difference.
+  - `usage` is never positive, and is zero if nothing was used, unless a return that was recorded or canceled after the close has changed last year's stock.
 - **`on_hand` is the sum of what each store held on 31 December, and the valued quantity is never below it.** That a line shows those two, and that neither changes after the close, is only tested.
-- **The ledger refuses exactly the impossible histories:** a store below zero at the end of a day, a return that's without its issue or before it, more returned than was issued, or a count before the first receipt. That check runs whenever a movement is recorded or canceled, and no route can leave it out.
-- **A close only succeeds with the cost, reduction and four changes that the accountant sent.** Those are the firm's totals, so late entries that cancel out between parts aren't noticed. That the right totals are accepted, and that a refused close saves no line, is only tested.
+- **The ledger's check refuses exactly the impossible histories:** a store below zero at the end of a day, a return that's without its issue or before it, more returned than was issued, or a count before the first receipt. A counted day ends as its count says, so an issue on that day may be of more than the store had. The routes that record or cancel a movement only succeed if that check passes. That they accept what it allows is only tested.
+- **A close only succeeds with the cost, reduction and four changes that the accountant sent.** Those are the firm's totals, so late changes to movements, needs or scrap values aren't noticed if they cancel out between parts. That the right totals are accepted, and that a refused close saves no line, is only tested.
 - **The checks for a storekeeper, an engineer and an accountant each admit just that role.** The admin's role, and that each route asks for the right check, are only tested.
 
-The proofs stop at the database. They start from a part's movements, policy, need, scrap value and last line, and take it that no two issues share an id and that a return is read with its issue's date. Saving and finding those is only tested, and so is adding every part to the firm's totals.
+The proofs stop at the database. They start from a part's movements, policy, need, scrap value and last year's line. They assume that no two issues share an id, and that a return is read with its issue's date. Saving all of that, finding it for the right part and year, and adding every part to the firm's totals are only tested.
 
 ### Checked as it runs
 Each route refuses a movement, a cancellation or bands that are dated in a closed year. Whoever sends the statement, the database refuses to:
@@ -112,7 +116,7 @@ It doesn't run the ledger's check, so no other program may write to it. One impo
 - Which machines are still in service, which year's policy applies, sign-in, retries, and a close that fails partway.
 - Dates and years before 1900 and white space at either end of a name are refused on each route, and those that were already saved still work.
 - Days and years turn at midnight in Germany, in winter and in summer. Removing a need removes only that machine's.
-- This year's preview, while last year is still to be closed, is the same as after that close.
+- This year's preview, while last year is still to be closed, is the same as after that close. Before the first close of all it isn't, since it starts from a reduction of zero (see REVIEWS.md).
 - No route saves anything with a token that has ended, even if its request began earlier.
 - A proposal stays quick when Postgres's statistics are old or missing (test/query_plans.py).
 - Races. Receipts, issues, scrappings, returns, counts, cancellations, needs, retired machines, bands and scrap values each race a close in a simulation. test/races.py also forces each of those overlaps, in both orders, and that of two closes, across two copies of the server.

@@ -27,3 +27,26 @@ Each of these follows a rule or a named gap in README.md or NOTES.md, but could 
 Two edits to a scratch copy left all 112 claims proved, so README.md now says less about each:
 - Reversing which of one day's receipts is the newest, which changes the cost in stock. Two tests catch it.
 - Adding a route that cancels a movement without the ledger's check, through a new function in src/access.stet.
+
+## 2027-01-08, at 271852e
+**No bug found.** This review looked where the one above didn't.
+
+### What was tried
+All of it ran against the built server, on Postgres.
+- Upgrades from the builds at 6d38060 and 301ccb1, each with 60 parts, drawn movements and two closed years. Every line kept its figures, and later years closed. Then a dump and a restore, onto a role with German dates, Berlin time and serializable transactions. No line changed.
+- One `Idempotency-Key` on another part, route, body or account, after a refusal, after a new token, and 30 times at once. 30 returns of one piece at once. Two admins revoking each other.
+- A close that lost its connection, which saved no line. Its retry, twice at once, among ten previews and a revocation of its own token. Revoking a token that had 50 proposals running or waiting, which took 20 s.
+- Every page of 50,000 lines, for proposed, closed and previewed years. They add up to the totals. Paging of needs, another list's `after`, a rename to a number that's taken, misspelled and repeated fields in a policy, and odd forms of numbers and dates.
+- 300,000 receipts of the largest quantity and cost, through two closes. One part with 600,000 movements takes 1 s for each new one. With a million, its writes and its stock fail on the memory limit, but it's still valued.
+
+### For the owner to decide
+These go on from the nine above, with the same part, band and closed 2024. `max_percent_if_needed` is 10. None breaks a rule in README.md or NOTES.md, but each could hurt a user.
+
+10. **Should a movement that follows a count on the same day write off the old pieces?** 10 are counted on 2025-12-30, and later that day 10 more are received for 10,000. The count stands for the day's end, so the old 10 become a shortage. The line has cost 10,000, scrapping -9,000 and no reduction, where the shelf has 20,000 with a reduction of 9,000. A transfer does the same: with 10 old and 10 new in stock, an empty store is counted on 2025-12-31, and 10 are then moved into it that day. Neither reply mentions the count.
+11. **Should an issue that's reversed across the year end value its pieces twice?** The part also had 10 for 10,000 from 2015, used up in 2016. All 10 in stock are issued on paper on 2025-12-30, counted on the shelf on 2025-12-31, and returned on 2026-01-02. The line has `on_hand` 10, but values 20: cost 20,000, value 2,000 instead of 1,000, and scrapping 9,000. The year closes with that, even though the return was recorded first.
+12. **Should the admin be able to act as the accountant?** The admin replaces the accountant's token, and closes 2025 with the new one. `closed_by` names the accountant, whose only sign is that the old token has stopped working. NOTES.md says that the admin can't do the other jobs, which holds only for the admin's own token.
+13. **How is an old part to be recorded if it was missed before the first close?** 10 pieces from 2017 turn up, of a part that has no receipt. A count is 409 `never_received`, and a receipt with the true date is 409 `year_closed`. The only way in is a receipt in 2025, which values them at the full 10,000.
+14. **Should a machine's need count for years before it was in service?** A machine that's added in 2027 and needs all 10 cuts the still open 2025's reduction from 9,000 to 1,000, since a machine has no first day. So does correcting the customer's name on one that retired in 2020, if that `PUT` leaves out `in_service_until`, which clears it.
+15. **Should a storekeeper be able to relabel a closed year's line?** A part is given another number and name, and its old number goes to a second part. The closed 2024 now shows the 9,000 under the new number, and the old one isn't kept with it.
+16. **Should a quoted amount with a German thousands point be refused?** A receipt with `"cost":"1.000"` is 201, with a cost of 1.00. `"1,50"` is 400.
+17. **Should the lines be as quick as the totals straight after a large import?** With 50,000 parts and a million movements that Postgres hadn't yet analyzed (autovacuum was off), the totals took 2 s, but reading all 500 pages of lines took about 50 s. After `analyze` it took 6 s.

@@ -3,8 +3,8 @@
 import json
 import keys
 import server/scenarios { Reply, TestClient }
-import ./figures { Changes, Figures }
-import ./firm { hire, record, test_keys, with_server }
+import ./figures { Changes }
+import ./firm { amounts, difference, hire, is_conflict, record, test_keys, with_server }
 import ./ledger { Euros }
 
 with scenarios
@@ -67,20 +67,6 @@ fn pieces(line: Reply) -> List<Int> {
   ["appraisal.quantity", "on_hand", "count_difference", "uncounted", "without_cost"].map(
     name => line.int_at(name)
   )
-}
-
-fn amounts(line: Reply) -> (Euros, Euros, Changes) {
-  figures = json.decode<Figures>(line.json_at("figures"))
-  (figures.cost, figures.reduction, figures.changes)
-}
-
-fn difference(count: Reply) -> Int {
-  expect count.status() == 201
-  count.int_at("difference")
-}
-
-fn is_conflict(reply: Reply, code: Str) -> Bool {
-  reply.status() == 409 and reply.text_at("code") == code
 }
 
 fn Firm.in_the_wrong_store(self) {

@@ -7,6 +7,8 @@ import server/db { Schema }
 import server/scenarios { Reply, TestClient, as_user }
 import server/test_db
 import ./database
+import ./figures { Changes, Figures }
+import ./ledger { Euros }
 import ./main
 
 const admin_token: Str = "the admin's token for tests"
@@ -96,4 +98,19 @@ pub fn one_part_in_ulm() -> (TestClient, TestClient) {
   policy = `{"max_percent_if_needed":10,"bands":[{"min_age_months":12,"percent":50}]}`
   expect ada.put("/years/2024/policy", policy).status() == 200
   (sam, ada)
+}
+
+// The cost, the reduction and the changes.
+pub fn amounts(line: Reply) -> (Euros, Euros, Changes) {
+  figures = json.decode<Figures>(line.json_at("figures"))
+  (figures.cost, figures.reduction, figures.changes)
+}
+
+pub fn difference(count: Reply) -> Int {
+  expect count.status() == 201
+  count.int_at("difference")
+}
+
+pub fn is_conflict(reply: Reply, code: Str) -> Bool {
+  reply.status() == 409 and reply.text_at("code") == code
 }

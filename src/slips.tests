@@ -1,0 +1,101 @@
+// Everyday slips, none of which may give a wrong figure without warning. Each case goes on from the
+// last.
+import json
+import keys
+import server/scenarios { Reply, TestClient }
+import ./figures { Changes }
+import ./firm { amounts, difference, hire, is_conflict, record, test_keys, with_server }
+
+with scenarios
+with Keys, keys.KeyChecks = test_keys()
+
+// The parts' ids.
+const a = 1
+const b = 2
+const c = 3
+
+const policy: Str = `{"max_percent_if_needed":10,"bands":[{"min_age_months":60,"min_years_of_supply":5,"percent":90}]}`
+
+data Firm { sam: TestClient, ada: TestClient }
+
+// A to D each have ten pieces from 2017 in Ulm, and 2024 is closed.
+fn Firm.new() -> Firm {
+  (sam, ada) = (hire("sam", "storekeeper"), hire("ada", "accountant"))
+  for name in ["Ulm", "Köln"] {
+    expect sam.post("/stores", json.object().put("name", name).finish()).status() == 201
+  }
+
+  for name in ["A", "B", "C", "D"] {
+    id = sam.post("/parts", json.object().put("number", name).put("name", name).finish())
+      .int_at("id")
+    expect record(sam, "{id}/receipts", "2017-03-01", 10, `,"cost":10000`).status() == 201
+  }
+
+  expect ada.put("/years/2024/policy", policy).status() == 200
+  firm.close(ada, 2024)
+  expect amounts(ada.get("/years/2024")) == (40_000, 36_000, Changes { aging: 36_000 })
+  Firm { sam, ada }
+}
+
+fn Firm.line(self, part_id: Int) -> Reply { @ada.get("/years/2025/parts/{part_id}") }
+
+fn Firm.cancel(self, movement: Reply) {
+  expect @sam.post("/movements/{movement.int_at("id")}/cancel", "").status() == 200
+}
+
+fn Firm.the_afternoons_delivery(self) {
+  count = record(@sam, "{a}/counts", "2025-12-30", 10)
+  expect is_conflict(record(@sam, "{a}/receipts", "2025-12-30", 10, `,"cost":10000`), "day_counted")
+  expect @sam.get("/parts/{a}/movements").int_at("items.size") == 2
+
+  @cancel(count)
+  receipt = record(@sam, "{a}/receipts", "2025-12-30", 10, `,"cost":10000`)
+  expect receipt.status() == 201
+  expect difference(record(@sam, "{a}/counts", "2025-12-30", 20)) == 0
+  expect amounts(@line(a)) == (20_000, 9_000, Changes {})
+
+  @cancel(receipt)
+  expect @sam.get("/parts/{a}/movements").int_at("items.3.difference") == 10
+}
+
+fn Firm.every_kind(self) {
+  issue_id = record(@sam, "{b}/issues", "2025-12-20", 2).int_at("id")
+  of_issue = ",\"issue_id\":{issue_id}"
+  expect difference(record(@sam, "{b}/counts", "2025-12-31", 8)) == 0
+  for refused in [
+    record(@sam, "{b}/issues", "2025-12-31", 1_000),
+    record(@sam, "{b}/scrappings", "2025-12-31", 1),
+    record(@sam, "{b}/transfers", "2025-12-31", 1, `,"to_store_id":2`),
+    record(@sam, "{b}/returns", "2025-12-31", 1, of_issue),
+  ] {
+    expect is_conflict(refused, "day_counted")
+  }
+
+  to_cologne = "\{\"date\":\"2025-12-31\",\"store_id\":2,\"quantity\":1{of_issue}}"
+  expect @sam.post("/parts/{b}/returns", to_cologne).status() == 201
+  expect record(@sam, "{b}/returns", "2025-12-30", 1, of_issue).status() == 201
+  expect @sam.get("/parts/{b}/movements").int_at("items.2.difference") == -1
+  expect difference(record(@sam, "{b}/counts", "2025-12-31", 9)) == 1
+  expect @line(b).int_at("on_hand") == 10 and @line(b).int_at("appraisal.used") == 0
+  expect amounts(@line(b)) == (10_000, 9_000, Changes {})
+}
+
+fn Firm.into_a_counted_store(self) {
+  count = @sam.post("/parts/{c}/counts", `{"date":"2025-12-31","store_id":2,"quantity":0}`)
+  expect difference(count) == 0
+  for quantity in [10, 11] {
+    transfer = record(@sam, "{c}/transfers", "2025-12-31", quantity, `,"to_store_id":2`)
+    expect is_conflict(transfer, "day_counted")
+  }
+
+  expect record(@sam, "{c}/transfers", "2026-01-01", 10, `,"to_store_id":2`).status() == 201
+}
+
+test "a slip is refused, or leaves the figures right" {
+  with_server(() => {
+    office = Firm()
+    office.the_afternoons_delivery()
+    office.every_kind()
+    office.into_a_counted_store()
+  })
+}

@@ -114,6 +114,18 @@ pub fn Shelves.uncounted(self) -> Int {
   [1, 2].sum(store_id => if @counted.has(store_id) { 0 } else { @held[store_id] })
 }
 
+// Whether a new movement has to be refused as `day_counted`.
+pub fn is_day_counted(history: [Movement], new: Movement) -> Bool {
+  counted = history
+    .filter(movement => movement.action is :count(_) and movement.date == new.date)
+    .map(count => count.store_id)
+  match new.action {
+    :count(_) => false
+    :transfer(to_store_id) => counted.has(new.store_id) or counted.has(to_store_id)
+    :receipt(_) | :issue | :issue_return(_, _) | :scrap => counted.has(new.store_id)
+  }
+}
+
 fn age(receipt: Movement, year: Int) -> Int {
   (year * 12 + 12) - (receipt.date.year * 12 + receipt.date.month)
 }

@@ -27,7 +27,8 @@ fn send(keeper: TestClient, part_id: Int, movement: Movement) -> Reply {
   keeper.post("/parts/{part_id}/{kind}", whole.finish())
 }
 
-// The server has to accept an entry for part 1 just if it's possible, and in an open year.
+// The server has to accept an entry for part 1 just if it's possible, in an open year, and not a
+// movement on a day that's counted.
 fn enter_in_both(
   keeper: TestClient,
   edit history: History,
@@ -42,9 +43,12 @@ fn enter_in_both(
     :cancel(_) => keeper.post("/movements/{movement.id}/cancel", "")
   }
 
-  if movement.date.year < first_open or ledger.fault(next.settled()) is not none {
+  is_closed = movement.date.year < first_open
+  is_counted = entry is not :cancel(_) and model.is_day_counted(history.movements, movement)
+  if is_closed or is_counted or ledger.fault(next.settled()) is not none {
     expect reply.status() == 409
-    expect (reply.text_at("code") == "year_closed") == (movement.date.year < first_open)
+    expect (reply.text_at("code") == "year_closed") == is_closed
+    expect (reply.text_at("code") == "day_counted") == (is_counted and not is_closed)
     return
   }
 
@@ -54,6 +58,37 @@ fn enter_in_both(
   }
 
   history = next
+}
+
+data Listed is json.Json { id: Int, date: time.Date, difference: Int? }
+
+fn listed(keeper: TestClient) -> List<Listed> {
+  json.decode<List<Listed>>(keeper.get("/parts/1/movements?limit=100").json_at("items"))
+}
+
+test "no new movement changes the difference of a count that's recorded for its day" (
+  entries: [Entry; 30],
+) {
+  with_server(() => {
+    sam = firm.storekeeper()
+    var pumps = histories.with_straddling_returns()
+    for movement in pumps.movements { expect send(sam, 1, movement).int_at("id") == movement.id }
+
+    // Another part's count holds nothing up.
+    expect firm.record(sam, "2/receipts", "2024-06-01", 3, `,"cost":10`).status() == 201
+    expect firm.record(sam, "2/counts", "2025-12-31", 3).status() == 201
+
+    var before = listed(sam)
+    for entry in entries {
+      enter_in_both(sam, edit pumps, entry, 0, 0)
+      after = listed(sam)
+      if after.get(before.size) is some(new) {
+        expect before.all(earlier => earlier.date != new.date or after.has(earlier))
+      }
+
+      before = after
+    }
+  })
 }
 
 fn figures_at(accountant: TestClient, path: Str) -> Figures {

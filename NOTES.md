@@ -17,13 +17,15 @@ None.
 11. A part that's never counted has the same figures as it had before there were counts, and the year end stays about as quick when every part is counted yearly.
 12. No reduction takes a piece below its scrap value, and setting one never makes a reduction larger than it would be without.
 13. A part with no scrap value has the same figures as it had before there were scrap values.
+14. No new movement changes the difference of a count that's already recorded for its own day.
+15. What's already saved stays, counts and holds up no other entry, even if it would be refused today.
 
 ## Other rules
 - Pieces are used first in, first out, across all stores together. Issues, scrapping and shortages take the oldest, a surplus brings back those that left last, and a piece is as old as its receipt.
 - Returned pieces count as having stayed on the shelf. So if newer ones were used up while they were out, they take those ones' age and cost.
 - An issue in December that's returned in January is treated as never having happened, so the pieces are valued in December's stock, at their old age. If the year is closed before the return is recorded, the issue stays usage in that year.
 - Every receipt counts as new, even one of old pieces.
-- A count says what its store held after that day's other movements, and several on one day apply in the order recorded. If an earlier movement is recorded or canceled later, the count's difference changes.
+- A count says what its store held after that day's other movements, and several on one day apply in the order recorded. Its difference changes if a movement is later recorded for an earlier day, or if one that comes before it is canceled, even on its own day.
 - No count may be dated before the part's first receipt. Canceling a receipt that would leave one is 409 `never_received`, even if it would overdraw a store too.
 - Pieces beyond all that were received have no cost or reduction, and are the oldest of all. Every valued piece counts in the years of supply, so a large surplus can move a part's other pieces into a higher band.
 - A part's differences in a year are netted across its stores, and explained as `scrapping` after that year's issues and scrappings. A net shortage takes last year's reduction with it, and like a scrapping, begins with any pieces that were returned late, which then never show as positive `usage` and take no reduction with them. A net surplus is the oldest pieces in stock, older than any that were returned late, and adds this year's reduction on them.

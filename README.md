@@ -39,12 +39,13 @@ The count's reply has `"difference":-1`, and the last reply is:
 - **Years of supply** is the stock divided by the yearly usage, which is issues less their returns over the last `usage_years`. A part that wasn't used lasts forever.
 - **Bands.** A band applies if both of its thresholds are reached, and the highest one wins. Pieces that a machine still needs lose at most `max_percent_if_needed`.
 - **Scrap value.** A piece isn't written down below what it fetches as scrap. That goes piece by piece: one that its band or a need leaves at that value or more keeps its reduction, and one that cost less stays at its cost. The reduction is still rounded once for each receipt, and a lot's `percent` and `needed_percent` show what the policy gives. Every open year uses the scrap value that's set now.
-- **Counts.** A count says what a store held at the end of a day. Its `difference` is that less what the store would otherwise have held, and changes if an earlier movement is recorded or canceled. A shortage takes the oldest pieces, and a surplus brings back those that left last, with their age and cost. Neither is usage.
+- **Counts.** A count says what a store held at the end of a day. Its `difference` is that less what the store would otherwise have held, and changes if a movement is recorded for an earlier day, or one that came before it is canceled. A shortage takes the oldest pieces, and a surplus brings back those that left last, with their age and cost. Neither is usage.
 - **Changes.** Pieces that left take last year's reduction with them, as `usage` or `scrapping`. A year's net shortage is scrapping too, and a net surplus adds this year's reduction on its pieces to `scrapping`, which can then be positive. The part's other pieces are taken together: a rise is `aging`, and a fall is `recovery`, even if it comes from a new scrap value.
 - **On hand.** A line's `on_hand` is what all stores together held at the end of the year, by the uncanceled movements dated up to then. The valued `appraisal.quantity` also has the pieces that were out on an issue, and came back after the year end.
 - **Beside it,** `count_difference` is the year's net difference, and `uncounted` is how much of `on_hand` is in stores where the part has no count dated in that year. `without_cost` is the pieces beyond all receipts, which are in the valued quantity, but in no lot. `scrap_value` is what the line was valued with, so a close fixes it, and it's 0 in years that were closed before there were any. If it isn't 0, the appraisal and its lots repeat it.
 
 ### Limits
+- **A counted day takes no more movements,** since a date can't tell which came first. A new movement, other than a count, is 409 `day_counted` if its part has an uncanceled count on its date in its store, or in either store of a transfer. Of the 409s, only `year_closed` comes before that. The way out is to cancel the count, record the movement, and count again. If later movements need pieces that the count found, cancel those first and record them again afterwards.
 - **Old pieces that are booked as a receipt count as new.** So record found pieces as a count, which gives them their old age and cost, even after a close.
 - **Found pieces beyond all that were received have no cost,** and a part that was never received can't be counted.
 - **An issue whose return is recorded after the close stays usage in the closed year,** and can lower that year's reduction on the rest. The return corrects `usage` in the open year.
@@ -92,7 +93,7 @@ These hold whenever a calculation gives an answer. That it always gives one, and
   - `scrapping` is only positive if the year's counts found a net surplus. It's zero if nothing was scrapped and the counts have no net difference.
   - `usage` is never positive, and is zero if nothing was used, unless a return that was recorded or canceled after the close has changed last year's stock.
 - **`on_hand` is the sum of what each store held on 31 December, and the valued quantity is never below it.** That a line shows those two, and that neither changes after the close, is only tested.
-- **The ledger's check refuses exactly the impossible histories:** a store below zero at the end of a day, a return that's without its issue or before it, more returned than was issued, or a count before the first receipt. A counted day ends as its count says, so an issue on that day may be of more than the store had. The routes that record or cancel a movement only succeed if that check passes. That they accept what it allows is only tested.
+- **The ledger's check refuses exactly the impossible histories:** a store below zero at the end of a day, a return that's without its issue or before it, more returned than was issued, or a count before the first receipt. A counted day ends as its count says, so this check doesn't hold an issue on that day to what the store had. The routes that record or cancel a movement only succeed if that check passes. That they accept what it allows, apart from a closed year or a counted day, is only tested.
 - **A close only succeeds with the cost, reduction and four changes that the accountant sent.** Those are the firm's totals, so late changes to movements, needs or scrap values aren't noticed if they cancel out between parts. That the right totals are accepted, and that a refused close saves no line, is only tested.
 - **The checks for a storekeeper, an engineer and an accountant each admit just that role.** The admin's role, and that each route asks for the right check, are only tested.
 

@@ -38,7 +38,13 @@ test "every route that takes a date takes it just if it's from 1900 on" (years: 
         expect_taken_if(is_valid, record(sam, "1/{kind}", date, 1, more), "date")
       }
 
-      expect_taken_if(is_valid, record(sam, "1/counts", date, 100), "date")
+      count = record(sam, "1/counts", date, 100)
+      expect_taken_if(is_valid, count, "date")
+
+      // The same day may be drawn again.
+      if is_valid {
+        expect sam.post("/movements/{count.int_at("id")}/cancel", "").status() == 200
+      }
 
       for (method, path) in [("POST", "/machines"), ("PUT", "/machines/1")] {
         body = json.object()

@@ -207,6 +207,16 @@ pub fn difference_of(history: [Movement], id: Int) -> Int? {
   difference
 }
 
+// A date can't tell whether a movement came before a count or after it. So a new one is refused if
+// this is true. It isn't a `Fault`, because those that are already saved stay and count.
+pub fn is_on_a_counted_day(history: [Movement], new: Movement) -> Bool {
+  new.action is not :count(_) and history.any(count => {
+    count.action is :count(_)
+      and count.date == new.date
+      and (count.store_id == new.store_id or new.action == :transfer(count.store_id))
+  })
+}
+
 // Returns why these movements can't all have happened, or none if they can.
 pub fn fault(history: [Movement]) -> Fault? {
   claim if is_as_saved(history) {

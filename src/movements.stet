@@ -122,7 +122,7 @@ fn add_count(keeper: Storekeeper, edit tx: Tx, id: Int, new: NewCount) -> Create
 
 fn record(keeper: Storekeeper, edit tx: Tx, part_id: Int, new: Draft) -> Created<EntryView> {
   claim if succeeds {
-    after Tx.execute_one<Entry>(_, _) returned _ { refuse_if_impossible(_, part_id) returned _ }
+    after Tx.execute_one<Entry>(_, _) returned _ { refuse_if_impossible(_, part_id, _) returned _ }
   }
 
   check_fields(edit tx, part_id, new)
@@ -136,7 +136,7 @@ fn record(keeper: Storekeeper, edit tx: Tx, part_id: Int, new: Draft) -> Created
     returning *
     """))
 
-  history = refuse_if_impossible(edit tx, part_id)
+  history = refuse_if_impossible(edit tx, part_id, new_id: entry.id.value)
   Created(entry.view(history))
 }
 
@@ -169,7 +169,7 @@ fn bad_field(field: Literal, problem: Literal) -> error.Error {
 fn cancel(keeper: Storekeeper, edit tx: Tx, id: Int) -> Entry {
   claim if succeeds {
     after Tx.execute_one<Entry>(_, _) returned some(canceled) {
-      refuse_if_impossible(_, canceled.part_id) returned _
+      refuse_if_impossible(_, canceled.part_id, _) returned _
     }
   }
 
@@ -187,8 +187,8 @@ fn cancel(keeper: Storekeeper, edit tx: Tx, id: Int) -> Entry {
 }
 
 // Checks the part's history as this transaction has changed it, and returns it. A failure rolls the
-// change back.
-fn refuse_if_impossible(edit tx: Tx, part_id: Int) -> List<Movement> {
+// change back. `new_id` is the movement that it added, if any.
+fn refuse_if_impossible(edit tx: Tx, part_id: Int, new_id: Int? = none) -> List<Movement> {
   claim if succeeds {
     any journal.history(_, asked) returned history {
       asked == part_id and ledger.fault(history) is none
@@ -196,6 +196,13 @@ fn refuse_if_impossible(edit tx: Tx, part_id: Int) -> List<Movement> {
   }
 
   changed = journal.history(edit tx, part_id)
+  if changed.any(new => new.id == new_id and ledger.is_on_a_counted_day(changed, new)) {
+    fail error.conflict(
+      "that day is already counted, so cancel the count, record this, and count again",
+      code: "day_counted",
+    )
+  }
+
   fault = ledger.fault(changed) else return changed
   fail match fault {
     :overdrawn(store_id, date) => error.conflict(

@@ -148,7 +148,7 @@ test "a count shows its difference as it stands now, on any page, until it's can
     expect firm.record(sam, "1/counts", "2025-07-31", 1_000_000_000).int_at("difference")
       == 1_000_000_000
 
-    expect firm.record(sam, "1/scrappings", "2025-06-30", 4).status() == 201
+    expect firm.record(sam, "1/scrappings", "2025-06-29", 4).status() == 201
     second_page =
       "/parts/1/movements?limit=1&after={sam.get("/parts/1/movements?limit=1").text_at("next")}"
     expect sam.get(second_page).int_at("items.0.difference") == -6
@@ -174,16 +174,55 @@ test "a receipt that a count needs can't be canceled, even if that would overdra
   })
 }
 
-test "when a store is counted and issued from at once, it holds what the last count says" {
+test "when a store is counted and issued from at once, no issue follows a count, and the last stands" {
   with_server(() => {
     sam = storekeeper()
     _ = firm.record(sam, "1/receipts", "2025-01-10", 10, `,"cost":100`)
-    replies = tasks.map_index(6, i => {
+    replies = simulate(only: [], () => tasks.map_index(6, i => {
       firm.record(sam, if i % 2 == 0 { "1/counts" } else { "1/issues" }, "2025-02-01", i)
-    })
+    }))
 
     counts = [0, 2, 4].map(i => (replies[i].int_at("id"), i))
-    expect replies.all(reply => reply.status() == 201)
+    expect replies.all(reply => reply.status() == 201 or firm.is_conflict(reply, "day_counted"))
     expect sam.get("/parts/1/stock").int_at("quantity") == counts.max()?.1
+
+    // Each count is still listed with the difference that its reply gave.
+    saved = replies.filter(reply => reply.status() == 201).sorted_by(reply => reply.int_at("id"))
+    expect saved.last_items(3).all(reply => reply.text_at("kind") == "count")
+    listed = sam.get("/parts/1/movements")
+    expect listed.int_at("items.size") == 1 + saved.size
+    for at, reply in saved { expect listed.json_at("items.{at + 1}") == reply.body }
+  })
+}
+
+test "a counted day is refused after a bad field or a closed year, and before any other conflict" {
+  with_server(() => {
+    (sam, ada) = firm.one_part_in_ulm()
+    for id in [2, 3] {
+      expect firm.record(sam, "1/issues", "2025-07-01", 1).int_at("id") == id
+    }
+
+    for id in [4, 5] {
+      expect firm.record(sam, "1/counts", "2025-06-30", 10).int_at("id") == id
+    }
+
+    expect firm.record(sam, "1/counts", "2025-07-01", 8).status() == 201
+    for id in [3, 5] {
+      expect sam.post("/movements/{id}/cancel", "").status() == 200
+    }
+
+    // These are before the issue, of too many, and of a canceled issue.
+    for (date, quantity, issue_id) in [
+      ("2025-06-30", 1, 2),
+      ("2025-07-01", 2, 2),
+      ("2025-07-01", 1, 3),
+    ] {
+      reply = firm.record(sam, "1/returns", date, quantity, ",\"issue_id\":{issue_id}")
+      expect firm.is_conflict(reply, "day_counted")
+    }
+
+    expect firm.record(sam, "1/returns", "2025-07-01", 1, `,"issue_id":1`).status() == 400
+    firm.close(ada, 2025)
+    expect firm.is_conflict(firm.record(sam, "1/issues", "2025-07-01", 1), "year_closed")
   })
 }

@@ -2,6 +2,7 @@
 // last.
 import json
 import keys
+import sql
 import server/scenarios { Reply, TestClient }
 import ./figures { Changes }
 import ./firm { amounts, difference, hire, is_conflict, record, test_keys, with_server }
@@ -97,5 +98,32 @@ test "a slip is refused, or leaves the figures right" {
     office.the_afternoons_delivery()
     office.every_kind()
     office.into_a_counted_store()
+  })
+}
+
+// A's receipt on 2025-12-30 was recorded after that day's count, and its number begins with U+FEFF.
+const saved_slips: Sql = """
+  insert into store (name) values ('Ulm');
+  insert into part (number, name) values ('\u{feff}A', 'A');
+  insert into movement (part_id, kind, date, store_id, quantity, cost, recorded_by) values
+    (1, 'receipt', '2017-03-01', 1, 10, 10000, 1),
+    (1, 'count', '2025-12-30', 1, 10, null, 1),
+    (1, 'receipt', '2025-12-30', 1, 10, 10000, 1)
+  """
+
+test "a slip that's already saved stays, counts and holds up no other entry" {
+  firm.with_saved([saved_slips], () => {
+    office = Firm { sam: hire("sam", "storekeeper"), ada: hire("ada", "accountant") }
+    expect office.ada.put("/years/2024/policy", policy).status() == 200
+    firm.close(office.ada, 2024)
+    line = office.line(a)
+    expect line.text_at("part.number") == "\u{feff}A" and line.int_at("count_difference") == -10
+    expect amounts(line) == (10_000, 0, Changes { scrapping: -9_000 })
+
+    issue = record(office.sam, "{a}/issues", "2026-02-01", 1)
+    expect issue.status() == 201
+    office.cancel(issue)
+    expect difference(record(office.sam, "{a}/counts", "2025-12-30", 20)) == 10
+    expect amounts(office.line(a)) == (20_000, 9_000, Changes {})
   })
 }

@@ -82,6 +82,7 @@ A movement's `date` or a machine's `in_service_until` before 1900-01-01 gets 400
 These hold whenever a calculation gives an answer. That it always gives one, and never stops on a number that's too large, isn't proved.
 - **Moving pieces between stores, or issuing and returning them, changes no age, value or explanation,** unless it changes a count's difference. An issue that partly comes back counts as a smaller issue. Returned pieces count as having stayed on the shelf, so if newer ones were used while they were out, they take those ones' age and cost. This only covers returns that are recorded before the issue's year is closed (see Limits).
 - **At the end of a counted day, a store holds what its last count of that day says.** Each difference is the counted quantity less what the store would otherwise have held. That the routes work from those differences, and show them, is only tested.
+- **No new movement changes the difference of a count that's already recorded for its own day.** A movement is only recorded if it passes the check for a counted day, which refuses just those that would move pieces into or out of a store that's counted on that date. Each count of that day then has the difference that the other movements alone give it. This assumes that the new movement has the highest id. The order of the refusals is only tested.
 - **Differences that cancel out within a year change no value or explanation.** Only each year's net difference matters.
 - **The pieces left are the newest.** Every piece that was received or found is valued, unless it was issued for good, scrapped or missing at a count. Each has its receipt's age. Pieces beyond all receipts have no cost and count as the oldest, so a found piece is never younger than another in stock. That the last recorded of one day's receipts counts as the newest is only tested.
 - **Only pieces that were issued and not returned count as used.** A count never adds to them or takes from them. Years of supply follow from the stock, those pieces and the months since the first receipt, up to `usage_years`.

@@ -210,11 +210,34 @@ pub fn difference_of(history: [Movement], id: Int) -> Int? {
 // A date can't tell whether a movement came before a count or after it. So a new one is refused if
 // this is true. It isn't a `Fault`, because those that are already saved stay and count.
 pub fn is_on_a_counted_day(history: [Movement], new: Movement) -> Bool {
+  // It's true just for what would move pieces into or out of a store that's counted on that day.
+  claim if new.action != :transfer(new.store_id) {
+    result
+      == (new.action is not :count(_) and any count in history {
+        count.action is :count(_) and count.date == new.date and gain_of(count.store_id, new) != 0
+      })
+  }
+
   new.action is not :count(_) and history.any(count => {
     count.action is :count(_)
       and count.date == new.date
       and (count.store_id == new.store_id or new.action == :transfer(count.store_id))
   })
+}
+
+// Unless the newest movement is refused, every other count up to the end of its day has the
+// difference that it would have without that movement.
+pub proof fn new_movement_leaves_its_days_counts(history: [Movement], new_at: Int) {
+  require is_in_turn(history), has_its_differences(history), 0 <= new_at < history.size
+  require every at, other in history { at == new_at or other.id < history[new_at].id }
+  require not is_on_a_counted_day(history, history[new_at])
+
+  spec without = history[..new_at] + history[new_at + 1..]
+  claim every at, count in without {
+    if count.action is :count(difference) and count.date <= history[new_at].date {
+      difference == count.quantity - held_after(without[..at], count.store_id)
+    }
+  }
 }
 
 // Returns why these movements can't all have happened, or none if they can.

@@ -122,7 +122,9 @@ fn add_count(keeper: Storekeeper, edit tx: Tx, id: Int, new: NewCount) -> Create
 
 fn record(keeper: Storekeeper, edit tx: Tx, part_id: Int, new: Draft) -> Created<EntryView> {
   claim if succeeds {
-    after Tx.execute_one<Entry>(_, _) returned _ { refuse_if_impossible(_, part_id, _) returned _ }
+    after Tx.execute_one<Entry>(_, _) returned added {
+      refuse_if_impossible(_, part_id, added?.id.value) returned _
+    }
   }
 
   check_fields(edit tx, part_id, new)
@@ -191,7 +193,9 @@ fn cancel(keeper: Storekeeper, edit tx: Tx, id: Int) -> Entry {
 fn refuse_if_impossible(edit tx: Tx, part_id: Int, new_id: Int? = none) -> List<Movement> {
   claim if succeeds {
     any journal.history(_, asked) returned history {
-      asked == part_id and ledger.fault(history) is none
+      asked == part_id and ledger.fault(history) is none and every new in history {
+        if new.id == new_id { not ledger.is_on_a_counted_day(history, new) }
+      }
     }
   }
 

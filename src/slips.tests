@@ -14,14 +14,23 @@ with Keys, keys.KeyChecks = test_keys()
 const a = 1
 const b = 2
 const c = 3
+const d = 4
 
 const policy: Str = `{"max_percent_if_needed":10,"bands":[{"min_age_months":60,"min_years_of_supply":5,"percent":90}]}`
 
-data Firm { sam: TestClient, ada: TestClient }
+data Firm { sam: TestClient, eva: TestClient, ada: TestClient }
+
+fn Firm.hired() -> Firm {
+  Firm {
+    sam: hire("sam", "storekeeper"),
+    eva: hire("eva", "engineer"),
+    ada: hire("ada", "accountant"),
+  }
+}
 
 // A to D each have ten pieces from 2017 in Ulm, and 2024 is closed.
 fn Firm.new() -> Firm {
-  (sam, ada) = (hire("sam", "storekeeper"), hire("ada", "accountant"))
+  Firm { sam, eva, ada } = Firm.hired()
   for name in ["Ulm", "Köln"] {
     expect sam.post("/stores", json.object().put("name", name).finish()).status() == 201
   }
@@ -35,7 +44,7 @@ fn Firm.new() -> Firm {
   expect ada.put("/years/2024/policy", policy).status() == 200
   firm.close(ada, 2024)
   expect amounts(ada.get("/years/2024")) == (40_000, 36_000, Changes { aging: 36_000 })
-  Firm { sam, ada }
+  Firm { sam, eva, ada }
 }
 
 fn Firm.line(self, part_id: Int) -> Reply { @ada.get("/years/2025/parts/{part_id}") }
@@ -92,12 +101,28 @@ fn Firm.into_a_counted_store(self) {
   expect record(@sam, "{c}/transfers", "2026-01-01", 10, `,"to_store_id":2`).status() == 201
 }
 
+fn Firm.the_retired_machine(self) {
+  retired = `{"serial":"M-1","customer":"Muller","in_service_until":"2020-12-31"}`
+  expect @eva.post("/machines", retired).status() == 201
+  expect @eva.put("/machines/1/needs/{d}", `{"quantity":10}`).status() == 200
+
+  corrected = @eva.put("/machines/1", `{"serial":"M-1","customer":"Müller"}`)
+  expect amounts(@line(d)) == (10_000, 9_000, Changes {})
+  expect corrected.status() == 200 and corrected.text_at("customer") == "Müller"
+  expect corrected.text_at("in_service_until") == "2020-12-31"
+
+  in_service = `{"serial":"M-1","customer":"Müller","in_service_until":null}`
+  expect @eva.put("/machines/1", in_service).status() == 200
+  expect amounts(@line(d)) == (10_000, 1_000, Changes { recovery: -8_000 })
+}
+
 test "a slip is refused, or leaves the figures right" {
   with_server(() => {
     office = Firm()
     office.the_afternoons_delivery()
     office.every_kind()
     office.into_a_counted_store()
+    office.the_retired_machine()
   })
 }
 
@@ -113,7 +138,7 @@ const saved_slips: Sql = """
 
 test "a slip that's already saved stays, counts and holds up no other entry" {
   firm.with_saved([saved_slips], () => {
-    office = Firm { sam: hire("sam", "storekeeper"), ada: hire("ada", "accountant") }
+    office = Firm.hired()
     expect office.ada.put("/years/2024/policy", policy).status() == 200
     firm.close(office.ada, 2024)
     line = office.line(a)

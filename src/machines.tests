@@ -1,4 +1,5 @@
 import keys
+import tasks
 import server/scenarios
 import ./firm { hire, storekeeper, test_keys, with_server }
 
@@ -14,6 +15,57 @@ test "an engineer adds a machine, and later notes its last day" {
     expect eva.put("/machines/1", retired).status() == 200
     expect eva.put("/machines/2", retired).status() == 404
     expect eva.get("/machines").text_at("items.0.in_service_until") == "2028-06-30"
+  })
+}
+
+type LastDay = left_out | null | on(EnteredDate)
+
+test "a machine's last day is the one that was last sent for it" (changes: [(Bool, LastDay); 12]) {
+  with_server(() => {
+    eva = hire("eva", "engineer")
+    var last_days = List<Date?>()
+    for at, (is_second, sent) in changes {
+      // The first two add a machine each.
+      index = if at < 2 { at } else if is_second { 1 } else { 0 }
+      if at < 2 { last_days.push(none) }
+
+      var body = json.object().put("serial", "M-{at}").put("customer", "C")
+      match sent {
+        :left_out => {}
+        :null => {
+          body = body.raw("in_service_until", "null")
+          last_days[index] = none
+        }
+        :on(date) => {
+          body = body.put("in_service_until", date)
+          last_days[index] = date
+        }
+      }
+
+      reply = if at < 2 {
+        eva.post("/machines", body.finish())
+      } else {
+        eva.put("/machines/{index + 1}", body.finish())
+      }
+
+      listed = json.decode<List<Machine>>(eva.get("/machines").json_at("items"))
+      expect listed.map(machine => machine.in_service_until) == last_days
+      expect reply.body == json.encode(listed[index]) and listed[index].serial == "M-{at}"
+    }
+  })
+}
+
+test "when one engineer retires a machine while others correct it, the last day stays" {
+  with_server(() => {
+    (eva, press) = (hire("eva", "engineer"), `{"serial":"M-1","customer":"C"}`)
+    retired = `{"serial":"M-1","customer":"C","in_service_until":"2020-12-31"}`
+    expect eva.post("/machines", press).status() == 201
+    statuses = simulate(only: [], () => tasks.map_index(3, i => {
+      eva.put("/machines/1", if i == 1 { retired } else { press }).status()
+    }))
+
+    expect statuses == [200, 200, 200]
+    expect eva.get("/machines").text_at("items.0.in_service_until") == "2020-12-31"
   })
 }
 

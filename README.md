@@ -67,7 +67,7 @@ A movement's `date` or a machine's `in_service_until` before 1900-01-01 gets 400
 | | `POST /parts/:id/returns` | The same, and `issue_id` |
 | | `POST /parts/:id/counts` | `date`, `store_id`, `quantity` (0 to 1,000,000,000), `reference`? It gives the `difference`, or 409 `never_received` before the part's first receipt |
 | | `POST /movements/:id/cancel` | Takes back a mistake |
-| Engineer | `POST /machines`, `PUT /machines/:id` | `serial`, `customer`, `in_service_until`? |
+| Engineer | `POST /machines`, `PUT /machines/:id` | `serial`, `customer`, `in_service_until`? A change that leaves it out keeps the saved date, and only `null` clears it |
 | | `PUT`, `DELETE /machines/:id/needs/:part_id` | `quantity` |
 | Accountant | `GET`, `PUT /years/:year/policy` | `bands` (each with `percent`, `min_age_months`?, `min_years_of_supply`?), `max_percent_if_needed`, `usage_years`? (3) |
 | | `PUT /parts/:id/scrap-value` | `scrap_value`, for one piece (0 to 100,000,000, in whole cents). It gives that and `part_id`. It's 0 until it's set, and 0 takes it away |

@@ -76,6 +76,8 @@ test "an earlier date that's already saved still counts, and can be canceled or 
     expect ada.get("/years/2026").json_at("figures.value") == "1000.00"
 
     expect eva.get("/machines").text_at("items.0.in_service_until") == "0030-12-31"
+    expect eva.put("/machines/1", `{"serial":"M-1","customer":"D"}`).text_at("in_service_until")
+      == "0030-12-31"
     corrected = `{"serial":"M-1","customer":"C","in_service_until":"2030-12-31"}`
     expect eva.put("/machines/1", corrected).status() == 200
   })

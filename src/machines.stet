@@ -16,7 +16,7 @@ import ./ledger { Quantity }
 pub fn add_routes(edit router: http.Router<Bearer>) {
   router.read("GET /machines", list_machines)
   router.change("POST /machines", add_machine)
-  router.change("PUT /machines/:id", replace_machine)
+  router.change("PUT /machines/:id", change_machine)
   router.read("GET /needs", list_needs)
   router.change("PUT /machines/:id/needs/:part_id", set_need)
   router.change("DELETE /machines/:id/needs/:part_id", remove_need)
@@ -25,7 +25,7 @@ pub fn add_routes(edit router: http.Router<Bearer>) {
 data NewMachine is Json {
   serial: Identifier,
   customer: Name,
-  in_service_until: EnteredDate? = none,
+  in_service_until: EnteredDate??,  // This is none if it's left out, and some(none) if it's null.
 }
 
 data Machine is Json, Row {
@@ -40,18 +40,20 @@ fn add_machine(engineer: Engineer, edit tx: Tx, new: NewMachine) -> Created<Mach
   Created(
     tx.execute_one<Machine>("""
       insert into {machines} (serial, customer, in_service_until)
-      values ({new.serial}, {new.customer}, {new.in_service_until})
+      values ({new.serial}, {new.customer}, {new.in_service_until else none})
       on conflict (serial) do nothing returning *
       """)
       else fail error.conflict("another machine has that serial", code: "serial_taken")
   )
 }
 
-fn replace_machine(engineer: Engineer, edit tx: Tx, id: Int, new: NewMachine) -> Machine {
+fn change_machine(engineer: Engineer, edit tx: Tx, id: Int, new: NewMachine) -> Machine {
   machines = access.machines_to_change(engineer, access.lock_books(edit tx))
-  error.found(tx.execute_one<Machine>("""
+  saved = error.found(tx.find<Machine>(access.machines(), id))
+  last_day: Date? = if new.in_service_until is some(sent) { sent } else { saved.in_service_until }
+  row.required(tx.execute_one<Machine>("""
     update {machines}
-    set serial = {new.serial}, customer = {new.customer}, in_service_until = {new.in_service_until}
+    set serial = {new.serial}, customer = {new.customer}, in_service_until = {last_day}
     where id = {id} returning *
     """))
 }

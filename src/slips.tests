@@ -116,6 +116,33 @@ fn Firm.the_retired_machine(self) {
   expect amounts(@line(d)) == (10_000, 1_000, Changes { recovery: -8_000 })
 }
 
+fn is_bad(reply: Reply, field: Str) -> Bool {
+  reply.status() == 400 and reply.text_at("field") == field
+}
+
+fn Firm.a_thousands_point(self) {
+  id = @sam.post("/parts", `{"number":"E","name":"E"}`).int_at("id")
+  for cost in [`"12.500"`, "12.500", `"1.000"`, "1.0000"] {
+    expect is_bad(record(@sam, "{id}/receipts", "2026-05-01", 1, ",\"cost\":{cost}"), "cost")
+  }
+
+  for (cost, saved) in [
+    (`"12.50"`, "12.50"),
+    ("12.5", "12.50"),
+    (`"12500"`, "12500.00"),
+    ("12500.00", "12500.00"),
+  ] {
+    receipt = record(@sam, "{id}/receipts", "2026-05-01", 1, ",\"cost\":{cost}")
+    expect receipt.status() == 201 and receipt.json_at("cost") == saved
+  }
+
+  for body in [`{"scrap_value":"1.200"}`, `{"scrap_value":1.200}`] {
+    expect is_bad(@ada.put("/parts/{id}/scrap-value", body), "scrap_value")
+  }
+
+  expect @ada.put("/parts/{id}/scrap-value", `{"scrap_value":1.20}`).status() == 200
+}
+
 test "a slip is refused, or leaves the figures right" {
   with_server(() => {
     office = Firm()
@@ -123,6 +150,7 @@ test "a slip is refused, or leaves the figures right" {
     office.every_kind()
     office.into_a_counted_store()
     office.the_retired_machine()
+    office.a_thousands_point()
   })
 }
 

@@ -55,6 +55,8 @@ Bodies are JSON, amounts are euros, and a field with a ? may be left out. Lists 
 
 A movement's `date` or a machine's `in_service_until` before 1900-01-01 gets 400, and so does setting bands for a year before 1900, or making one the first close. So does a part's `number`, a store's `name` or a machine's `serial` that begins or ends with white space, as Unicode defines it.
 
+A receipt's `cost` or a `scrap_value` gets 400 if it's written with more than two digits after the point, even zeros, quoted or not. In Germany, "12.500" is twelve and a half thousand.
+
 | Who | Route | Body, or what it gives |
 |-|-|-|
 | Admin | `GET`, `POST /accounts` | `name`, `role` (storekeeper, engineer, accountant or admin) |

@@ -10,6 +10,7 @@ import server/row
 import server/row_ids { Id }
 import server/verbs { Verbs }
 import ./access { Bearer, Movements, Storekeeper }
+import ./amounts { EnteredCost }
 import ./calendar { EnteredDate }
 import ./catalog { Name, Paging, Part, Store }
 import ./journal { Kind }
@@ -38,7 +39,7 @@ data Basics is Json {
   reference: Name? = none,
 }
 
-data NewReceipt is Json { basics: format.Flat<Basics>, cost: Cost }
+data NewReceipt is Json { basics: format.Flat<Basics>, cost: EnteredCost }
 data NewReturn is Json { basics: format.Flat<Basics>, issue_id: Int }
 data NewTransfer is Json { basics: format.Flat<Basics>, to_store_id: Int }
 
@@ -90,7 +91,7 @@ fn Entry.view(self, history: [Movement]) -> EntryView {
 }
 
 fn add_receipt(keeper: Storekeeper, edit tx: Tx, id: Int, new: NewReceipt) -> Created<EntryView> {
-  record(keeper, edit tx, id, Draft { ..new.basics.value.draft(:receipt), cost: new.cost })
+  record(keeper, edit tx, id, Draft { ..new.basics.value.draft(:receipt), cost: new.cost.value })
 }
 
 fn add_issue(keeper: Storekeeper, edit tx: Tx, id: Int, new: Basics) -> Created<EntryView> {

@@ -5,6 +5,7 @@ import server/db { Tx }
 import server/http
 import server/verbs { Verbs }
 import ./access { Accountant, Bearer }
+import ./amounts { EnteredCost }
 import ./catalog
 import ./ledger { Cost }
 
@@ -12,7 +13,7 @@ pub fn add_routes(edit router: http.Router<Bearer>) {
   router.change("PUT /parts/:id/scrap-value", set_scrap_value)
 }
 
-data NewScrapValue is Json { scrap_value: Cost }
+data NewScrapValue is Json { scrap_value: EnteredCost }
 data ScrapValue is Json, Row { part_id: Int, scrap_value: Cost }
 
 fn set_scrap_value(accountant: Accountant, edit tx: Tx, id: Int, new: NewScrapValue) -> ScrapValue {
@@ -20,10 +21,10 @@ fn set_scrap_value(accountant: Accountant, edit tx: Tx, id: Int, new: NewScrapVa
   scrap_values = access.scrap_values_to_change(accountant, access.lock_books(edit tx))
   tx.execute("""
     insert into {scrap_values} (part_id, scrap_value, set_by)
-    values ({id}, {new.scrap_value}, {accountant.account_id})
+    values ({id}, {new.scrap_value.value}, {accountant.account_id})
     on conflict (part_id) do update set scrap_value = excluded.scrap_value, set_by = excluded.set_by
     """)
-  ScrapValue { part_id: id, scrap_value: new.scrap_value }
+  ScrapValue { part_id: id, scrap_value: new.scrap_value.value }
 }
 
 // Returns these parts' scrap values as they're set now. A part that never had one is left out.

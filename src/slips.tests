@@ -154,6 +154,31 @@ test "a slip is refused, or leaves the figures right" {
   })
 }
 
+test "before the first close, this year's preview starts from last year's proposal, if it has bands" {
+  with_server(() => {
+    (sam, ada) = (firm.storekeeper(), hire("ada", "accountant"))
+    expect record(sam, "{a}/receipts", "2017-03-01", 10, `,"cost":10000`).status() == 201
+    expect record(sam, "{a}/issues", "2027-01-04", 2).status() == 201
+    expect ada.put("/years/2027/policy", policy).status() == 200
+    expect amounts(ada.get("/years/2027")) == (8_000, 7_200, Changes { aging: 7_200 })
+    expect ada.get("/years/2027").json_at("figures.last_reduction") == "0.00"
+
+    expect ada.put("/years/2025/policy", policy).status() == 200
+    (totals, line) = (ada.get("/years/2027"), ada.get("/years/2027/parts/{a}"))
+    for preview in [totals, line] {
+      expect amounts(preview) == (8_000, 7_200, Changes { usage: -1_800 })
+      expect preview.json_at("figures.last_reduction") == "9000.00"
+    }
+
+    // A year that has ended starts from zero, though the one before it has bands.
+    expect ada.get("/years/2026").json_at("figures.last_reduction") == "0.00"
+    firm.close(ada, 2026)
+    expect amounts(ada.get("/years/2026")) == (10_000, 9_000, Changes { aging: 9_000 })
+    expect ada.get("/years/2027").body == totals.body
+    expect ada.get("/years/2027/parts/{a}").body == line.body
+  })
+}
+
 // A's receipt on 2025-12-30 was recorded after that day's count, and its number begins with U+FEFF.
 const saved_slips: Sql = """
   insert into store (name) values ('Ulm');

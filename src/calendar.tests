@@ -1,8 +1,8 @@
 import json
 import keys
 import sql
-import server/scenarios { Reply, checkpoint, move_clock }
-import ./firm { hire, record, test_keys, with_server }
+import server/scenarios { Reply }
+import ./firm { hire, record, set_clock, test_keys, with_server }
 import ./histories { day }
 
 with scenarios
@@ -123,11 +123,6 @@ test "books that were already closed in an earlier year go on from there" {
   firm.with_saved([bands_for_26, close_of_26], () => {
     expect hire("ada", "accountant").post("/years/27/close", no_totals).status() == 200
   })
-}
-
-fn set_clock(to: Str) {
-  moment = time.parse(to) else panic("a test's times are valid")
-  move_clock(moment - Moment.from_ms(checkpoint().at))
 }
 
 test "the year turns at midnight in Germany" {

@@ -3,8 +3,9 @@
 import json
 import keys { FakeKeys }
 import sql
+import time
 import server/db { Schema }
-import server/scenarios { Reply, TestClient, as_user }
+import server/scenarios { Reply, TestClient, as_user, checkpoint, move_clock }
 import server/test_db
 import ./database
 import ./figures { Changes, Figures }
@@ -113,4 +114,9 @@ pub fn difference(count: Reply) -> Int {
 
 pub fn is_conflict(reply: Reply, code: Str) -> Bool {
   reply.status() == 409 and reply.text_at("code") == code
+}
+
+pub fn set_clock(to: Str) {
+  moment = time.parse(to) else panic("a test's times are valid")
+  move_clock(moment - Moment.from_ms(checkpoint().at))
 }

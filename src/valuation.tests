@@ -166,3 +166,41 @@ test "the server matches the model through three closes, and a closed year stays
     for at, lines in closed_lines { expect ada.get("/years/{2024 + at}/parts").body == lines }
   })
 }
+
+test "closing last year as proposed never changes this year's preview" (
+  last: Period,
+  this: Period,
+) {
+  is_first_close = each(true, false)
+  with_server(() => {
+    (sam, ada, eva) = (firm.storekeeper(), firm.accountant(), firm.hire("eva", "engineer"))
+    var pumps = histories.with_straddling_returns()
+    for movement in pumps.movements { expect send(sam, 1, movement).int_at("id") == movement.id }
+    for entry in last.entries { enter_in_both(sam, edit pumps, entry, 0, 0) }
+    for entry in this.entries { enter_in_both(sam, edit pumps, entry, 2026, 0) }
+
+    // The two years differ in their bands, their needs and their parts.
+    for (year, period) in [(2025, last), (2026, this)] {
+      expect ada.put("/years/{year}/policy", json.encode(period.policy())).status() == 200
+      machine = json.object()
+        .put("serial", "{year}")
+        .put("customer", "C")
+        .put("in_service_until", "{year + 1}-06-30")
+      id = eva.post("/machines", machine.finish()).int_at("id")
+      need = json.object().put("quantity", period.needed).finish()
+      if period.needed > 0 {
+        expect eva.put("/machines/{id}/needs/1", need).status() == 200
+      }
+    }
+
+    expect firm.record(sam, "2/receipts", "2026-01-01", 3, `,"cost":10`).status() == 201
+    scrap = json.object().put("scrap_value", this.scrap_value()).finish()
+    expect ada.put("/parts/1/scrap-value", scrap).status() == 200
+    if not is_first_close { firm.close(ada, 2024) }
+
+    firm.set_clock("2026-12-31T12:00:00Z")
+    (totals, lines) = (figures_at(ada, "/years/2026"), ada.get("/years/2026/parts").body)
+    firm.close(ada, 2025)
+    expect figures_at(ada, "/years/2026") == totals and ada.get("/years/2026/parts").body == lines
+  })
+}

@@ -19,6 +19,7 @@
 13. A part with no scrap value has the same figures as it had before there were scrap values.
 14. No new movement changes the difference of a count that's already recorded for its own day.
 15. What's already saved stays, counts and holds up no other entry, even if it would be refused today.
+16. Closing last year as proposed never changes this year's preview.
 
 ## Other rules
 - Pieces are used first in, first out, across all stores together. Issues, scrapping and shortages take the oldest, a surplus brings back those that left last, and a piece is as old as its receipt.
@@ -32,7 +33,7 @@
 - A machine's need caps the reduction on as many of the newest pieces as are needed, at a percentage that the accountant sets.
 - A scrap value only limits the reduction, and never lifts a value above cost. A piece that cost less than it has no reduction, and one without cost stays at zero.
 - A rise on the pieces in stock is aging and a fall is recovery, even if it comes from new bands, a new scrap value, a retired machine or an oversized purchase. The two are netted within a part.
-- In the first year, last year's reduction is zero, so all of the reduction is aging. The same goes for a part with no line last year, whatever was counted. To start from a real figure, record the history and close the year before.
+- Before the first close, a year that has ended starts from a reduction of zero, so all of its reduction is aging. So does this year's preview if no bands are in force for last year. The same goes for a part with no line last year, whatever was counted. To start from a real figure, record the history and close the year before.
 - The accountant can't overrule one part's value, or reopen a year.
 - No other program writes to the database.
 - Quantities are whole pieces. One movement has at most 1,000,000 of them and costs at most 100,000,000 euros, but a count may be of 0 to 1,000,000,000. A policy has at most 200 bands, with whole percentages, and counts 1 to 30 years of usage.
@@ -48,7 +49,7 @@
 - Every open year uses the scrap value that's set now. So does last year's proposal, when this year's preview starts from it. It can be set before the part's first receipt.
 - A policy carries forward until a later year has its own. A year with none can't be valued.
 - Bands can't be set for a year before 1900. Any that are already saved still carry forward, and books that were already closed in such a year go on from there.
-- The first close may be of any year from 1900 on that has ended, and shuts all earlier ones. After that only the next year can be proposed or closed. The current year can be previewed, as if it were 31 December. If last year is the next to be closed, the preview shows just what it would if that year were closed as proposed. With more years open than that, there's none.
+- The first close may be of any year from 1900 on that has ended, and shuts all earlier ones. After that only the next year can be proposed or closed. The current year can be previewed, as if it were 31 December. If last year is the next to be closed, or it has bands and no year is closed, the preview shows just what it would if last year were closed as proposed. If an earlier year is the next to be closed, there's no preview.
 - A closed year shows each part under its present number and name.
 - Each account has one role. The admin manages accounts, and can't do the other jobs.
 - Revoking or replacing a token waits for any write or valuation that's already running with it.

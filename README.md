@@ -120,7 +120,7 @@ It doesn't run the ledger's check, so no other program may write to it. One impo
 - Which machines are still in service, which year's policy applies, sign-in, retries, and a close that fails partway.
 - Dates and years before 1900 and white space at either end of a name are refused on each route, and those that were already saved still work.
 - Days and years turn at midnight in Germany, in winter and in summer. Removing a need removes only that machine's.
-- This year's preview, while last year is still to be closed, is the same as after that close. Before the first close of all it isn't, since it starts from a reduction of zero (see REVIEWS.md).
+- This year's preview, while last year is still to be closed, is the same as after that close. That goes for the first close too. Until then, a year that has ended starts from a reduction of zero, and so does the preview if no bands are in force for last year.
 - No route saves anything with a token that has ended, even if its request began earlier.
 - A proposal stays quick when Postgres's statistics are old or missing (test/query_plans.py).
 - Races. Receipts, issues, scrappings, returns, counts, cancellations, needs, retired machines, bands and scrap values each race a close in a simulation. test/races.py also forces each of those overlaps, in both orders, and that of two closes, across two copies of the server.

@@ -13,7 +13,6 @@ import ./figures { Figures }
 import ./journal
 import ./ledger { Cost, Movement }
 import ./machines
-import ./policies
 import ./scrap_values
 import ./stock
 
@@ -103,24 +102,28 @@ pub fn save(accountant: Accountant, edit tx: Tx, books: LockedBooks, year: Year,
   _ = tx.insert_all(access.closed_lines_to_add(accountant, books), rows)
 }
 
+// What a year is proposed by. With a `last_policy`, it starts from last year's proposal. Otherwise
+// it starts from the lines that last year was closed with, if there are any.
+pub data Basis { policy: Policy, last_policy: Policy? }
+
 pub fn propose(
   accountant: Accountant,
   edit tx: Tx,
   year: Year,
-  policy: Policy,
+  basis: Basis,
   parts: [Part],
 ) -> List<Line> {
   ids = parts.map(part => part.id.value)
   histories = journal.histories(edit tx, ids)
   needs = machines.needed_after(edit tx, year, ids)
   scrap = scrap_values.of_parts(accountant, edit tx, ids)
-  last_year = appraisals_before(accountant, edit tx, year, parts, histories, scrap)
+  last_year = appraisals_before(accountant, edit tx, year, basis, parts, histories, scrap)
   parts.map(part => {
     id = part.id.value
     now = appraisal.appraise(
       histories[id],
       year,
-      policy,
+      basis.policy,
       needs.get(id) else 0,
       scrap.get(id) else 0,
     )
@@ -129,23 +132,21 @@ pub fn propose(
   })
 }
 
-// Returns the appraisals that the year before was closed with. If it's the next to be closed,
-// they're the ones that are proposed for it.
+// Returns the appraisals that the year starts from.
 fn appraisals_before(
   accountant: Accountant,
   edit tx: Tx,
   year: Year,
+  basis: Basis,
   parts: [Part],
   histories: Map<Int, List<Movement>>,
   scrap: Map<Int, Cost>,
 ) -> Map<Int, Appraisal> {
-  if access.closed_through(edit tx) != year - 2 {
+  last_policy = basis.last_policy else {
     lines = find_closed(accountant, edit tx, year - 1, parts)
     return Map.of_pairs(lines.map((id, line) => (id, line.appraisal.value)))
   }
 
-  in_force = policies.in_force(accountant, edit tx, year - 1)
-    else panic("a closed year's bands carry forward")
   ids = parts.map(part => part.id.value)
   needs = machines.needed_after(edit tx, year - 1, ids)
   with_a_line = ids.filter(id => {
@@ -158,7 +159,7 @@ fn appraisals_before(
       appraisal.appraise(
         histories[id],
         year - 1,
-        in_force.policy,
+        last_policy,
         needs.get(id) else 0,
         scrap.get(id) else 0,
       ),
@@ -175,7 +176,7 @@ pub fn propose_all(
   accountant: Accountant,
   edit tx: Tx,
   year: Year,
-  policy: Policy,
+  basis: Basis,
   visit: fn(edit Tx, [Line]) fails error.Error,
 ) -> Figures {
   // If Postgres overestimates a batch, it spends far longer compiling a statement than running it.
@@ -188,7 +189,7 @@ pub fn propose_all(
     )
     last = parts.last() else return total
     after = last.id.value
-    lines = propose(accountant, edit tx, year, policy, parts)
+    lines = propose(accountant, edit tx, year, basis, parts)
     for line in lines { total = total.plus(line.figures) }
     visit(edit tx, lines)
   }

@@ -7,13 +7,12 @@ import server/db { Page, Tx }
 import server/http
 import server/verbs { Verbs }
 import ./access { Accountant, Bearer }
-import ./bands { Policy }
 import ./calendar
 import ./catalog { Paging, Part }
 import ./figures { Changes, Figures }
 import ./ledger { Euros }
 import ./policies
-import ./valuation { Line }
+import ./valuation { Basis, Line }
 
 pub fn add_routes(edit router: http.Router<Bearer>) {
   // These may go through every movement that the firm has recorded.
@@ -25,13 +24,14 @@ pub fn add_routes(edit router: http.Router<Bearer>) {
   })
 }
 
-// Returns the policy that a year is to be valued by, or fails if there can be no proposal for it.
+// Returns what a year is to be valued by, or fails if there can be no proposal for it.
 // Years are closed one after another, so that each starts from the last one's figures. The current
 // year can't be closed, and its preview may start from last year's proposal instead.
-fn policy_to_propose(accountant: Accountant, edit tx: Tx, year: Year) -> Policy {
+fn basis_to_propose(accountant: Accountant, edit tx: Tx, year: Year) -> Basis {
   this_year = calendar.today().year
   if year > this_year { fail error.not_found("{year} hasn't begun") }
-  if access.closed_through(edit tx) is some(closed)
+  closed_through = access.closed_through(edit tx)
+  if closed_through is some(closed)
       and year != closed + 1
       and not (year == this_year and year == closed + 2) {
     fail error.conflict("the next year to value is {closed + 1}", code: "not_next_year")
@@ -39,7 +39,9 @@ fn policy_to_propose(accountant: Accountant, edit tx: Tx, year: Year) -> Policy 
 
   in_force = policies.in_force(accountant, edit tx, year)
     else fail error.conflict("no bands are set for {year}", code: "no_policy")
-  in_force.policy
+  starts_from_proposal = year == this_year and closed_through != year - 1
+  last = if starts_from_proposal { policies.in_force(accountant, edit tx, year - 1) } else { none }
+  Basis { policy: in_force.policy, last_policy: last?.policy }
 }
 
 data ClosedYear is Row { year: Year, closed_by: Int, closed_at: Moment, figures: Figures }
@@ -70,8 +72,8 @@ fn ClosedYear.summary(self) -> Summary {
 
 fn show_year(accountant: Accountant, edit tx: Tx, year: Year) -> Summary {
   if find_closed(accountant, edit tx, year) is some(closed) { return closed.summary() }
-  policy = policy_to_propose(accountant, edit tx, year)
-  figures = valuation.propose_all(accountant, edit tx, year, policy, (_, _) => {})
+  basis = basis_to_propose(accountant, edit tx, year)
+  figures = valuation.propose_all(accountant, edit tx, year, basis, (_, _) => {})
   Summary { year, status: :proposed, figures }
 }
 
@@ -104,8 +106,8 @@ fn close_year(accountant: Accountant, edit tx: Tx, year: Year, approved: Approve
   books = access.lock_books(edit tx)
   books.refuse_if_closed(year)
   if books.closed_through is none { calendar.refuse_if_too_early(year) }
-  policy = policy_to_propose(accountant, edit tx, year)
-  figures = valuation.propose_all(accountant, edit tx, year, policy, (same, lines) => {
+  basis = basis_to_propose(accountant, edit tx, year)
+  figures = valuation.propose_all(accountant, edit tx, year, basis, (same, lines) => {
     valuation.save(accountant, edit same, books, year, lines)
   })
 
@@ -137,5 +139,5 @@ fn lines(accountant: Accountant, edit tx: Tx, year: Year, parts: [Part]) -> List
     return valuation.closed(accountant, edit tx, year, parts)
   }
 
-  valuation.propose(accountant, edit tx, year, policy_to_propose(accountant, edit tx, year), parts)
+  valuation.propose(accountant, edit tx, year, basis_to_propose(accountant, edit tx, year), parts)
 }

@@ -143,6 +143,22 @@ fn Firm.a_thousands_point(self) {
   expect @ada.put("/parts/{id}/scrap-value", `{"scrap_value":1.20}`).status() == 200
 }
 
+fn Firm.names_that_look_alike(self) {
+  expect @sam.post("/parts", `{"number":"P-100","name":"Pump"}`).status() == 201
+  expect @sam.post("/parts", `{"number":"\u00d6-1","name":"Pump"}`).status() == 201
+  for number in ["P-100\u{200b}", "\u{feff}P-100", "P-1\u{ad}00", "O\u{308}-1"] {
+    body = json.object().put("number", number).put("name", "Pump").finish()
+    expect is_bad(@sam.post("/parts", body), "number")
+    expect is_bad(@sam.put("/parts/{a}", body), "number")
+  }
+
+  expect is_bad(@sam.post("/stores", `{"name":"Ko\u0308ln"}`), "name")
+  machine = `{"serial":"M-1\u200b","customer":"C"}`
+  expect is_bad(@eva.post("/machines", machine), "serial")
+  expect is_bad(@eva.put("/machines/1", machine), "serial")
+  expect @sam.post("/parts", `{"number":"F","name":"O\u0308lpumpe, Ko\u0308ln"}`).status() == 201
+}
+
 test "a slip is refused, or leaves the figures right" {
   with_server(() => {
     office = Firm()
@@ -151,6 +167,7 @@ test "a slip is refused, or leaves the figures right" {
     office.into_a_counted_store()
     office.the_retired_machine()
     office.a_thousands_point()
+    office.names_that_look_alike()
   })
 }
 

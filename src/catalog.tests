@@ -85,6 +85,77 @@ test "on every route, what identifies something may have white space inside, but
   })
 }
 
+// All that Unicode lists as Default_Ignorable_Code_Point, as each range's first and last.
+const ignorable: List<(u32, u32)> = [
+  (0xad, 0xad),
+  (0x34f, 0x34f),
+  (0x61c, 0x61c),
+  (0x115f, 0x1160),
+  (0x17b4, 0x17b5),
+  (0x180b, 0x180f),
+  (0x200b, 0x200f),
+  (0x202a, 0x202e),
+  (0x2060, 0x206f),
+  (0x3164, 0x3164),
+  (0xfe00, 0xfe0f),
+  (0xfeff, 0xfeff),
+  (0xffa0, 0xffa0),
+  (0xfff0, 0xfff8),
+  (0x1bca0, 0x1bca3),
+  (0x1d173, 0x1d17a),
+  (0xe0000, 0xe0fff),
+]
+
+test "an identifier has no invisible character anywhere" {
+  for (first, last) in ignorable {
+    for code in first..=last {
+      hidden = Char.of(code) else panic("each of those is a character")
+      for text in ["{hidden}AB", "A{hidden}B", "AB{hidden}", "{hidden}"] {
+        expect Identifier.of(text) is none
+      }
+    }
+  }
+}
+
+// Each row has several spellings of one text, and begins with the one that's allowed.
+const spellings: List<List<Text>> = [
+  ["AB", "\u{feff}AB", "A\u{ad}B", "AB\u{e0001}"],
+  ["\u{c5}", "A\u{30a}", "\u{212b}"],
+  ["\u{3a9}", "\u{2126}"],
+  ["\u{1ec7}", "\u{ea}\u{323}", "\u{1eb9}\u{302}", "e\u{323}\u{302}"],
+  ["q\u{323}\u{307}", "q\u{307}\u{323}"],
+  ["\u{d55c}", "\u{1112}\u{1161}\u{11ab}"],
+  ["½ m²", "½ m²\u{fe0f}"],
+]
+
+test "on every route, what identifies something has just one spelling" {
+  with_server(() => {
+    (sam, eva) = (firm.storekeeper(), hire("eva", "engineer"))
+    expect eva.post("/machines", `{"serial":"M-1","customer":"C"}`).status() == 201
+
+    // The other fields identify nothing, and may be spelled in any way.
+    for (person, method, path, field, others) in [
+      (sam, "POST", "/parts", "number", `,"name":"o\u0308\u200b"`),
+      (sam, "PUT", "/parts/1", "number", `,"name":"o\u0308\u200b"`),
+      (sam, "POST", "/stores", "name", ""),
+      (eva, "POST", "/machines", "serial", `,"customer":"o\u0308\u200b"`),
+      (eva, "PUT", "/machines/1", "serial", `,"customer":"o\u0308\u200b"`),
+    ] {
+      for alike in spellings {
+        for at, spelling in alike {
+          text = "{method} {spelling}"
+          reply = person.call(method, path, "\{\"{field}\":{json.quote(text)}{others}}")
+          if at == 0 {
+            expect reply.status() < 300 and reply.text_at(field) == text
+          } else {
+            expect reply.status() == 400 and reply.text_at("field") == field
+          }
+        }
+      }
+    }
+  })
+}
+
 const untrimmed_names: Sql = """
   insert into store (name) values ('Ulm ');
   insert into part (number, name) values ('P-100 ', 'Pump');
@@ -105,5 +176,27 @@ test "what's already saved with white space at an end can still be found, used a
     expect sam.put("/parts/1", `{"number":"P-100 ","name":"Pumpe"}`).status() == 400
     expect sam.put("/parts/1", `{"number":"P-100","name":"Pumpe"}`).status() == 200
     expect eva.put("/machines/1", `{"serial":"M-1","customer":"C"}`).status() == 200
+  })
+}
+
+const second_spellings: Sql = """
+  insert into store (name) values ('Ko\u{308}ln');
+  insert into part (number, name) values ('P-100\u{200b}', 'Pump');
+  insert into machine (serial, customer) values ('\u{feff}M-1', 'C')
+  """
+
+test "what's already saved in another spelling can still be found and used, and a change corrects it" {
+  firm.with_saved([second_spellings], () => {
+    (sam, eva) = (hire("sam", "storekeeper"), hire("eva", "engineer"))
+    expect sam.get("/stores").text_at("items.0.name") == "Ko\u{308}ln"
+    expect sam.get("/parts?number=P-100%E2%80%8B").int_at("items.0.id") == 1
+    expect eva.get("/machines").text_at("items.0.serial") == "\u{feff}M-1"
+    expect firm.record(sam, "1/receipts", "2021-06-01", 10, `,"cost":1000`).status() == 201
+    expect eva.put("/machines/1/needs/1", `{"quantity":2}`).status() == 200
+
+    expect sam.put("/parts/1", `{"number":"P-100\u200b","name":"Pumpe"}`).status() == 400
+    expect sam.put("/parts/1", `{"number":"P-100","name":"Pumpe"}`).status() == 200
+    expect eva.put("/machines/1", `{"serial":"\ufeffM-1","customer":"D"}`).status() == 400
+    expect eva.put("/machines/1", `{"serial":"M-1","customer":"D"}`).status() == 200
   })
 }

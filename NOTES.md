@@ -38,7 +38,7 @@
 - No other program writes to the database.
 - Quantities are whole pieces. One movement has at most 1,000,000 of them and costs at most 100,000,000 euros, but a count may be of 0 to 1,000,000,000. A policy has at most 200 bands, with whole percentages, and counts 1 to 30 years of usage.
 - A movement may be backdated into any open year, but can't be dated after today in Germany. A store only has to be at zero or more at the end of each day.
-- A date before 1900 or a name with white space at an end stays and counts if it's already saved, and such a movement can be canceled. Any change to a part or machine with such a name has to correct it too. A machine keeps such a date if a change leaves it out, but it can't be sent again.
+- A date before 1900 or a name that would be refused today stays and counts if it's already saved, and such a movement can be canceled. Any change to a part or machine with such a name has to correct it too. A machine keeps such a date if a change leaves it out, but it can't be sent again.
 - Opening stock is recorded as receipts with their original dates. Past issues have to be recorded too, or they don't count as usage.
 - An issue can be returned in parts, and to any store.
 - A canceled movement stays listed, with who canceled it. One that others depend on can't be canceled.

@@ -53,7 +53,7 @@ The count's reply has `"difference":-1`, and the last reply is:
 ## Routes
 Bodies are JSON, amounts are euros, and a field with a ? may be left out. Lists take `limit` (up to 100) and `after`, which is the last page's `next`. A write that's repeated within a day with the same `Idempotency-Key` header is done once, apart from issuing a token. A refusal is `{"error": …}`, often with a `code` or a `field`.
 
-A movement's `date` or a machine's `in_service_until` before 1900-01-01 gets 400, and so does setting bands for a year before 1900, or making one the first close. So does a part's `number`, a store's `name` or a machine's `serial` that begins or ends with white space, as Unicode defines it.
+A movement's `date` or a machine's `in_service_until` before 1900-01-01 gets 400, and so does setting bands for a year before 1900, or making one the first close. So does a part's `number`, a store's `name` or a machine's `serial` that begins or ends with white space, as Unicode defines it, has one of Unicode's default ignorable characters anywhere, or isn't in its composed form (NFC).
 
 A receipt's `cost` or a `scrap_value` gets 400 if it's written with more than two digits after the point, even zeros, quoted or not. In Germany, "12.500" is twelve and a half thousand.
 

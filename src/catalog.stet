@@ -23,9 +23,15 @@ pub type Paging = owned.Wanted<100>
 
 pub type Name = Text where 1 <= it.char_count() <= 200
 
-// A name that tells one part, store or machine from the others. One that's already saved may have
-// white space at an end, so read that as a Text.
-pub type Identifier = Name where unicode.trim(it) == it, "can't begin or end with white space"
+// A name that tells one part, store or machine from the others. One that's already saved may break
+// these rules, so read that as a Text.
+pub type Identifier = Visible
+  where unicode.nfc(it) == it, "must be in Unicode's composed form (NFC)"
+
+type Visible = Trimmed
+  where not it.chars.any(c => unicode.is_default_ignorable(c)), "can't have an invisible character"
+
+type Trimmed = Name where unicode.trim(it) == it, "can't begin or end with white space"
 
 data NewPart is Json { number: Identifier, name: Name }
 pub data Part is Json, Row { id: Id<Parts>, number: Text, name: Text }

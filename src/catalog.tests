@@ -79,7 +79,11 @@ test "on every route, what identifies something may have white space inside, but
         // The last byte of "à" is that of a no-break space.
         inside = "{method}{space}à"
         reply = person.call(method, path, "\{\"{field}\":{json.quote(inside)}{others}}")
-        expect reply.status() < 300 and reply.text_at(field) == inside
+        if space is '\u{2000}' | '\u{2001}' {  // In NFC, these are U+2002 and U+2003.
+          expect reply.status() == 400 and reply.text_at("field") == field
+        } else {
+          expect reply.status() < 300 and reply.text_at(field) == inside
+        }
       }
     }
   })

@@ -51,5 +51,5 @@
 - Bands can't be set for a year before 1900. Any that are already saved still carry forward, and books that were already closed in such a year go on from there.
 - The first close may be of any year from 1900 on that has ended, and shuts all earlier ones. After that only the next year can be proposed or closed. The current year can be previewed, as if it were 31 December. If last year is the next to be closed, or it has bands and no year is closed, the preview shows just what it would if last year were closed as proposed. If an earlier year is the next to be closed, there's no preview.
 - A closed year shows each part under its present number and name.
-- Each account has one role. The admin manages accounts, and can't do the other jobs.
+- Each account has one role. The admin manages accounts, and the admin's own token can't do the other jobs.
 - Revoking or replacing a token waits for any write or valuation that's already running with it.

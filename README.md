@@ -45,10 +45,15 @@ The count's reply has `"difference":-1`, and the last reply is:
 - **Beside it,** `count_difference` is the year's net difference, and `uncounted` is how much of `on_hand` is in stores where the part has no count dated in that year. `without_cost` is the pieces beyond all receipts, which are in the valued quantity, but in no lot. `scrap_value` is what the line was valued with, so a close fixes it, and it's 0 in years that were closed before there were any. If it isn't 0, the appraisal and its lots repeat it.
 
 ### Limits
-- **A counted day takes no more movements,** since a date can't tell which came first. A new movement, other than a count, is 409 `day_counted` if its part has an uncanceled count on its date in its store, or in either store of a transfer. Of the 409s, only `year_closed` comes before that. The way out is to cancel the count, record the movement, and count again. If later movements need pieces that the count found, cancel those first and record them again afterwards.
+- **A counted day takes no more movements,** since a date can't tell which came first. A new movement, other than a count, is 409 `day_counted` if its part has an uncanceled count on its date in its store, or in either store of a transfer. Of the 409s, only `year_closed` comes before that. The way out is to cancel the count, record the movement, and count again. If later movements need pieces that the count found, cancel those first and record them again afterwards. Pieces that a count found can't leave that store until the next day.
 - **Old pieces that are booked as a receipt count as new.** So record found pieces as a count, which gives them their old age and cost, even after a close.
 - **Found pieces beyond all that were received have no cost,** and a part that was never received can't be counted.
 - **An issue whose return is recorded after the close stays usage in the closed year,** and can lower that year's reduction on the rest. The return corrects `usage` in the open year.
+- **A count doesn't undo an issue.** If the pieces never left, the issue has to be canceled, or its return dated before the count. Otherwise it stays usage, and a later return adds the pieces twice.
+- **Scrapping a faulty new delivery takes the oldest pieces.** In an open year, cancel its receipt instead.
+- **A part that was missed before the first close can only be booked as new.**
+- **A machine has no first day,** so a new one's needs count in every open year.
+- **The admin hands out tokens,** and so can act as any account.
 
 ## Routes
 Bodies are JSON, amounts are euros, and a field with a ? may be left out. Lists take `limit` (up to 100) and `after`, which is the last page's `next`. A write that's repeated within a day with the same `Idempotency-Key` header is done once, apart from issuing a token. A refusal is `{"error": …}`, often with a `code` or a `field`.
@@ -84,7 +89,7 @@ A receipt's `cost` or a `scrap_value` gets 400 if it's written with more than tw
 These hold whenever a calculation gives an answer. That it always gives one, and never stops on a number that's too large, isn't proved.
 - **Moving pieces between stores, or issuing and returning them, changes no age, value or explanation,** unless it changes a count's difference. An issue that partly comes back counts as a smaller issue. Returned pieces count as having stayed on the shelf, so if newer ones were used while they were out, they take those ones' age and cost. This only covers returns that are recorded before the issue's year is closed (see Limits).
 - **At the end of a counted day, a store holds what its last count of that day says.** Each difference is the counted quantity less what the store would otherwise have held. That the routes work from those differences, and show them, is only tested.
-- **No new movement changes the difference of a count that's already recorded for its own day.** A movement is only recorded if it passes the check for a counted day, which refuses just those that would move pieces into or out of a store that's counted on that date. Each count of that day then has the difference that the other movements alone give it. This assumes that the new movement has the highest id. The order of the refusals is only tested.
+- **No new movement changes the difference of a count that's already recorded for its own day.** A movement is only recorded if it passes the check for a counted day, which lets every count through, and refuses just the others that would move pieces into or out of a store that's counted on that date. Each count of that day then has the difference that the other movements alone give it. This assumes that the new movement has the highest id. The order of the refusals is only tested.
 - **Differences that cancel out within a year change no value or explanation.** Only each year's net difference matters.
 - **The pieces left are the newest.** Every piece that was received or found is valued, unless it was issued for good, scrapped or missing at a count. Each has its receipt's age. Pieces beyond all receipts have no cost and count as the oldest, so a found piece is never younger than another in stock. That the last recorded of one day's receipts counts as the newest is only tested.
 - **Only pieces that were issued and not returned count as used.** A count never adds to them or takes from them. Years of supply follow from the stock, those pieces and the months since the first receipt, up to `usage_years`.
@@ -118,7 +123,8 @@ It doesn't run the ledger's check, so no other program may write to it. One impo
 - That a line shows the scrap value that it was valued with, that a close fixes it, and that an appraisal that was saved before there were any reads as it did.
 - A proposal stays about as quick when every part is counted (test/year_end.py).
 - Which machines are still in service, which year's policy applies, sign-in, retries, and a close that fails partway.
-- Dates and years before 1900 and white space at either end of a name are refused on each route, and those that were already saved still work.
+- Dates and years before 1900 are refused on each route, and so is a number, a store's name or a serial that has white space at an end, has an invisible character or isn't in NFC. Those that were already saved still work, as does a movement that was saved after its day's count.
+- A cost or a scrap value with more than two digits after the point is refused, and a machine keeps its last day when a change leaves it out.
 - Days and years turn at midnight in Germany, in winter and in summer. Removing a need removes only that machine's.
 - This year's preview, while last year is still to be closed, is the same as after that close. That goes for the first close too. Until then, a year that has ended starts from a reduction of zero, and so does the preview if no bands are in force for last year.
 - No route saves anything with a token that has ended, even if its request began earlier.

@@ -1,4 +1,5 @@
 # Reviews
+The owner has settled questions 1 to 17. README.md and NOTES.md say what holds today.
 
 ## 2027-01-08, at c09d41e
 **No bug found.**

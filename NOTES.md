@@ -1,8 +1,5 @@
 # Notes
 
-## Open questions
-- Should new bands that leave out `usage_years` keep the number that was in force, as a machine now keeps its last day? They go back to 3, as README.md says, and that can change a reduction.
-
 ## Rules that must always hold
 1. Moving a part between stores, or issuing and returning it, never makes it younger than if it had stayed on the shelf, and never counts as usage. It changes a valuation only by changing a count's difference.
 2. No part is valued above its cost or below zero.
@@ -14,12 +11,11 @@
 8. A line's valued quantity is never below its `on_hand`, and neither changes once the year is closed.
 9. At the end of a counted day, a store holds exactly what its last count of that day says, whatever is recorded or canceled around it.
 10. A count is never usage, a found piece is never younger than any other in stock, and differences that cancel out within a year change no value or explanation.
-11. A part that's never counted has the same figures as it had before there were counts, and the year end stays about as quick when every part is counted yearly.
+11. The year end stays about as quick when every part is counted yearly.
 12. No reduction takes a piece below its scrap value, and setting one never makes a reduction larger than it would be without.
-13. A part with no scrap value has the same figures as it had before there were scrap values.
-14. No new movement changes the difference of a count that's already recorded for its own day.
-15. What's already saved stays, counts and holds up no other entry, even if it would be refused today.
-16. Closing last year as proposed never changes this year's preview.
+13. No new movement changes the difference of a count that's already recorded for its own day.
+14. What's already saved stays, counts and holds up no other entry, even if it would be refused today.
+15. Closing last year as proposed never changes this year's preview.
 
 ## Other rules
 - Pieces are used first in, first out, across all stores together. Issues, scrapping and shortages take the oldest, a surplus brings back those that left last, and a piece is as old as its receipt.

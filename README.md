@@ -1,6 +1,6 @@
 # Writing Down Idle Parts
 
-An HTTP service on Postgres that values an engineering firm's slow-moving spare parts at year end. It sees through transfers and reversed issues, proposes a value for each part, and explains the change since last year. NOTES.md has the open questions and the finer rules.
+An HTTP service on Postgres that values an engineering firm's slow-moving spare parts at year end. It sees through transfers and reversed issues, proposes a value for each part, and explains the change since last year. NOTES.md has the finer rules.
 
 ## Running it
 Build it with `stet build`. It needs Postgres 14 or later, and creates its own tables. Several copies can share a database. A build from before counts can't read a counted part, and one from before scrap values would ignore them, so upgrade them all before the first of either.
@@ -76,7 +76,7 @@ A receipt's `cost` or a `scrap_value` gets 400 if it's written with more than tw
 | | `POST /movements/:id/cancel` | Takes back a mistake |
 | Engineer | `POST /machines`, `PUT /machines/:id` | `serial`, `customer`, `in_service_until`? A change that leaves it out keeps the saved date, and only `null` clears it |
 | | `PUT`, `DELETE /machines/:id/needs/:part_id` | `quantity` |
-| Accountant | `GET`, `PUT /years/:year/policy` | `bands` (each with `percent`, `min_age_months`?, `min_years_of_supply`?), `max_percent_if_needed`, `usage_years`? (3) |
+| Accountant | `GET`, `PUT /years/:year/policy` | `bands` (each with `percent`, `min_age_months`?, `min_years_of_supply`?), `max_percent_if_needed`, `usage_years`? A policy is sent whole, so one that leaves out `usage_years` has 3 |
 | | `PUT /parts/:id/scrap-value` | `scrap_value`, for one piece (0 to 100,000,000, in whole cents). It gives that and `part_id`. It's 0 until it's set, and 0 takes it away |
 | | `GET /years/:year` | The firm's totals, proposed or closed |
 | | `GET /years/:year/parts`, `/parts/:id` | Each part's `figures`, `on_hand`, `scrap_value`, `count_difference`, `uncounted` and `without_cost`, and the receipts and rates behind them |

@@ -1,6 +1,6 @@
 import keys
 import server/scenarios { TestClient }
-import ./firm { test_keys, with_server }
+import ./firm { is_bad_field, test_keys, with_server }
 import ./ledger { Cost }
 
 with scenarios
@@ -15,7 +15,7 @@ fn expect_read_as(sam: TestClient, ada: TestClient, written: Str, saved: Cost?) 
     if saved is some(amount) {
       expect reply.status() < 300 and reply.json_at(field) == "{amount}"
     } else {
-      expect reply.status() == 400 and reply.text_at("field") == field
+      expect is_bad_field(reply, field)
     }
   }
 }

@@ -2,18 +2,14 @@ import json
 import keys
 import sql
 import server/scenarios { Reply }
-import ./firm { hire, record, set_clock, test_keys, with_server }
+import ./firm { hire, is_bad_field, is_conflict, record, set_clock, test_keys, with_server }
 import ./histories { day }
 
 with scenarios
 with Keys, keys.KeyChecks = test_keys()
 
 fn expect_taken_if(is_valid: Bool, reply: Reply, field: Str) {
-  if is_valid {
-    expect reply.status() < 300
-  } else {
-    expect reply.status() == 400 and reply.text_at("field") == field
-  }
+  expect if is_valid { reply.status() < 300 } else { is_bad_field(reply, field) }
 }
 
 type PastYear = Int where 0 <= it <= 2026
@@ -96,7 +92,7 @@ test "bands and the first close are for a year from 1900 on" {
       expect_taken_if(year == 1900, ada.post("/years/{year}/close", no_totals), "year")
     }
 
-    expect_taken_if(false, ada.put("/years/1899/policy", no_bands), "year")
+    expect is_bad_field(ada.put("/years/1899/policy", no_bands), "year")
     expect ada.post("/years/1899/close", no_totals).text_at("code") == "year_closed"
   })
 }
@@ -114,7 +110,7 @@ test "bands that are already saved for an earlier year carry forward, but it can
   firm.with_saved([bands_for_26], () => {
     ada = hire("ada", "accountant")
     expect ada.get("/years/26/policy").status() == 200
-    expect_taken_if(false, ada.post("/years/26/close", no_totals), "year")
+    expect is_bad_field(ada.post("/years/26/close", no_totals), "year")
     expect ada.post("/years/2026/close", no_totals).status() == 200
   })
 }
@@ -132,9 +128,9 @@ test "the year turns at midnight in Germany" {
       `{"cost":1000,"reduction":500,"changes":{"usage":0,"scrapping":0,"aging":500,"recovery":0}}`
 
     set_clock("2026-12-31T22:59:59Z")
-    expect_taken_if(false, record(sam, "1/receipts", "2027-01-01", 1, `,"cost":1`), "date")
+    expect is_bad_field(record(sam, "1/receipts", "2027-01-01", 1, `,"cost":1`), "date")
     early = ada.post("/years/2026/close", totals)
-    expect early.status() == 409 and early.text_at("code") == "year_not_ended"
+    expect is_conflict(early, "year_not_ended")
     expect ada.get("/years/2027").status() == 404
 
     set_clock("2026-12-31T23:00:00Z")

@@ -1,6 +1,6 @@
 import keys
-import server/scenarios
-import ./firm { hire, test_keys, with_server }
+import server/scenarios { Reply, TestClient }
+import ./firm { hire, is_bad_field, test_keys, with_server }
 
 with scenarios
 with Keys, keys.KeyChecks = test_keys()
@@ -42,14 +42,37 @@ test "white space at an end doesn't make a second part or store" {
     for number in ["P-100 ", " P-100", " ", "P-100\u{a0}"] {
       body = json.object().put("number", number).put("name", "Pump").finish()
       for reply in [sam.post("/parts", body), sam.put("/parts/1", body)] {
-        expect reply.status() == 400 and reply.text_at("field") == "number"
+        expect is_bad_field(reply, "number")
       }
     }
 
     expect sam.post("/parts", `{"number":"P 100","name":"Pump"}`).status() == 201
     reply = sam.post("/stores", `{"name":"Ulm "}`)
-    expect reply.status() == 400 and reply.text_at("field") == "name"
+    expect is_bad_field(reply, "name")
   })
+}
+
+// A route that saves an identifier in `field`. Its `other` field, if it has one, identifies
+// nothing.
+data Route { person: TestClient, method: Text, path: Text, field: Text, other: Text? }
+
+// Adds a part and a machine for those routes to change.
+fn identifier_routes() -> List<Route> {
+  (sam, eva) = (firm.storekeeper(), hire("eva", "engineer"))
+  expect eva.post("/machines", `{"serial":"M-1","customer":"C"}`).status() == 201
+  [
+    Route { person: sam, method: "POST", path: "/parts", field: "number", other: "name" },
+    Route { person: sam, method: "PUT", path: "/parts/1", field: "number", other: "name" },
+    Route { person: sam, method: "POST", path: "/stores", field: "name", other: none },
+    Route { person: eva, method: "POST", path: "/machines", field: "serial", other: "customer" },
+    Route { person: eva, method: "PUT", path: "/machines/1", field: "serial", other: "customer" },
+  ]
+}
+
+fn Route.send(self, identifier: Str, free_text: Str) -> Reply {
+  var body = json.object().put(@field, identifier)
+  if @other is some(name) { body = body.put(name, free_text) }
+  @person.call(@method, @path, body.finish())
 }
 
 // All that Unicode lists as White_Space.
@@ -59,30 +82,20 @@ const white_space: Text =
 
 test "on every route, what identifies something may have white space inside, but not at an end" {
   with_server(() => {
-    (sam, eva) = (firm.storekeeper(), hire("eva", "engineer"))
-    expect eva.post("/machines", `{"serial":"M-1","customer":"C"}`).status() == 201
-
-    // The other fields identify nothing, and may have white space anywhere.
-    for (person, method, path, field, others) in [
-      (sam, "POST", "/parts", "number", `,"name":" Pump "`),
-      (sam, "PUT", "/parts/1", "number", `,"name":" Pump "`),
-      (sam, "POST", "/stores", "name", ""),
-      (eva, "POST", "/machines", "serial", `,"customer":" C "`),
-      (eva, "PUT", "/machines/1", "serial", `,"customer":" C "`),
-    ] {
+    free_text = " Pump "  // The other field may have white space anywhere.
+    for route in identifier_routes() {
       for space in white_space.chars {
         for text in ["{space}A", "A{space}", "{space}"] {
-          reply = person.call(method, path, "\{\"{field}\":{json.quote(text)}{others}}")
-          expect reply.status() == 400 and reply.text_at("field") == field
+          expect is_bad_field(route.send(text, free_text), route.field)
         }
 
         // The last byte of "à" is that of a no-break space.
-        inside = "{method}{space}à"
-        reply = person.call(method, path, "\{\"{field}\":{json.quote(inside)}{others}}")
+        inside = "{route.method}{space}à"
+        reply = route.send(inside, free_text)
         if space is '\u{2000}' | '\u{2001}' {  // In NFC, these are U+2002 and U+2003.
-          expect reply.status() == 400 and reply.text_at("field") == field
+          expect is_bad_field(reply, route.field)
         } else {
-          expect reply.status() < 300 and reply.text_at(field) == inside
+          expect reply.status() < 300 and reply.text_at(route.field) == inside
         }
       }
     }
@@ -134,25 +147,16 @@ const spellings: List<List<Text>> = [
 
 test "on every route, what identifies something has just one spelling" {
   with_server(() => {
-    (sam, eva) = (firm.storekeeper(), hire("eva", "engineer"))
-    expect eva.post("/machines", `{"serial":"M-1","customer":"C"}`).status() == 201
-
-    // The other fields identify nothing, and may be spelled in any way.
-    for (person, method, path, field, others) in [
-      (sam, "POST", "/parts", "number", `,"name":"o\u0308\u200b"`),
-      (sam, "PUT", "/parts/1", "number", `,"name":"o\u0308\u200b"`),
-      (sam, "POST", "/stores", "name", ""),
-      (eva, "POST", "/machines", "serial", `,"customer":"o\u0308\u200b"`),
-      (eva, "PUT", "/machines/1", "serial", `,"customer":"o\u0308\u200b"`),
-    ] {
+    free_text = "o\u{308}\u{200b}"  // The other field may be spelled in any way.
+    for route in identifier_routes() {
       for alike in spellings {
         for at, spelling in alike {
-          text = "{method} {spelling}"
-          reply = person.call(method, path, "\{\"{field}\":{json.quote(text)}{others}}")
+          text = "{route.method} {spelling}"
+          reply = route.send(text, free_text)
           if at == 0 {
-            expect reply.status() < 300 and reply.text_at(field) == text
+            expect reply.status() < 300 and reply.text_at(route.field) == text
           } else {
-            expect reply.status() == 400 and reply.text_at("field") == field
+            expect is_bad_field(reply, route.field)
           }
         }
       }

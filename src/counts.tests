@@ -4,7 +4,9 @@ import json
 import keys
 import server/scenarios { Reply, TestClient }
 import ./figures { Changes }
-import ./firm { amounts, difference, hire, is_conflict, record, test_keys, with_server }
+import ./firm {
+  amounts, difference, hire, is_bad_field, is_conflict, record, test_keys, with_server,
+}
 import ./ledger { Euros }
 
 with scenarios
@@ -142,7 +144,7 @@ fn Firm.lost_and_found_after_the_close(self) {
 fn Firm.refusals(self) {
   for (date, quantity, field) in [("2026-05-01", -1, "quantity"), ("2027-03-02", 1, "date")] {
     refused = @count(a, date, quantity)
-    expect refused.status() == 400 and refused.text_at("field") == field
+    expect is_bad_field(refused, field)
   }
 
   expect record(hire("eva", "engineer"), "{a}/counts", "2026-05-01", 1).status() == 403

@@ -1,7 +1,7 @@
 import keys
 import tasks
 import server/scenarios
-import ./firm { hire, storekeeper, test_keys, with_server }
+import ./firm { hire, is_bad_field, storekeeper, test_keys, with_server }
 
 with scenarios
 with Keys, keys.KeyChecks = test_keys()
@@ -75,7 +75,7 @@ test "a machine's last day can't be before 1900, whether it's added or changed" 
     expect eva.post("/machines", `{"serial":"M-1","customer":"C"}`).status() == 201
     mistyped = `{"serial":"M-2","customer":"C","in_service_until":"0030-12-31"}`
     for reply in [eva.post("/machines", mistyped), eva.put("/machines/1", mistyped)] {
-      expect reply.status() == 400 and reply.text_at("field") == "in_service_until"
+      expect is_bad_field(reply, "in_service_until")
     }
   })
 }
@@ -83,7 +83,7 @@ test "a machine's last day can't be before 1900, whether it's added or changed" 
 test "a serial can't end with white space" {
   with_server(() => {
     reply = hire("eva", "engineer").post("/machines", `{"serial":"M-2\t","customer":"C"}`)
-    expect reply.status() == 400 and reply.text_at("field") == "serial"
+    expect is_bad_field(reply, "serial")
   })
 }
 

@@ -1,7 +1,7 @@
 import tasks
 import server/scenarios { Reply, TestClient, anonymous, served_routes, wait }
 import server/test_db
-import ./firm { admin, hire, test_keys, with_server }
+import ./firm { admin, hire, is_conflict, test_keys, with_server }
 
 with scenarios
 with Keys, KeyChecks = test_keys()
@@ -30,7 +30,7 @@ test "someone who has left can no longer sign in, and is still listed" {
 test "ADMIN_TOKEN can't be revoked by a request, and the reply says so" {
   with_server(() => {
     reply = hire("bob", "admin").delete("/accounts/1/token")
-    expect reply.status() == 409 and reply.text_at("code") == "token_is_a_setting"
+    expect is_conflict(reply, "token_is_a_setting")
   })
 }
 

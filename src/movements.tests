@@ -1,7 +1,7 @@
 import keys
 import tasks
 import server/scenarios
-import ./firm { storekeeper, test_keys, with_server }
+import ./firm { is_bad_field, storekeeper, test_keys, with_server }
 
 with scenarios
 with Keys, keys.KeyChecks = test_keys()
@@ -60,7 +60,7 @@ test "a bad field is named" {
       ("2/returns", "2027-03-01", 1, `,"issue_id":2`, "issue_id"),
     ] {
       reply = firm.record(sam, path, date, quantity, more)
-      expect reply.status() == 400 and reply.text_at("field") == field
+      expect is_bad_field(reply, field)
     }
 
     expect sam.post("/parts/1/issues", `{"store_id":3,"date":"2027-03-01","quantity":1}`)
@@ -75,7 +75,7 @@ test "a receipt from before 1900 is refused" {
     sam = storekeeper()
     for date in ["0026-11-01", "1899-12-31"] {
       reply = firm.record(sam, "2/receipts", date, 1, `,"cost":100`)
-      expect reply.status() == 400 and reply.text_at("field") == "date"
+      expect is_bad_field(reply, "date")
     }
 
     expect firm.record(sam, "2/receipts", "1900-01-01", 1, `,"cost":100`).status() == 201

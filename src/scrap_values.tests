@@ -2,7 +2,7 @@
 import keys
 import server/scenarios { Reply, TestClient }
 import ./figures { Changes, Figures }
-import ./firm { hire, record, test_keys, with_server }
+import ./firm { hire, is_bad_field, record, test_keys, with_server }
 import ./ledger { Euros }
 
 with scenarios
@@ -118,7 +118,7 @@ fn Firm.the_next_year(self) {
 fn Firm.refusals(self) {
   for amount in ["-1", "0.001", "100000000.01", "null"] {
     refused = put(@ada, a, amount)
-    expect refused.status() == 400 and refused.text_at("field") == "scrap_value"
+    expect is_bad_field(refused, "scrap_value")
   }
 
   expect @ada.put("/parts/{a}/scrap-value", `{}`).status() == 400

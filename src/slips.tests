@@ -5,7 +5,9 @@ import keys
 import sql
 import server/scenarios { Reply, TestClient }
 import ./figures { Changes }
-import ./firm { amounts, difference, hire, is_conflict, record, test_keys, with_server }
+import ./firm {
+  amounts, difference, hire, is_bad_field, is_conflict, record, test_keys, with_server,
+}
 
 with scenarios
 with Keys, keys.KeyChecks = test_keys()
@@ -116,14 +118,10 @@ fn Firm.the_retired_machine(self) {
   expect amounts(@line(d)) == (10_000, 1_000, Changes { recovery: -8_000 })
 }
 
-fn is_bad(reply: Reply, field: Str) -> Bool {
-  reply.status() == 400 and reply.text_at("field") == field
-}
-
 fn Firm.a_thousands_point(self) {
   id = @sam.post("/parts", `{"number":"E","name":"E"}`).int_at("id")
   for cost in [`"12.500"`, "12.500", `"1.000"`, "1.0000"] {
-    expect is_bad(record(@sam, "{id}/receipts", "2026-05-01", 1, ",\"cost\":{cost}"), "cost")
+    expect is_bad_field(record(@sam, "{id}/receipts", "2026-05-01", 1, ",\"cost\":{cost}"), "cost")
   }
 
   for (cost, saved) in [
@@ -137,7 +135,7 @@ fn Firm.a_thousands_point(self) {
   }
 
   for body in [`{"scrap_value":"1.200"}`, `{"scrap_value":1.200}`] {
-    expect is_bad(@ada.put("/parts/{id}/scrap-value", body), "scrap_value")
+    expect is_bad_field(@ada.put("/parts/{id}/scrap-value", body), "scrap_value")
   }
 
   expect @ada.put("/parts/{id}/scrap-value", `{"scrap_value":1.20}`).status() == 200
@@ -148,14 +146,14 @@ fn Firm.names_that_look_alike(self) {
   expect @sam.post("/parts", `{"number":"\u00d6-1","name":"Pump"}`).status() == 201
   for number in ["P-100\u{200b}", "\u{feff}P-100", "P-1\u{ad}00", "O\u{308}-1"] {
     body = json.object().put("number", number).put("name", "Pump").finish()
-    expect is_bad(@sam.post("/parts", body), "number")
-    expect is_bad(@sam.put("/parts/{a}", body), "number")
+    expect is_bad_field(@sam.post("/parts", body), "number")
+    expect is_bad_field(@sam.put("/parts/{a}", body), "number")
   }
 
-  expect is_bad(@sam.post("/stores", `{"name":"Ko\u0308ln"}`), "name")
+  expect is_bad_field(@sam.post("/stores", `{"name":"Ko\u0308ln"}`), "name")
   machine = `{"serial":"M-1\u200b","customer":"C"}`
-  expect is_bad(@eva.post("/machines", machine), "serial")
-  expect is_bad(@eva.put("/machines/1", machine), "serial")
+  expect is_bad_field(@eva.post("/machines", machine), "serial")
+  expect is_bad_field(@eva.put("/machines/1", machine), "serial")
   expect @sam.post("/parts", `{"number":"F","name":"O\u0308lpumpe, Ko\u0308ln"}`).status() == 201
 }
 

@@ -2,7 +2,9 @@ import keys
 import tasks
 import server/scenarios { TestClient }
 import server/test_db
-import ./firm { accountant, approval, close, hire, record, storekeeper, test_keys, with_server }
+import ./firm {
+  accountant, approval, close, hire, is_conflict, record, storekeeper, test_keys, with_server,
+}
 
 with scenarios
 with Keys, keys.KeyChecks = test_keys()
@@ -263,7 +265,7 @@ test "a close saves nothing if any total is a cent off, even if another makes up
         })
 
         reply = ada.post("/years/2026/close", body_with(sent))
-        expect reply.status() == 409 and reply.text_at("code") == "proposal_changed"
+        expect is_conflict(reply, "proposal_changed")
       }
     }
 
@@ -287,7 +289,7 @@ test "a close is refused if a scrapping was rebooked as an issue after the accou
     expect record(sam, "1/issues", "2025-03-01", 4).status() == 201
 
     refused = ada.post("/years/2025/close", seen)
-    expect refused.status() == 409 and refused.text_at("code") == "proposal_changed"
+    expect is_conflict(refused, "proposal_changed")
     expect ada.get("/years/2025").text_at("status") == "proposed"
     close(ada, 2025)
     expect ada.get("/years/2025").json_at("figures.changes")

@@ -5,63 +5,29 @@ import keys
 import server/scenarios { Reply, TestClient }
 import ./figures { Changes }
 import ./firm {
-  amounts, difference, hire, is_bad_field, is_conflict, record, test_keys, with_server,
+  Firm, a, amounts, b, c, d, difference, e, f, g, is_bad_field, is_conflict, record, test_keys,
+  with_server,
 }
-import ./ledger { Euros }
 
 with scenarios
 with Keys, keys.KeyChecks = test_keys()
 
-// The parts' and the stores' ids.
-const a = 1
-const b = 2
-const c = 3
-const d = 4
-const e = 5
-const f = 6
-const g = 7
+// The stores' ids.
 const ulm = 1
 const cologne = 2
 
-data Firm { sam: TestClient, ada: TestClient }
-
-// A to F each have ten pieces from 2017, D has ten more from 2024, and 2024 is closed.
-fn Firm.new() -> Firm {
-  (sam, ada) = (hire("sam", "storekeeper"), hire("ada", "accountant"))
-  for name in ["Ulm", "Köln"] {
-    expect sam.post("/stores", json.object().put("name", name).finish()).status() == 201
-  }
-
-  for name in ["A", "B", "C", "D", "E", "F", "G"] {
-    expect sam.post("/parts", json.object().put("number", name).put("name", name).finish()).status()
-      == 201
-  }
-
-  for id in a..=f {
-    expect record(sam, "{id}/receipts", "2017-03-01", 10, `,"cost":10000`).status() == 201
-  }
-
-  expect record(sam, "{d}/receipts", "2024-06-01", 10, `,"cost":2000`).status() == 201
-  policy = `{"max_percent_if_needed":10,"bands":`
-    + `[{"min_age_months":12,"percent":50},{"min_age_months":60,"percent":90}]}`
-  expect ada.put("/years/2024/policy", policy).status() == 200
-  opened = Firm { sam, ada }
-  opened.close(2024, 62_000, 54_000, Changes { aging: 54_000 })
-  opened
-}
-
-fn Firm.close(self, year: Int, cost: Euros, reduction: Euros, changes: Changes) {
-  body = json.object().put("cost", cost).put("reduction", reduction).put("changes", changes)
-  expect @ada.post("/years/{year}/close", body.finish()).status() == 200
+// A to F each have ten pieces from 2017, D has ten more from 2024, G has none, and 2024 is closed.
+fn stocked() -> Firm {
+  office = Firm(["Ulm", "Köln"], ["A", "B", "C", "D", "E", "F"], firm.bands_by_age)
+  expect firm.add_part(office.sam, "G") == g
+  office.receive(d, "2024-06-01", 10, 2_000)
+  office.close(2024, 62_000, 54_000, Changes { aging: 54_000 })
+  office
 }
 
 fn Firm.count(self, part_id: Int, date: Str, quantity: Int, store_id: Int = ulm) -> Reply {
   body = json.object().put("date", date).put("store_id", store_id).put("quantity", quantity)
   @sam.post("/parts/{part_id}/counts", body.finish())
-}
-
-fn Firm.line(self, part_id: Int, year: Int = 2025) -> Reply {
-  @ada.get("/years/{year}/parts/{part_id}")
 }
 
 // The valued quantity, `on_hand`, `count_difference`, `uncounted` and `without_cost`.
@@ -147,7 +113,7 @@ fn Firm.refusals(self) {
     expect is_bad_field(refused, field)
   }
 
-  expect record(hire("eva", "engineer"), "{a}/counts", "2026-05-01", 1).status() == 403
+  expect record(@eva, "{a}/counts", "2026-05-01", 1).status() == 403
   expect is_conflict(@count(a, "2025-12-31", 1), "year_closed")
   count_id = @sam.get("/parts/{b}/movements").int_at("items.1.id")
   expect is_conflict(@sam.post("/movements/{count_id}/cancel", ""), "year_closed")
@@ -160,7 +126,7 @@ fn Firm.refusals(self) {
 
 test "counts are valued and explained, before a close and after it" {
   with_server(() => {
-    office = Firm()
+    office = stocked()
     office.in_the_wrong_store()
     office.a_slip_turns_up()
     office.a_surplus_across_two_receipts()
@@ -173,7 +139,7 @@ test "counts are valued and explained, before a close and after it" {
 
 test "a closed line keeps its pieces without cost, whatever comes back later" {
   with_server(() => {
-    office = Firm()
+    office = stocked()
     issue_id = record(office.sam, "{a}/issues", "2025-12-20", 4).int_at("id")
     expect difference(office.count(a, "2025-12-31", 5, cologne)) == 5
     firm.close(office.ada, 2025)
@@ -186,7 +152,7 @@ test "a closed line keeps its pieces without cost, whatever comes back later" {
 
 test "a surplus in a part's first year is aging, in the preview as after last year's close" {
   with_server(() => {
-    office = Firm()
+    office = stocked()
     firm.close(office.ada, 2025)
     policy = `{"max_percent_if_needed":0,"bands":[{"percent":50}]}`
     expect office.ada.put("/years/2027/policy", policy).status() == 200

@@ -38,18 +38,22 @@ pub fn hire(name: Str, role: Str) -> TestClient {
   with_token(name, admin().post("/accounts/{id}/token", "").text_at("token"))
 }
 
+fn add_store(keeper: TestClient, name: Str) {
+  expect keeper.post("/stores", json.object().put("name", name).finish()).status() == 201
+}
+
+// Returns the id of the new part, which has this as both its number and its name.
+pub fn add_part(keeper: TestClient, name: Str) -> Int {
+  added = keeper.post("/parts", json.object().put("number", name).put("name", name).finish())
+  expect added.status() == 201
+  added.int_at("id")
+}
+
 // A storekeeper, who has added stores 1 and 2, and parts 1 and 2.
 pub fn storekeeper() -> TestClient {
   sam = hire("sam", "storekeeper")
-  for name in ["Ulm", "Kiel"] {
-    expect sam.post("/stores", json.object().put("name", name).finish()).status() == 201
-  }
-
-  for name in ["Pump", "Shaft"] {
-    expect sam.post("/parts", json.object().put("number", name).put("name", name).finish()).status()
-      == 201
-  }
-
+  for name in ["Ulm", "Kiel"] { add_store(sam, name) }
+  for name in ["Pump", "Shaft"] { _ = add_part(sam, name) }
   sam
 }
 
@@ -93,12 +97,72 @@ pub fn close(ada: TestClient, year: Int) {
 // From 2024 on, the one band takes 50% off a year-old piece.
 pub fn one_part_in_ulm() -> (TestClient, TestClient) {
   (sam, ada) = (hire("sam", "storekeeper"), hire("ada", "accountant"))
-  expect sam.post("/stores", `{"name":"Ulm"}`).status() == 201
+  add_store(sam, "Ulm")
   expect sam.post("/parts", `{"number":"P-100","name":"Pump"}`).status() == 201
   expect record(sam, "1/receipts", "2021-06-01", 10, `,"cost":1000`).status() == 201
   policy = `{"max_percent_if_needed":10,"bands":[{"min_age_months":12,"percent":50}]}`
   expect ada.put("/years/2024/policy", policy).status() == 200
   (sam, ada)
+}
+
+pub const bands_by_age: Str = `{"max_percent_if_needed":10,"bands":[{"min_age_months":12,"percent":50},{"min_age_months":60,"percent":90}]}`
+
+pub const band_for_idle_parts: Str = `{"max_percent_if_needed":10,"bands":[{"min_age_months":60,"min_years_of_supply":5,"percent":90}]}`
+
+// The ids of a Firm's parts, which are named A, B and so on.
+pub const a = 1
+pub const b = 2
+pub const c = 3
+pub const d = 4
+pub const e = 5
+pub const f = 6
+pub const g = 7
+
+// A storekeeper, an engineer and an accountant.
+pub data Firm { sam: TestClient, eva: TestClient, ada: TestClient }
+
+// Each of the parts has ten pieces from 2017 at 1,000 each, in the first store. The policy is in
+// force from 2024 on, and no year is closed.
+pub fn Firm.new(stores: [Str], parts: [Str], policy: Str) -> Firm {
+  office = Firm {
+    sam: hire("sam", "storekeeper"),
+    eva: hire("eva", "engineer"),
+    ada: hire("ada", "accountant"),
+  }
+
+  for name in stores { add_store(office.sam, name) }
+  for name in parts {
+    office.receive(add_part(office.sam, name), "2017-03-01", 10, 10_000)
+  }
+
+  expect office.ada.put("/years/2024/policy", policy).status() == 200
+  office
+}
+
+// A to D have never been used, and 2024 is closed with 90% off each.
+pub fn Firm.with_idle_parts(stores: [Str]) -> Firm {
+  office = Firm(stores, ["A", "B", "C", "D"], band_for_idle_parts)
+  office.close(2024, 40_000, 36_000, Changes { aging: 36_000 })
+  office
+}
+
+pub fn Firm.receive(self, part_id: Int, date: Str, quantity: Int, cost: Int) {
+  expect record(@sam, "{part_id}/receipts", date, quantity, ",\"cost\":{cost}").status() == 201
+}
+
+pub fn Firm.cancel(self, movement: Reply) {
+  expect @sam.post("/movements/{movement.int_at("id")}/cancel", "").status() == 200
+}
+
+pub fn Firm.line(self, part_id: Int, year: Int = 2025) -> Reply {
+  @ada.get("/years/{year}/parts/{part_id}")
+}
+
+// The year has to close with just these totals.
+pub fn Firm.close(self, year: Int, cost: Euros, reduction: Euros, changes: Changes) {
+  body = json.object().put("cost", cost).put("reduction", reduction).put("changes", changes)
+  expect @ada.post("/years/{year}/close", body.finish()).status() == 200
+  expect amounts(@ada.get("/years/{year}")) == (cost, reduction, changes)
 }
 
 // The cost, the reduction and the changes.

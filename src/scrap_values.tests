@@ -1,48 +1,21 @@
 // A scrap value from the accountant's entry to the close. Each case goes on from the last.
 import keys
 import server/scenarios { Reply, TestClient }
-import ./figures { Changes, Figures }
-import ./firm { hire, is_bad_field, record, test_keys, with_server }
+import ./figures { Changes }
+import ./firm { Firm, a, amounts, b, c, d, e, is_bad_field, record, test_keys, with_server }
 import ./ledger { Euros }
 
 with scenarios
 with Keys, keys.KeyChecks = test_keys()
 
-// The parts' ids.
-const a = 1
-const b = 2
-const c = 3
-const d = 4
-const e = 5
-
-data Firm { sam: TestClient, eva: TestClient, ada: TestClient }
-
 // A to D each have ten pieces from 2017, C has ten more from 2024, E has three, and 2024 is closed.
-fn Firm.new() -> Firm {
-  (sam, eva, ada) = (hire("sam", "storekeeper"), hire("eva", "engineer"), hire("ada", "accountant"))
-  expect sam.post("/stores", `{"name":"Ulm"}`).status() == 201
-  for name in ["A", "B", "C", "D", "E"] {
-    expect sam.post("/parts", json.object().put("number", name).put("name", name).finish()).status()
-      == 201
-  }
-
-  for id in a..=d {
-    expect record(sam, "{id}/receipts", "2017-03-01", 10, `,"cost":10000`).status() == 201
-  }
-
-  expect record(sam, "{c}/receipts", "2024-06-01", 10, `,"cost":4000`).status() == 201
-  expect record(sam, "{e}/receipts", "2017-03-01", 3, `,"cost":1000`).status() == 201
-  policy = `{"max_percent_if_needed":10,"bands":`
-    + `[{"min_age_months":12,"percent":50},{"min_age_months":60,"percent":90}]}`
-  expect ada.put("/years/2024/policy", policy).status() == 200
-  opened = Firm { sam, eva, ada }
-  opened.close(2024, 45_000, 36_900, Changes { aging: 36_900 })
-  opened
-}
-
-fn Firm.close(self, year: Int, cost: Euros, reduction: Euros, changes: Changes) {
-  body = json.object().put("cost", cost).put("reduction", reduction).put("changes", changes)
-  expect @ada.post("/years/{year}/close", body.finish()).status() == 200
+fn stocked() -> Firm {
+  office = Firm(["Ulm"], ["A", "B", "C", "D"], firm.bands_by_age)
+  expect firm.add_part(office.sam, "E") == e
+  office.receive(c, "2024-06-01", 10, 4_000)
+  office.receive(e, "2017-03-01", 3, 1_000)
+  office.close(2024, 45_000, 36_900, Changes { aging: 36_900 })
+  office
 }
 
 fn put(person: TestClient, part_id: Int, amount: Str) -> Reply {
@@ -54,54 +27,52 @@ fn Firm.set(self, part_id: Int, amount: Euros) {
   expect reply.status() == 200 and reply.body == "\{\"part_id\":{part_id},\"scrap_value\":{amount}}"
 }
 
-fn Firm.line(self, part_id: Int, year: Int = 2025) -> Reply {
-  @ada.get("/years/{year}/parts/{part_id}")
-}
-
 fn euros_at(line: Reply, path: Str) -> Euros { json.decode<Euros>(line.json_at(path)) }
 
-// The scrap value, the cost, the reduction and the changes.
-fn amounts(line: Reply) -> (Euros, Euros, Euros, Changes) {
-  figures = json.decode<Figures>(line.json_at("figures"))
-  (euros_at(line, "scrap_value"), figures.cost, figures.reduction, figures.changes)
+// Returns a line that has to show this scrap value.
+fn Firm.valued(self, part_id: Int, scrap_value: Euros, year: Int = 2025) -> Reply {
+  line = @line(part_id, year)
+  expect euros_at(line, "scrap_value") == scrap_value
+  line
 }
 
 fn Firm.the_motor(self) {
-  expect amounts(@line(a)) == (0, 10_000, 9_000, Changes {})
+  expect amounts(@valued(a, scrap_value: 0)) == (10_000, 9_000, Changes {})
   @set(a, 250)
-  expect amounts(@line(a)) == (250, 10_000, 7_500, Changes { recovery: -1_500 })
+  expect amounts(@valued(a, scrap_value: 250)) == (10_000, 7_500, Changes { recovery: -1_500 })
   expect euros_at(@line(a), "figures.value") == 2_500
   expect @line(a).int_at("appraisal.lots.0.percent") == 90
 }
 
 fn Firm.at_the_edge(self) {
   @set(b, 100)
-  expect amounts(@line(b)) == (100, 10_000, 9_000, Changes {})
+  expect amounts(@valued(b, scrap_value: 100)) == (10_000, 9_000, Changes {})
   @set(b, 100.01)
-  expect amounts(@line(b)) == (100.01, 10_000, 8_999.90, Changes { recovery: -0.10 })
+  expect amounts(@valued(b, scrap_value: 100.01)) == (10_000, 8_999.90, Changes { recovery: -0.10 })
   @set(b, 0)
-  expect amounts(@line(b)) == (0, 10_000, 9_000, Changes {})
+  expect amounts(@valued(b, scrap_value: 0)) == (10_000, 9_000, Changes {})
 }
 
 fn Firm.piece_by_piece(self) {
   @set(c, 150)
   expect euros_at(@line(c), "appraisal.lots.0.reduction") == 2_000
   expect euros_at(@line(c), "appraisal.lots.1.reduction") == 8_500
-  expect amounts(@line(c)) == (150, 14_000, 10_500, Changes { aging: 1_500 })
+  expect amounts(@valued(c, scrap_value: 150)) == (14_000, 10_500, Changes { aging: 1_500 })
 }
 
 fn Firm.with_a_need(self) {
   expect @eva.post("/machines", `{"serial":"A","customer":"C"}`).status() == 201
   expect @eva.put("/machines/1/needs/{d}", `{"quantity":4}`).status() == 200
   @set(d, 250)
-  expect amounts(@line(d)) == (250, 10_000, 4_900, Changes { recovery: -4_100 })
+  expect amounts(@valued(d, scrap_value: 250)) == (10_000, 4_900, Changes { recovery: -4_100 })
   expect @line(d).int_at("appraisal.lots.0.needed_percent") == 10
 }
 
 fn Firm.cents(self) {
   expect record(@sam, "{e}/issues", "2025-05-01", 1).status() == 201
   @set(e, 50)
-  expect amounts(@line(e)) == (50, 666.67, 566.67, Changes { usage: -300, recovery: -33.33 })
+  expect amounts(@valued(e, scrap_value: 50))
+    == (666.67, 566.67, Changes { usage: -300, recovery: -33.33 })
   expect euros_at(@line(e), "figures.value") == 100
 }
 
@@ -110,7 +81,8 @@ fn Firm.the_next_year(self) {
   @close(2025, 44_666.67, 32_466.67, Changes { usage: -300, aging: 1_500, recovery: -5_633.33 })
   @set(a, 200)
   expect record(@sam, "{a}/scrappings", "2026-03-01", 4).status() == 201
-  expect amounts(@line(a, 2026)) == (200, 6_000, 4_800, Changes { scrapping: -3_000, aging: 300 })
+  expect amounts(@valued(a, scrap_value: 200, year: 2026))
+    == (6_000, 4_800, Changes { scrapping: -3_000, aging: 300 })
   expect euros_at(@line(a), "scrap_value") == 250 and euros_at(@line(a, 2024), "scrap_value") == 0
   expect @ada.get("/years/2025/parts").body == proposed
 }
@@ -129,7 +101,7 @@ fn Firm.refusals(self) {
 
 test "scrap values are valued and explained, before a close and after it" {
   with_server(() => {
-    office = Firm()
+    office = stocked()
     office.the_motor()
     office.at_the_edge()
     office.piece_by_piece()
@@ -142,10 +114,11 @@ test "scrap values are valued and explained, before a close and after it" {
 
 test "the largest scrap value leaves a part at its cost, and taking it away leaves no trace" {
   with_server(() => {
-    office = Firm()
+    office = stocked()
     before = office.line(a).body
     office.set(a, 100_000_000)
-    expect amounts(office.line(a)) == (100_000_000, 10_000, 0, Changes { recovery: -9_000 })
+    expect amounts(office.valued(a, scrap_value: 100_000_000))
+      == (10_000, 0, Changes { recovery: -9_000 })
     office.set(a, 0)
     expect office.line(a).body == before
   })
@@ -153,24 +126,26 @@ test "the largest scrap value leaves a part at its cost, and taking it away leav
 
 test "a line keeps its scrap value even if no piece is left, or none has a cost" {
   with_server(() => {
-    office = Firm()
+    office = stocked()
     expect record(office.sam, "{a}/scrappings", "2025-03-01", 10).status() == 201
     expect record(office.sam, "{b}/counts", "2025-03-01", 12).status() == 201
     for id in [a, b] { office.set(id, 250) }
     firm.close(office.ada, 2025)
     for id in [a, b] { office.set(id, 0) }
-    expect amounts(office.line(a)) == (250, 0, 0, Changes { scrapping: -9_000 })
-    expect amounts(office.line(b)) == (250, 10_000, 7_500, Changes { recovery: -1_500 })
+    expect amounts(office.valued(a, scrap_value: 250)) == (0, 0, Changes { scrapping: -9_000 })
+    expect amounts(office.valued(b, scrap_value: 250))
+      == (10_000, 7_500, Changes { recovery: -1_500 })
   })
 }
 
 test "this year's preview starts from last year's proposal with the scrap value that's set now" {
   with_server(() => {
-    office = Firm()
+    office = stocked()
     firm.close(office.ada, 2025)
     office.set(a, 250)
     expect record(office.sam, "{a}/issues", "2027-01-05", 4).status() == 201
-    expect amounts(office.line(a, 2027)) == (250, 6_000, 4_500, Changes { usage: -3_000 })
+    expect amounts(office.valued(a, scrap_value: 250, year: 2027))
+      == (6_000, 4_500, Changes { usage: -3_000 })
     preview = office.ada.get("/years/2027/parts").body
     firm.close(office.ada, 2026)
     expect office.ada.get("/years/2027/parts").body == preview
@@ -179,11 +154,12 @@ test "this year's preview starts from last year's proposal with the scrap value 
 
 test "a scrap value may be set before the part's first receipt" {
   with_server(() => {
-    office = Firm()
-    id = office.sam.post("/parts", `{"number":"F","name":"F"}`).int_at("id")
+    office = stocked()
+    id = firm.add_part(office.sam, "F")
     office.set(id, 60)
     expect record(office.sam, "{id}/receipts", "2025-03-01", 1, `,"cost":100`).status() == 201
     firm.close(office.ada, 2025)
-    expect amounts(office.line(id, 2026)) == (60, 100, 40, Changes { aging: 40 })
+    expect amounts(office.valued(id, scrap_value: 60, year: 2026))
+      == (100, 40, Changes { aging: 40 })
   })
 }

@@ -3,57 +3,15 @@
 import json
 import keys
 import sql
-import server/scenarios { Reply, TestClient }
+import server/scenarios
 import ./figures { Changes }
 import ./firm {
-  amounts, difference, hire, is_bad_field, is_conflict, record, test_keys, with_server,
+  Firm, a, amounts, b, c, d, difference, hire, is_bad_field, is_conflict, record, test_keys,
+  with_server,
 }
 
 with scenarios
 with Keys, keys.KeyChecks = test_keys()
-
-// The parts' ids.
-const a = 1
-const b = 2
-const c = 3
-const d = 4
-
-const policy: Str = `{"max_percent_if_needed":10,"bands":[{"min_age_months":60,"min_years_of_supply":5,"percent":90}]}`
-
-data Firm { sam: TestClient, eva: TestClient, ada: TestClient }
-
-fn Firm.hired() -> Firm {
-  Firm {
-    sam: hire("sam", "storekeeper"),
-    eva: hire("eva", "engineer"),
-    ada: hire("ada", "accountant"),
-  }
-}
-
-// A to D each have ten pieces from 2017 in Ulm, and 2024 is closed.
-fn Firm.new() -> Firm {
-  Firm { sam, eva, ada } = Firm.hired()
-  for name in ["Ulm", "Köln"] {
-    expect sam.post("/stores", json.object().put("name", name).finish()).status() == 201
-  }
-
-  for name in ["A", "B", "C", "D"] {
-    id = sam.post("/parts", json.object().put("number", name).put("name", name).finish())
-      .int_at("id")
-    expect record(sam, "{id}/receipts", "2017-03-01", 10, `,"cost":10000`).status() == 201
-  }
-
-  expect ada.put("/years/2024/policy", policy).status() == 200
-  firm.close(ada, 2024)
-  expect amounts(ada.get("/years/2024")) == (40_000, 36_000, Changes { aging: 36_000 })
-  Firm { sam, eva, ada }
-}
-
-fn Firm.line(self, part_id: Int) -> Reply { @ada.get("/years/2025/parts/{part_id}") }
-
-fn Firm.cancel(self, movement: Reply) {
-  expect @sam.post("/movements/{movement.int_at("id")}/cancel", "").status() == 200
-}
 
 fn Firm.the_afternoons_delivery(self) {
   count = record(@sam, "{a}/counts", "2025-12-30", 10)
@@ -159,7 +117,7 @@ fn Firm.names_that_look_alike(self) {
 
 test "a slip is refused, or leaves the figures right" {
   with_server(() => {
-    office = Firm()
+    office = Firm.with_idle_parts(["Ulm", "Köln"])
     office.the_afternoons_delivery()
     office.every_kind()
     office.into_a_counted_store()
@@ -174,11 +132,11 @@ test "before the first close, this year's preview starts from last year's propos
     (sam, ada) = (firm.storekeeper(), hire("ada", "accountant"))
     expect record(sam, "{a}/receipts", "2017-03-01", 10, `,"cost":10000`).status() == 201
     expect record(sam, "{a}/issues", "2027-01-04", 2).status() == 201
-    expect ada.put("/years/2027/policy", policy).status() == 200
+    expect ada.put("/years/2027/policy", firm.band_for_idle_parts).status() == 200
     expect amounts(ada.get("/years/2027")) == (8_000, 7_200, Changes { aging: 7_200 })
     expect ada.get("/years/2027").json_at("figures.last_reduction") == "0.00"
 
-    expect ada.put("/years/2025/policy", policy).status() == 200
+    expect ada.put("/years/2025/policy", firm.band_for_idle_parts).status() == 200
     (totals, line) = (ada.get("/years/2027"), ada.get("/years/2027/parts/{a}"))
     for preview in [totals, line] {
       expect amounts(preview) == (8_000, 7_200, Changes { usage: -1_800 })
@@ -206,8 +164,7 @@ const saved_slips: Sql = """
 
 test "a slip that's already saved stays, counts and holds up no other entry" {
   firm.with_saved([saved_slips], () => {
-    office = Firm.hired()
-    expect office.ada.put("/years/2024/policy", policy).status() == 200
+    office = Firm([], [], firm.band_for_idle_parts)
     firm.close(office.ada, 2024)
     line = office.line(a)
     expect line.text_at("part.number") == "\u{feff}A" and line.int_at("count_difference") == -10

@@ -1,10 +1,36 @@
 import keys
 import server/scenarios { TestClient }
-import ./firm { is_bad_field, test_keys, with_server }
+import ./firm { Firm, is_bad_field, record, test_keys, with_server }
 import ./ledger { Cost }
 
 with scenarios
 with Keys, keys.KeyChecks = test_keys()
+
+test "an amount with a thousands point is refused, quoted or not" {
+  with_server(() => {
+    Firm { sam, ada, .. } = Firm.with_idle_parts(["Ulm"])
+    id = firm.add_part(sam, "E")
+    for cost in [`"12.500"`, "12.500", `"1.000"`, "1.0000"] {
+      expect is_bad_field(record(sam, "{id}/receipts", "2026-05-01", 1, ",\"cost\":{cost}"), "cost")
+    }
+
+    for (cost, saved) in [
+      (`"12.50"`, "12.50"),
+      ("12.5", "12.50"),
+      (`"12500"`, "12500.00"),
+      ("12500.00", "12500.00"),
+    ] {
+      receipt = record(sam, "{id}/receipts", "2026-05-01", 1, ",\"cost\":{cost}")
+      expect receipt.status() == 201 and receipt.json_at("cost") == saved
+    }
+
+    for body in [`{"scrap_value":"1.200"}`, `{"scrap_value":1.200}`] {
+      expect is_bad_field(ada.put("/parts/{id}/scrap-value", body), "scrap_value")
+    }
+
+    expect ada.put("/parts/{id}/scrap-value", `{"scrap_value":1.20}`).status() == 200
+  })
+}
 
 // Sends this JSON to each route that saves an amount. If `saved` is none, it has to be refused.
 fn expect_read_as(sam: TestClient, ada: TestClient, written: Str, saved: Cost?) {

@@ -1,6 +1,6 @@
 import keys
 import server/scenarios { Reply, TestClient }
-import ./firm { hire, is_bad_field, test_keys, with_server }
+import ./firm { Firm, hire, is_bad_field, test_keys, with_server }
 
 with scenarios
 with Keys, keys.KeyChecks = test_keys()
@@ -99,6 +99,26 @@ test "on every route, what identifies something may have white space inside, but
         }
       }
     }
+  })
+}
+
+test "a spelling that only looks the same doesn't make a second part, store or machine" {
+  with_server(() => {
+    Firm { sam, eva, .. } = Firm.with_idle_parts(["Ulm", "Köln"])
+    expect sam.post("/parts", `{"number":"P-100","name":"Pump"}`).status() == 201
+    expect sam.post("/parts", `{"number":"\u00d6-1","name":"Pump"}`).status() == 201
+    for number in ["P-100\u{200b}", "\u{feff}P-100", "P-1\u{ad}00", "O\u{308}-1"] {
+      body = json.object().put("number", number).put("name", "Pump").finish()
+      expect is_bad_field(sam.post("/parts", body), "number")
+      expect is_bad_field(sam.put("/parts/1", body), "number")
+    }
+
+    expect is_bad_field(sam.post("/stores", `{"name":"Ko\u0308ln"}`), "name")
+    expect eva.post("/machines", `{"serial":"M-1","customer":"C"}`).status() == 201
+    machine = `{"serial":"M-1\u200b","customer":"C"}`
+    expect is_bad_field(eva.post("/machines", machine), "serial")
+    expect is_bad_field(eva.put("/machines/1", machine), "serial")
+    expect sam.post("/parts", `{"number":"F","name":"O\u0308lpumpe, Ko\u0308ln"}`).status() == 201
   })
 }
 

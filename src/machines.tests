@@ -1,7 +1,8 @@
 import keys
 import tasks
 import server/scenarios
-import ./firm { hire, is_bad_field, storekeeper, test_keys, with_server }
+import ./figures { Changes }
+import ./firm { Firm, amounts, d, hire, is_bad_field, storekeeper, test_keys, with_server }
 
 with scenarios
 with Keys, keys.KeyChecks = test_keys()
@@ -15,6 +16,24 @@ test "an engineer adds a machine, and later notes its last day" {
     expect eva.put("/machines/1", retired).status() == 200
     expect eva.put("/machines/2", retired).status() == 404
     expect eva.get("/machines").text_at("items.0.in_service_until") == "2028-06-30"
+  })
+}
+
+test "correcting a retired machine's customer doesn't bring its needs back" {
+  with_server(() => {
+    office = Firm.with_idle_parts(["Ulm"])
+    retired = `{"serial":"M-1","customer":"Muller","in_service_until":"2020-12-31"}`
+    expect office.eva.post("/machines", retired).status() == 201
+    expect office.eva.put("/machines/1/needs/{d}", `{"quantity":10}`).status() == 200
+
+    corrected = office.eva.put("/machines/1", `{"serial":"M-1","customer":"Müller"}`)
+    expect amounts(office.line(d)) == (10_000, 9_000, Changes {})
+    expect corrected.status() == 200 and corrected.text_at("customer") == "Müller"
+    expect corrected.text_at("in_service_until") == "2020-12-31"
+
+    in_service = `{"serial":"M-1","customer":"Müller","in_service_until":null}`
+    expect office.eva.put("/machines/1", in_service).status() == 200
+    expect amounts(office.line(d)) == (10_000, 1_000, Changes { recovery: -8_000 })
   })
 }
 

@@ -1,6 +1,7 @@
 import keys
 import server/scenarios { Reply, TestClient }
-import ./firm { Firm, hire, is_bad_field, test_keys, with_server }
+import ./figures { Changes }
+import ./firm { Firm, amounts, d, hire, is_bad_field, test_keys, with_server }
 
 with scenarios
 with Keys, keys.KeyChecks = test_keys()
@@ -24,6 +25,16 @@ test "a part is found by its number, and can be renamed" {
     expect sam.put("/parts/3", `{"number":"X","name":"X"}`).status() == 404
     expect sam.get("/parts?number=W%2F2").json_at("items")
       == `[{"id":2,"number":"W/2","name":"Welle"}]`
+  })
+}
+
+test "a closed year shows a part under its present number and name" {
+  with_server(() => {
+    office = Firm.with_idle_parts(["Ulm"])
+    expect office.sam.put("/parts/{d}", `{"number":"D-2","name":"Welle"}`).status() == 200
+    line = office.line(d, 2024)
+    expect line.text_at("part.number") == "D-2" and line.text_at("part.name") == "Welle"
+    expect amounts(line) == (10_000, 9_000, Changes { aging: 9_000 })
   })
 }
 

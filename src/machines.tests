@@ -19,6 +19,17 @@ test "an engineer adds a machine, and later notes its last day" {
   })
 }
 
+test "a change to another machine's serial is refused whole" {
+  with_server(() => {
+    eva = hire("eva", "engineer")
+    expect eva.post("/machines", `{"serial":"M-1","customer":"C"}`).status() == 201
+    expect eva.post("/machines", `{"serial":"M-2","customer":"C"}`).status() == 201
+    expect eva.put("/machines/2", `{"serial":"M-1","customer":"D"}`).status() == 409
+    listed = eva.get("/machines")
+    expect listed.text_at("items.1.serial") == "M-2" and listed.text_at("items.1.customer") == "C"
+  })
+}
+
 test "correcting a retired machine's customer doesn't bring its needs back" {
   with_server(() => {
     office = Firm.with_idle_parts(["Ulm"])

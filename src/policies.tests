@@ -1,6 +1,7 @@
 import keys
 import server/scenarios
-import ./firm { accountant, test_keys, with_server }
+import ./bands { Band }
+import ./firm { accountant, is_bad_field, test_keys, with_server }
 
 with scenarios
 with Keys, keys.KeyChecks = test_keys()
@@ -33,5 +34,27 @@ test "a band that makes no sense is refused" {
       body = "\{\"max_percent_if_needed\":0,\"bands\":[{band}]}"
       expect ada.put("/years/2026/policy", body).status() == 400
     }
+  })
+}
+
+fn policy_with(bands: Size, usage_years: Int) -> Text {
+  json.object()
+    .put("max_percent_if_needed", 10)
+    .put("usage_years", usage_years)
+    .put("bands", List.filled(bands, Band { percent: 50 }))
+    .finish()
+}
+
+test "a policy has at most 200 bands, and 1 to 30 years of usage" {
+  with_server(() => {
+    (ada, path) = (accountant(), "/years/2026/policy")
+    expect ada.put(path, policy_with(200, 30)).status() == 200
+    expect is_bad_field(ada.put(path, policy_with(201, 30)), "bands")
+    for years in [0, 31] {
+      expect is_bad_field(ada.put(path, policy_with(200, years)), "usage_years")
+    }
+
+    kept = ada.get(path)
+    expect kept.int_at("policy.bands.size") == 200 and kept.int_at("policy.usage_years") == 30
   })
 }

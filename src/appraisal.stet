@@ -250,8 +250,8 @@ fn Lot.new(
     needed_quantity,
     needed_percent,
     scrap_value,
-    cost: share_of_cost(receipt, quantity * 100 * receipt.cost.units),
-    reduction: share_of_cost(receipt, lost),
+    cost: round_to_cents(receipt, quantity * 100 * receipt.cost.units),
+    reduction: round_to_cents(receipt, lost),
   }
 }
 
@@ -263,8 +263,8 @@ fn grains_lost(receipt: Receipt, percent: Percent, scrap_value: Cost) -> Size {
   min(receipt.cost.units * percent, above_scrap * 100)
 }
 
-// The result is rounded just once, with half a cent going up.
-fn share_of_cost(receipt: Receipt, grains: Int) -> Cost {
+// Half a cent goes up.
+fn round_to_cents(receipt: Receipt, grains: Int) -> Cost {
   require 0 <= grains <= receipt.quantity * 100 * receipt.cost.units
 
   claim result.units == nearest_cent(receipt, grains)
@@ -303,12 +303,12 @@ pub spec fn reduced_cents(lots: [Lot]) -> Int { lots.sum(lot => lot.reduction.un
 
 // The reduction on a lot's newest `pieces`, or on all if it has fewer. The needed ones come first.
 pub spec fn Lot.cents_on_newest(self, pieces: Int) -> Int {
-  counted = min(max(pieces, 0), @quantity)
-  needed = min(counted, @needed_quantity)
+  taken = min(max(pieces, 0), @quantity)
+  needed = min(taken, @needed_quantity)
   nearest_cent(
     @receipt,
     needed * piece_loss(@receipt, @needed_percent, @scrap_value)
-      + (counted - needed) * piece_loss(@receipt, @percent, @scrap_value),
+      + (taken - needed) * piece_loss(@receipt, @percent, @scrap_value),
   )
 }
 
@@ -350,8 +350,8 @@ pub fn remove_oldest(edit lots: List<Lot>, pieces: Size) -> Euros {
         holding, lot.age_months, lot.percent, lot.needed_quantity, lot.needed_percent,
         lot.scrap_value,
       )
-      prove every count: Int {
-        count > rest.quantity or rest.cents_on_newest(count) == lot.cents_on_newest(count)
+      prove every newest: Int {
+        newest > rest.quantity or rest.cents_on_newest(newest) == lot.cents_on_newest(newest)
       }
 
       lots.push(rest)

@@ -36,13 +36,13 @@ spec fn are_by_cause(
   closed: Appraisal,
   opening: Int,
   outflows: [Outflow],
-  counted: Int,
+  net_difference: Int,
   now: Appraisal,
 ) -> Bool {
   // A shortage leaves after the outflows. A surplus is the oldest pieces, and the next oldest are
   // those that came back late.
-  left = left_after(outflows, opening) + min(counted, 0)
-  not_found = now.quantity - max(counted, 0)
+  left = left_after(outflows, opening) + min(net_difference, 0)
+  not_found = now.quantity - max(net_difference, 0)
   came_back = max(left - closed.quantity, 0)
   on_shortage =
     cents_on_newest(closed.lots, left_after(outflows, opening)) - cents_on_newest(closed.lots, left)
@@ -102,10 +102,10 @@ pub fn explain(history: [Movement], year: Year, last: Appraisal?, now: Appraisal
     last else return Figures(now.cost(), now.reduction(), 0, Changes { aging: now.reduction() })
   opening = stock.quantity_through(history, year - 1)
   outflows = shuffling.outflows_in(history, year)
-  counted = stock.count_difference(history, year)
-  changes = changes_since(closed, opening, outflows, counted, now)
+  net_difference = stock.count_difference(history, year)
+  changes = changes_since(closed, opening, outflows, net_difference, now)
   spec left = left_after(outflows, opening)
-  proof fewer_pieces_carry_less(closed.lots, left + min(counted, 0), left)
+  proof fewer_pieces_carry_less(closed.lots, left + min(net_difference, 0), left)
   proof leaving_never_adds(:usage, closed, opening, outflows)
   proof leaving_never_adds(:scrapping, closed, opening, outflows)
   Figures(now.cost(), now.reduction(), closed.reduction(), changes)
@@ -128,13 +128,13 @@ fn Pile.take_oldest(edit self, pieces: Size) -> Euros {
   remove_oldest(edit @lots, pieces - from_bare)
 }
 
-// `opening` is how many pieces the year began with, as the movements stand now, and `counted` is
-// the year's net difference.
+// `opening` is how many pieces the year began with, as the movements stand now. `net_difference` is
+// what its counts found, less what they missed.
 fn changes_since(
   closed: Appraisal,
   opening: Int,
   outflows: [Outflow],
-  counted: Int,
+  net_difference: Int,
   now: Appraisal,
 ) -> Changes {
   claim reduced_cents(closed.lots)
@@ -143,7 +143,7 @@ fn changes_since(
       + result.aging.units
       + result.recovery.units
     == reduced_cents(now.lots)
-  claim are_by_cause(result, closed, opening, outflows, counted, now)
+  claim are_by_cause(result, closed, opening, outflows, net_difference, now)
 
   // These differ if the return of an earlier year's issue was recorded or canceled after the close.
   // That corrects usage. Pieces that came back are the oldest, and carry no reduction from last
@@ -169,7 +169,7 @@ fn changes_since(
     }
   }
 
-  (shortage, surplus) = (max(-counted, 0), max(counted, 0))
+  (shortage, surplus) = (max(-net_difference, 0), max(net_difference, 0))
   proof reduction_is_of_newest(kept.lots, closed.lots, left_after(outflows, opening))
   changes.scrapping -= kept.take_oldest(shortage)
   proof reduction_is_of_newest(kept.lots, closed.lots, left_after(outflows, opening) - shortage)
@@ -181,9 +181,9 @@ fn changes_since(
   changes.usage += in_stock.take_oldest(came_back)
   proof reduction_is_of_newest(in_stock.lots, now.lots, now.quantity - surplus - came_back)
 
-  difference = reduction_on(in_stock.lots) - reduction_on(kept.lots)
-  changes.aging = max(difference, 0)
-  changes.recovery = min(difference, 0)
+  rise = reduction_on(in_stock.lots) - reduction_on(kept.lots)
+  changes.aging = max(rise, 0)
+  changes.recovery = min(rise, 0)
   changes
 }
 

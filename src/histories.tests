@@ -155,7 +155,7 @@ pub fn History.enter(edit self, entry: Entry, year: Int) -> Movement? {
 
 pub type Needed = Int where 0 <= it <= 15
 pub type Digit = Int where 0 <= it <= 9
-pub type Scrap = unset | cents(Digit) | euros(Digit) | any_amount(Cost)
+pub type ScrapValue = unset | cents(Digit) | euros(Digit) | any_amount(Cost)
 
 // All that happens between one close and the next. A generated list of entries would mostly be too
 // short for them to meet.
@@ -164,13 +164,13 @@ pub data Period {
   needed: Needed,
   cap: Percent,
   usage_years: Few,
-  scrap: Scrap,
+  drawn_scrap_value: ScrapValue,
 }
 
 // The pieces of `with_straddling_returns` cost about 9 cents and 8 euros, so this is often a part
 // of what one of them cost.
 pub fn Period.scrap_value(self) -> Cost {
-  match @scrap {
+  match @drawn_scrap_value {
     :unset => 0
     :cents(cents) => Euros.units(cents)
     :euros(euros) => Euros(euros)

@@ -326,7 +326,7 @@ fn count_fault(history: [Movement]) -> Fault? {
 fn store_fault(history: [Movement]) -> Fault? {
   claim (result is none) == is_never_overdrawn(history)
 
-  var counts = Map<Int, Int>()
+  var held = Map<Int, Int>()
   by_date = history.sorted_by(movement => movement.date)
   prove every store_id: Int {
     every date: Date {
@@ -340,7 +340,7 @@ fn store_fault(history: [Movement]) -> Fault? {
     invariant 0 <= done <= by_date.size
       and days[at..] == by_date[done..].chunks_by(movement => movement.date)
     invariant every store_id: Int {
-      (counts.get(store_id) else 0) == held_after(by_date[..done], store_id)
+      (held.get(store_id) else 0) == held_after(by_date[..done], store_id)
     }
 
     invariant is_never_overdrawn(by_date[..done])
@@ -348,11 +348,11 @@ fn store_fault(history: [Movement]) -> Fault? {
     proof next_day(by_date, done, day)
     for i, movement in day {
       invariant every store_id: Int {
-        (counts.get(store_id) else 0)
+        (held.get(store_id) else 0)
           == held_after(by_date[..done], store_id) + held_after(day[..i], store_id)
       }
 
-      book(edit counts, movement)
+      book(edit held, movement)
     }
 
     for i, movement in day {
@@ -361,8 +361,8 @@ fn store_fault(history: [Movement]) -> Fault? {
       }
 
       prove held_on(history, movement.store_id, movement.date)
-        == (counts.get(movement.store_id) else 0)
-      if counts[movement.store_id] < 0 { return :overdrawn(movement.store_id, movement.date) }
+        == (held.get(movement.store_id) else 0)
+      if held[movement.store_id] < 0 { return :overdrawn(movement.store_id, movement.date) }
     }
 
     proof only_its_own_store_is_overdrawn(by_date[..done], day, day[0].date)
@@ -372,36 +372,35 @@ fn store_fault(history: [Movement]) -> Fault? {
   none
 }
 
-fn book(edit counts: Map<Int, Int>, movement: Movement) {
+fn book(edit held: Map<Int, Int>, movement: Movement) {
   claim every store_id: Int {
-    (counts.get(store_id) else 0)
-      == ((old counts).get(store_id) else 0) + gain_of(store_id, movement)
+    (held.get(store_id) else 0) == ((old held).get(store_id) else 0) + gain_of(store_id, movement)
   }
 
-  counts.get_or_insert(movement.store_id, 0) += match movement.action {
+  held.get_or_insert(movement.store_id, 0) += match movement.action {
     :receipt(_) | :issue_return(_, _) => movement.quantity
     :issue | :transfer(_) | :scrap => -movement.quantity
     :count(difference) => difference
   }
 
   if movement.action is :transfer(to_store_id) {
-    counts.get_or_insert(to_store_id, 0) += movement.quantity
+    held.get_or_insert(to_store_id, 0) += movement.quantity
   }
 }
 
-pub data StoreCount is Json { store_id: Int, quantity: Int }
+pub data Balance is Json { store_id: Int, quantity: Int }
 
 // Returns what's on the shelves after all of these movements, leaving out the empty stores.
-pub fn store_counts(history: [Movement]) -> List<StoreCount> {
-  var counts = Map<Int, Int>()
-  for movement in history { book(edit counts, movement) }
-  counts
+pub fn store_balances(history: [Movement]) -> List<Balance> {
+  var held = Map<Int, Int>()
+  for movement in history { book(edit held, movement) }
+  held
     .filter_map((store_id, quantity) => if quantity == 0 {
       none
     } else {
-      StoreCount { store_id, quantity }
+      Balance { store_id, quantity }
     })
-    .sorted_by(count => count.store_id)
+    .sorted_by(balance => balance.store_id)
 }
 
 // Returns what all stores together held at the end of the year. Unlike a valuation, this counts a
@@ -441,7 +440,11 @@ spec fn lists_each_store_once(store_ids: [Int], movement: Movement) -> Bool {
 }
 
 // What's on hand is the sum of what each store held on 31 December.
-pub proof fn on_hand_is_the_stock_count(history: [Movement], store_ids: [Int], last_day: Date) {
+pub proof fn on_hand_is_what_the_stores_held(
+  history: [Movement],
+  store_ids: [Int],
+  last_day: Date,
+) {
   require last_day.month == 12, last_day.day == 31
   require every movement in history { lists_each_store_once(store_ids, movement) }
 

@@ -6,8 +6,8 @@ test "a store can't give more than it holds, whatever another holds" {
   history.receive("2025-01-10", 5, 50)
   _ = history.add("2025-02-01", 3, :transfer(2))
   expect fault(history.movements) is none
-  expect store_counts(history.movements)
-    == [StoreCount { store_id: 1, quantity: 2 }, StoreCount { store_id: 2, quantity: 3 }]
+  expect store_balances(history.movements)
+    == [Balance { store_id: 1, quantity: 2 }, Balance { store_id: 2, quantity: 3 }]
 
   history.issue("2025-03-01", 3)
   expect fault(history.movements) == :overdrawn(1, day("2025-03-01"))
@@ -54,8 +54,8 @@ test "a count stands, and its difference follows what's recorded or canceled bef
 
   _ = history.add("2025-12-31", 2, :transfer(2))
   expect differences(history) == [-1, -1]
-  expect store_counts(history.settled())
-    == [StoreCount { store_id: 1, quantity: 7 }, StoreCount { store_id: 2, quantity: 1 }]
+  expect store_balances(history.settled())
+    == [Balance { store_id: 1, quantity: 7 }, Balance { store_id: 2, quantity: 1 }]
   expect on_hand(history.settled(), 2025) == 8
 
   history.count("2025-06-30", 0, store_id: 2)
@@ -85,24 +85,24 @@ test "a count needs a receipt by its day, in any store" {
   expect fault(history.settled()) is none
 }
 
-fn plain_count(history: [Movement], store_id: Int, date: Date) -> Int {
-  var count = 0
+fn plainly_held(history: [Movement], store_id: Int, date: Date) -> Int {
+  var held = 0
   for movement in history.filter(movement => movement.date <= date) {
     comes_in = movement.action is :receipt(_) | :issue_return(_, _)
     if movement.store_id == store_id {
-      count += movement.quantity * if comes_in { 1 } else { -1 }
+      held += movement.quantity * if comes_in { 1 } else { -1 }
     }
 
-    if movement.action == :transfer(store_id) { count += movement.quantity }
+    if movement.action == :transfer(store_id) { held += movement.quantity }
   }
 
-  count
+  held
 }
 
 fn is_plainly_possible(history: [Movement]) -> Bool {
   history.all(movement => {
     returns = history.filter(other => other.action == :issue_return(movement.id, movement.date))
-    [1, 2].all(store_id => plain_count(history, store_id, movement.date) >= 0)
+    [1, 2].all(store_id => plainly_held(history, store_id, movement.date) >= 0)
       and returns.all(other => other.date >= movement.date)
       and returns.sum(other => Int(other.quantity)) <= movement.quantity
   })
@@ -119,8 +119,8 @@ test "exactly the impossible movements are refused" (steps: List<Step>) {
     if is_possible { history = next }
   }
 
-  for count in store_counts(history.movements) {
-    expect count.quantity == plain_count(history.movements, count.store_id, day("2026-12-31"))
+  for balance in store_balances(history.movements) {
+    expect balance.quantity == plainly_held(history.movements, balance.store_id, day("2026-12-31"))
   }
 }
 
@@ -136,14 +136,14 @@ test "a counted day ends as its last count says, whatever is recorded or cancele
       last =
         counts.last_where(other => (other.date, other.store_id) == (count.date, count.store_id))
       by_then = next.settled().filter(movement => movement.date <= count.date)
-      held = store_counts(by_then).first_where(store => store.store_id == count.store_id)
+      held = store_balances(by_then).first_where(store => store.store_id == count.store_id)
       expect (held?.quantity else 0) == last?.quantity
     }
 
     receipts = next.movements.filter(movement => movement.action is :receipt(_))
     is_possible = return_fault(next.movements) is none
       and counts.all(count => receipts.any(receipt => receipt.date <= count.date))
-      and not model.count_shelves(next.movements, 2026).was_overdrawn
+      and not model.shelves_at_end(next.movements, 2026).was_overdrawn
     expect (fault(next.settled()) is none) == is_possible
     if is_possible { history = next }
   }

@@ -24,7 +24,7 @@ pub fn value(
   scrap_value: Euros = 0,
 ) -> Valued {
   var received = List<Movement>(), gone = 0, used = 0, scrapped = Set<Int>()
-  gone -= count_shelves(history, year - 1).all_differences
+  gone -= shelves_at_end(history, year - 1).all_differences
   for movement in history.sorted_by(movement => (movement.date, movement.id)) {
     if movement.date.year > year { break }
     returns = history.filter(other => other.action == :issue_return(movement.id, movement.date))
@@ -41,7 +41,7 @@ pub fn value(
     if movement.action is :issue | :scrap { gone += pieces }
   }
 
-  oldest = gone - count_shelves(history, year).difference
+  oldest = gone - shelves_at_end(history, year).difference
   for place in gone..max(gone, oldest) { scrapped.add(place) }
 
   var in_stock = List<Piece>()
@@ -79,7 +79,7 @@ pub data Shelves {
 }
 
 // Goes through the days, and ignores the differences that the movements carry.
-pub fn count_shelves(history: [Movement], year: Int) -> Shelves {
+pub fn shelves_at_end(history: [Movement], year: Int) -> Shelves {
   var shelves = Shelves {}
   in_order = history.sorted_by(movement => (movement.date, movement.id))
   for day in in_order.chunks_by(movement => movement.date) {

@@ -14,7 +14,7 @@ import ./amounts { EnteredCost }
 import ./calendar { EnteredDate }
 import ./catalog { Name, Paging, Part, Store }
 import ./journal { Kind }
-import ./ledger { Cost, Movement, Pieces, Quantity, StoreCount }
+import ./ledger { Cost, Movement, Pieces, Quantity, Balance }
 
 pub fn add_routes(edit router: http.Router<Bearer>) {
   // Each of these may read the part's whole history.
@@ -233,10 +233,10 @@ fn list_movements(_: SignedIn<Bearer>, edit tx: Tx, id: Int, paging: Paging) -> 
   Page { items: page.items.map(entry => entry.view(history)), next: page.next }
 }
 
-data PartStock is Json { part: Part, quantity: Int, stores: List<StoreCount> }
+data PartStock is Json { part: Part, quantity: Int, stores: List<Balance> }
 
 fn show_stock(_: SignedIn<Bearer>, edit tx: Tx, id: Int) -> PartStock {
   part = catalog.find_part(edit tx, id)
-  stores = ledger.store_counts(journal.history(edit tx, id))
+  stores = ledger.store_balances(journal.history(edit tx, id))
   PartStock { part, quantity: stores.sum(store => store.quantity), stores }
 }

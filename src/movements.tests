@@ -6,7 +6,7 @@ import ./firm { is_bad_field, storekeeper, test_keys, with_server }
 with scenarios
 with Keys, keys.KeyChecks = test_keys()
 
-test "each kind of movement changes the stores' counts" {
+test "each kind of movement changes what the stores hold" {
   with_server(() => {
     sam = storekeeper()
     receipt = firm.record(sam, "1/receipts", "2025-01-10", 10, `,"cost":99.90,"reference":"PO 7"`)

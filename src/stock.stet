@@ -37,9 +37,9 @@ pub spec fn is_recorded(receipt: Receipt, history: [Movement]) -> Bool {
 // The pieces that were received from `day` until the end of `year`.
 pub spec fn received_since(history: [Movement], day: Date, year: Year) -> Int {
   history.sum(movement => {
-    is_counted =
+    is_included =
       movement.action is :receipt(_) and day <= movement.date and movement.date.year <= year
-    if is_counted { movement.quantity } else { 0 }
+    if is_included { movement.quantity } else { 0 }
   })
 }
 

@@ -116,8 +116,9 @@ pub fn propose(
   ids = parts.map(part => part.id.value)
   histories = journal.histories(edit tx, ids)
   needs = machines.needed_after(edit tx, year, ids)
-  scrap = scrap_values.of_parts(accountant, edit tx, ids)
-  last_year = appraisals_before(accountant, edit tx, year, basis, parts, histories, scrap)
+  scrap_value_by_part = scrap_values.of_parts(accountant, edit tx, ids)
+  last_year =
+    appraisals_before(accountant, edit tx, year, basis, parts, histories, scrap_value_by_part)
   parts.map(part => {
     id = part.id.value
     now = appraisal.appraise(
@@ -125,7 +126,7 @@ pub fn propose(
       year,
       basis.policy,
       needs.get(id) else 0,
-      scrap.get(id) else 0,
+      scrap_value_by_part.get(id) else 0,
     )
     figures = explanation.explain(histories[id], year, last_year.get(id), now)
     Line(part, histories[id], year, figures, now)
@@ -140,7 +141,7 @@ fn appraisals_before(
   basis: Basis,
   parts: [Part],
   histories: Map<Int, List<Movement>>,
-  scrap: Map<Int, Cost>,
+  scrap_value_by_part: Map<Int, Cost>,
 ) -> Map<Int, Appraisal> {
   last_policy = basis.last_policy else {
     lines = find_closed(accountant, edit tx, year - 1, parts)
@@ -161,7 +162,7 @@ fn appraisals_before(
         year - 1,
         last_policy,
         needs.get(id) else 0,
-        scrap.get(id) else 0,
+        scrap_value_by_part.get(id) else 0,
       ),
     )
   })

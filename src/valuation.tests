@@ -105,7 +105,7 @@ fn line_of(
 ) -> Figures {
   path = "/years/{year}/parts/{part_id}"
   if valued.has_line {
-    (line, shelves) = (accountant.get(path), model.count_shelves(history.movements, year))
+    (line, shelves) = (accountant.get(path), model.shelves_at_end(history.movements, year))
     expect line.int_at("on_hand") == shelves.on_hand()
     expect line.int_at("count_difference") == shelves.difference
     expect line.int_at("uncounted") == shelves.uncounted()
@@ -147,8 +147,8 @@ test "the server matches the model through three closes, and a closed year stays
         eva.put("/machines/1/needs/1", json.object().put("quantity", period.needed).finish())
       }
 
-      scrap = json.object().put("scrap_value", period.scrap_value()).finish()
-      expect ada.put("/parts/1/scrap-value", scrap).status() == 200
+      body = json.object().put("scrap_value", period.scrap_value()).finish()
+      expect ada.put("/parts/1/scrap-value", body).status() == 200
 
       now: List<Valued> = [
         model.value(pumps.movements, year, policy, period.needed, period.scrap_value()),
@@ -194,8 +194,8 @@ test "closing last year as proposed never changes this year's preview" (
     }
 
     expect firm.record(sam, "2/receipts", "2026-01-01", 3, `,"cost":10`).status() == 201
-    scrap = json.object().put("scrap_value", this.scrap_value()).finish()
-    expect ada.put("/parts/1/scrap-value", scrap).status() == 200
+    body = json.object().put("scrap_value", this.scrap_value()).finish()
+    expect ada.put("/parts/1/scrap-value", body).status() == 200
     if not is_first_close { firm.close(ada, 2024) }
 
     firm.set_clock("2026-12-31T12:00:00Z")

@@ -36,15 +36,15 @@ spec fn returned_between(back: Movement, first: Int, last: Int) -> Int {
 }
 
 // Counting the returns one by one gives the same total as counting them issue by issue.
-proof fn returns_add_up(history: [Movement], count: Int, first: Int, last: Int) {
-  require returns_match_issues(history), 0 <= count <= history.size
+proof fn returns_add_up(history: [Movement], done: Int, first: Int, last: Int) {
+  require returns_match_issues(history), 0 <= done <= history.size
 
-  claim history[..count].sum(back => returned_between(back, first, last))
-    == returned_of(history, history[..count], first, last)
+  claim history[..done].sum(back => returned_between(back, first, last))
+    == returned_of(history, history[..done], first, last)
 
-  if count > 0 {
-    returns_add_up(history, count - 1, first, last)
-    one_more_return(history, history[..count - 1], history[count - 1], first, last)
+  if done > 0 {
+    returns_add_up(history, done - 1, first, last)
+    one_more_return(history, history[..done - 1], history[done - 1], first, last)
   }
 }
 
@@ -73,15 +73,15 @@ proof fn one_more_return(
   }
 }
 
-// The totals of a history's first `count` movements, in terms of receipts and outflows.
-proof fn totals_so_far(history: [Movement], count: Int, first: Int, last: Int) {
+// The totals of a history's first `done` movements, in terms of receipts and outflows.
+proof fn totals_so_far(history: [Movement], done: Int, first: Int, last: Int) {
   require every issue in history {
     issue.action is not :issue or returned(history, issue.id) <= issue.quantity
   }
 
-  require 0 <= count <= history.size
+  require 0 <= done <= history.size
 
-  spec start = history[..count]
+  spec start = history[..done]
   spec outflows = start.filter_map(movement => outflow_of(history, movement))
   claim start.sum(movement => use_between(movement, first, last))
       + start.sum(back => returned_between(back, first, last))
@@ -93,9 +93,9 @@ proof fn totals_so_far(history: [Movement], count: Int, first: Int, last: Int) {
       - start.sum(movement => use_between(movement, 0, last))
       - gone_between(outflows, :scrapping, 0, last)
 
-  if count > 0 {
-    totals_so_far(history, count - 1, first, last)
-    prove start == history[..count - 1] + [history[count - 1]]
+  if done > 0 {
+    totals_so_far(history, done - 1, first, last)
+    prove start == history[..done - 1] + [history[done - 1]]
   }
 }
 

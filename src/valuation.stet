@@ -58,6 +58,12 @@ pub fn parts_of(year: Year) -> sql.Rows<Parts> {
     """)
 }
 
+// The rule of `parts_of`, for a history that has already been read. The two have to agree, or a
+// preview would change when last year is closed.
+fn has_line(history: [Movement], year: Year) -> Bool {
+  history.any(movement => movement.action is :receipt(_) and movement.date.year <= year)
+}
+
 data ClosedLine is Row {
   year: Year,
   part_id: Int,
@@ -102,9 +108,29 @@ pub fn save(accountant: Accountant, edit tx: Tx, books: LockedBooks, year: Year,
   _ = tx.insert_all(access.closed_lines_to_add(accountant, books), rows)
 }
 
-// What a year is proposed by. With a `last_policy`, it starts from last year's proposal. Otherwise
-// it starts from the lines that last year was closed with, if there are any.
-pub data Basis { policy: Policy, last_policy: Policy? }
+// Where a year's `last_reduction` comes from. years.start_of chooses.
+pub type Start = zero | last_close | last_proposal(last_policy: Policy)
+
+// What a year is proposed by.
+pub data Basis { policy: Policy, start: Start }
+
+// Some parts' movements and scrap values, which serve for any open year.
+data Batch { histories: Map<Int, List<Movement>>, scrap_values: Map<Int, Cost> }
+
+fn Batch.appraise(
+  self,
+  edit tx: Tx,
+  year: Year,
+  policy: Policy,
+  ids: [Int],
+) -> Map<Int, Appraisal> {
+  needs = machines.needed_after(edit tx, year, ids)
+  Map.of(ids, id => {
+    needed = needs.get(id) else 0
+    scrap_value = @scrap_values.get(id) else 0
+    (id, appraisal.appraise(@histories[id], year, policy, needed, scrap_value))
+  })
+}
 
 pub fn propose(
   accountant: Accountant,
@@ -114,57 +140,29 @@ pub fn propose(
   parts: [Part],
 ) -> List<Line> {
   ids = parts.map(part => part.id.value)
-  histories = journal.histories(edit tx, ids)
-  needs = machines.needed_after(edit tx, year, ids)
-  scrap_value_by_part = scrap_values.of_parts(accountant, edit tx, ids)
-  last_year =
-    appraisals_before(accountant, edit tx, year, basis, parts, histories, scrap_value_by_part)
-  parts.map(part => {
-    id = part.id.value
-    now = appraisal.appraise(
-      histories[id],
-      year,
-      basis.policy,
-      needs.get(id) else 0,
-      scrap_value_by_part.get(id) else 0,
-    )
-    figures = explanation.explain(histories[id], year, last_year.get(id), now)
-    Line(part, histories[id], year, figures, now)
-  })
-}
-
-// Returns the appraisals that the year starts from.
-fn appraisals_before(
-  accountant: Accountant,
-  edit tx: Tx,
-  year: Year,
-  basis: Basis,
-  parts: [Part],
-  histories: Map<Int, List<Movement>>,
-  scrap_value_by_part: Map<Int, Cost>,
-) -> Map<Int, Appraisal> {
-  last_policy = basis.last_policy else {
-    lines = find_closed(accountant, edit tx, year - 1, parts)
-    return Map.of_pairs(lines.map((id, line) => (id, line.appraisal.value)))
+  batch = Batch {
+    histories: journal.histories(edit tx, ids),
+    scrap_values: scrap_values.of_parts(accountant, edit tx, ids),
   }
 
-  ids = parts.map(part => part.id.value)
-  needs = machines.needed_after(edit tx, year - 1, ids)
-  with_a_line = ids.filter(id => {
-    histories[id].any(movement => movement.action is :receipt(_) and movement.date.year < year)
-  })
+  last_year: Map<Int, Appraisal> = match basis.start {
+    :zero => Map()
+    :last_close => {
+      lines = find_closed(accountant, edit tx, year - 1, parts)
+      Map.of_pairs(lines.map((id, line) => (id, line.appraisal.value)))
+    }
+    :last_proposal(last_policy) => {
+      with_a_line = ids.filter(id => has_line(batch.histories[id], year - 1))
+      batch.appraise(edit tx, year - 1, last_policy, with_a_line)
+    }
+  }
 
-  Map.of(with_a_line, id => {
-    (
-      id,
-      appraisal.appraise(
-        histories[id],
-        year - 1,
-        last_policy,
-        needs.get(id) else 0,
-        scrap_value_by_part.get(id) else 0,
-      ),
-    )
+  var this_year = batch.appraise(edit tx, year, basis.policy, ids)
+  parts.map(part => {
+    id = part.id.value
+    now = this_year.swap_remove(id) else panic("no part is listed twice")
+    figures = explanation.explain(batch.histories[id], year, last_year.get(id), now)
+    Line(part, batch.histories[id], year, figures, now)
   })
 }
 

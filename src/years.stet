@@ -12,7 +12,7 @@ import ./catalog { Paging, Part }
 import ./figures { Changes, Figures }
 import ./ledger { Euros }
 import ./policies
-import ./valuation { Basis, Line }
+import ./valuation { Basis, Line, Start }
 
 pub fn add_routes(edit router: http.Router<Bearer>) {
   // These may go through every movement that the firm has recorded.
@@ -24,24 +24,30 @@ pub fn add_routes(edit router: http.Router<Bearer>) {
   })
 }
 
-// Returns what a year is to be valued by, or fails if there can be no proposal for it.
-// Years are closed one after another, so that each starts from the last one's figures. The current
-// year can't be closed, and its preview may start from last year's proposal instead.
-fn basis_to_propose(accountant: Accountant, edit tx: Tx, year: Year) -> Basis {
+// Returns what a year starts from, or fails if it isn't that year's turn to be valued.
+fn start_of(accountant: Accountant, edit tx: Tx, year: Year) -> Start {
   this_year = calendar.today().year
   if year > this_year { fail error.not_found("{year} hasn't begun") }
-  closed_through = access.closed_through(edit tx)
-  if closed_through is some(closed)
-      and year != closed + 1
-      and not (year == this_year and year == closed + 2) {
-    fail error.conflict("the next year to value is {closed + 1}", code: "not_next_year")
+
+  // Years are closed one after another, and any may be the first.
+  next_to_close = access.closed_through(edit tx).map(closed => closed + 1)
+  if next_to_close == year { return :last_close }
+
+  // The current year can be previewed while last year waits for its close.
+  if year == this_year and (next_to_close is none or next_to_close == year - 1) {
+    last = policies.in_force(accountant, edit tx, year - 1) else return :zero
+    return :last_proposal(last.policy)
   }
 
+  next = next_to_close else return :zero
+  fail error.conflict("the next year to value is {next}", code: "not_next_year")
+}
+
+fn basis_to_propose(accountant: Accountant, edit tx: Tx, year: Year) -> Basis {
+  start = start_of(accountant, edit tx, year)
   in_force = policies.in_force(accountant, edit tx, year)
     else fail error.conflict("no bands are set for {year}", code: "no_policy")
-  starts_from_proposal = year == this_year and closed_through != year - 1
-  last = if starts_from_proposal { policies.in_force(accountant, edit tx, year - 1) } else { none }
-  Basis { policy: in_force.policy, last_policy: last?.policy }
+  Basis { policy: in_force.policy, start }
 }
 
 data ClosedYear is Row { year: Year, closed_by: Int, closed_at: Moment, figures: Figures }

@@ -1,6 +1,14 @@
-// The amounts of money that people type in.
+// Amounts of money and numbers of pieces, with their limits, and how money may be typed in.
 import json { RawJson }
-import ./ledger { Cost }
+
+pub type Euros = Decimal(2)
+
+// Generous limits on one movement, which keep every total far from overflow.
+pub type Quantity = Int where 1 <= it <= 1_000_000
+pub type Cost = Euros where 0 <= it <= 100_000_000
+
+// A count may find an empty shelf, or what many receipts have brought.
+pub type Pieces = Int where 0 <= it <= 1_000_000_000
 
 // In Germany, 12.500 is twelve and a half thousand. A plain Cost would read it as 12.50, so this
 // also looks at how the amount is written.

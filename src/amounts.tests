@@ -1,7 +1,6 @@
 import keys
 import server/scenarios { TestClient }
 import ./firm { Firm, is_bad_field, record, test_keys, with_server }
-import ./ledger { Cost }
 
 with scenarios
 with Keys, keys.KeyChecks = test_keys()

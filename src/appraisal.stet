@@ -1,8 +1,9 @@
 // What one part's stock is worth, receipt by receipt.
 import json { Json }
 import time { Date, Year }
+import ./amounts { Cost, Euros, Quantity }
 import ./bands { Percent, Policy }
-import ./ledger { Cost, Euros, Movement, Quantity }
+import ./ledger { Movement }
 import ./shuffling
 import ./stock { Holding, Receipt, Stock, YearsOfSupply }
 

@@ -1,7 +1,7 @@
 import keys
 import server/scenarios { Reply, TestClient }
 import ./figures { Changes }
-import ./firm { Firm, amounts, d, hire, is_bad_field, test_keys, with_server }
+import ./firm { Firm, d, figures_of, hire, is_bad_field, test_keys, with_server }
 
 with scenarios
 with Keys, keys.KeyChecks = test_keys()
@@ -34,7 +34,7 @@ test "a closed year shows a part under its present number and name" {
     expect office.sam.put("/parts/{d}", `{"number":"D-2","name":"Welle"}`).status() == 200
     line = office.line(d, 2024)
     expect line.text_at("part.number") == "D-2" and line.text_at("part.name") == "Welle"
-    expect amounts(line) == (10_000, 9_000, Changes { aging: 9_000 })
+    expect figures_of(line) == (10_000, 9_000, Changes { aging: 9_000 })
   })
 }
 

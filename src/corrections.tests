@@ -3,7 +3,9 @@
 import keys
 import server/scenarios
 import ./figures { Changes }
-import ./firm { Firm, a, amounts, b, c, d, difference, is_conflict, record, test_keys, with_server }
+import ./firm {
+  Firm, a, b, c, d, difference, figures_of, is_conflict, record, test_keys, with_server,
+}
 
 with scenarios
 with Keys, keys.KeyChecks = test_keys()
@@ -21,28 +23,28 @@ fn Firm.the_long_way_out_of_a_counted_day(self) {
   expect difference(record(@sam, "{a}/counts", "2025-06-30", 17)) == 2
   expect record(@sam, "{a}/issues", "2025-07-01", 11).status() == 201
   expect @line(a).int_at("on_hand") == 6 and @line(a).int_at("appraisal.used") == 11
-  expect amounts(@line(a)) == (7_000, 0, Changes { usage: -9_000 })
+  expect figures_of(@line(a)) == (7_000, 0, Changes { usage: -9_000 })
 }
 
 fn Firm.a_count_does_not_undo_an_issue(self) {
   issue = record(@sam, "{b}/issues", "2025-12-20", 10)
   expect difference(record(@sam, "{b}/counts", "2025-12-31", 10)) == 10
   expect @line(b).int_at("appraisal.used") == 10
-  expect amounts(@line(b)) == (10_000, 0, Changes { usage: -9_000 })
+  expect figures_of(@line(b)) == (10_000, 0, Changes { usage: -9_000 })
 
   @cancel(issue)
   expect @line(b).int_at("appraisal.used") == 0 and @line(b).int_at("count_difference") == 0
-  expect amounts(@line(b)) == (10_000, 9_000, Changes {})
+  expect figures_of(@line(b)) == (10_000, 9_000, Changes {})
 }
 
 fn Firm.a_faulty_delivery(self) {
   receipt = record(@sam, "{c}/receipts", "2025-06-01", 10, `,"cost":12000`)
   scrapping = record(@sam, "{c}/scrappings", "2025-06-02", 10)
-  expect amounts(@line(c)) == (12_000, 0, Changes { scrapping: -9_000 })
+  expect figures_of(@line(c)) == (12_000, 0, Changes { scrapping: -9_000 })
 
   @cancel(scrapping)
   @cancel(receipt)
-  expect amounts(@line(c)) == (10_000, 9_000, Changes {})
+  expect figures_of(@line(c)) == (10_000, 9_000, Changes {})
 }
 
 fn Firm.a_policy_is_sent_whole(self) {
@@ -50,11 +52,11 @@ fn Firm.a_policy_is_sent_whole(self) {
   over_one_year = firm.band_for_idle_parts.replace(`"bands"`, `"usage_years":1,"bands"`)
   expect @ada.put("/years/2025/policy", over_one_year).int_at("policy.usage_years") == 1
   expect @line(d).json_at("appraisal.years_of_supply") == "4.0"
-  expect amounts(@line(d)) == (8_000, 0, Changes { usage: -1_800, recovery: -7_200 })
+  expect figures_of(@line(d)) == (8_000, 0, Changes { usage: -1_800, recovery: -7_200 })
 
   expect @ada.put("/years/2025/policy", firm.band_for_idle_parts).int_at("policy.usage_years") == 3
   expect @line(d).json_at("appraisal.years_of_supply") == "12.0"
-  expect amounts(@line(d)) == (8_000, 7_200, Changes { usage: -1_800 })
+  expect figures_of(@line(d)) == (8_000, 7_200, Changes { usage: -1_800 })
 }
 
 test "a mistake counts until it's put right, and the year closes with the corrections" {

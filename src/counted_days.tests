@@ -3,7 +3,7 @@ import keys
 import sql
 import server/scenarios
 import ./figures { Changes }
-import ./firm { Firm, a, amounts, b, c, difference, is_conflict, record, test_keys, with_server }
+import ./firm { Firm, a, b, c, difference, figures_of, is_conflict, record, test_keys, with_server }
 
 with scenarios
 with Keys, keys.KeyChecks = test_keys()
@@ -17,7 +17,7 @@ fn Firm.the_afternoons_delivery(self) {
   receipt = record(@sam, "{a}/receipts", "2025-12-30", 10, `,"cost":10000`)
   expect receipt.status() == 201
   expect difference(record(@sam, "{a}/counts", "2025-12-30", 20)) == 0
-  expect amounts(@line(a)) == (20_000, 9_000, Changes {})
+  expect figures_of(@line(a)) == (20_000, 9_000, Changes {})
 
   @cancel(receipt)
   expect @sam.get("/parts/{a}/movements").int_at("items.3.difference") == 10
@@ -42,7 +42,7 @@ fn Firm.every_kind(self) {
   expect @sam.get("/parts/{b}/movements").int_at("items.2.difference") == -1
   expect difference(record(@sam, "{b}/counts", "2025-12-31", 9)) == 1
   expect @line(b).int_at("on_hand") == 10 and @line(b).int_at("appraisal.used") == 0
-  expect amounts(@line(b)) == (10_000, 9_000, Changes {})
+  expect figures_of(@line(b)) == (10_000, 9_000, Changes {})
 }
 
 fn Firm.into_a_counted_store(self) {
@@ -81,12 +81,12 @@ test "a movement that's already saved after its day's count stays, counts and ho
     firm.close(office.ada, 2024)
     line = office.line(a)
     expect line.text_at("part.number") == "\u{feff}A" and line.int_at("count_difference") == -10
-    expect amounts(line) == (10_000, 0, Changes { scrapping: -9_000 })
+    expect figures_of(line) == (10_000, 0, Changes { scrapping: -9_000 })
 
     issue = record(office.sam, "{a}/issues", "2026-02-01", 1)
     expect issue.status() == 201
     office.cancel(issue)
     expect difference(record(office.sam, "{a}/counts", "2025-12-30", 20)) == 10
-    expect amounts(office.line(a)) == (20_000, 9_000, Changes {})
+    expect figures_of(office.line(a)) == (20_000, 9_000, Changes {})
   })
 }

@@ -5,7 +5,7 @@ import keys
 import server/scenarios { Reply, TestClient }
 import ./figures { Changes }
 import ./firm {
-  Firm, a, amounts, b, c, d, difference, e, f, g, is_bad_field, is_conflict, record, test_keys,
+  Firm, a, b, c, d, difference, e, f, figures_of, g, is_bad_field, is_conflict, record, test_keys,
   with_server,
 }
 
@@ -40,11 +40,11 @@ fn pieces(line: Reply) -> List<Int> {
 fn Firm.in_the_wrong_store(self) {
   expect difference(@count(a, "2025-12-29", 4, cologne)) == 4
   expect pieces(@line(a)) == [14, 14, 4, 10, 4]
-  expect amounts(@line(a)) == (10_000, 9_000, Changes {})
+  expect figures_of(@line(a)) == (10_000, 9_000, Changes {})
 
   expect difference(@count(a, "2025-12-30", 6)) == -4
   expect pieces(@line(a)) == [10, 10, 0, 0, 0]
-  expect amounts(@line(a)) == (10_000, 9_000, Changes {})
+  expect figures_of(@line(a)) == (10_000, 9_000, Changes {})
   expect @sam.get("/parts/{a}/stock").json_at("stores")
     == `[{"store_id":1,"quantity":6},{"store_id":2,"quantity":4}]`
 }
@@ -52,12 +52,12 @@ fn Firm.in_the_wrong_store(self) {
 fn Firm.a_slip_turns_up(self) {
   expect difference(@count(b, "2025-12-31", 7)) == -3
   expect @line(b).int_at("appraisal.used") == 0
-  expect amounts(@line(b)) == (7_000, 6_300, Changes { scrapping: -2_700 })
+  expect figures_of(@line(b)) == (7_000, 6_300, Changes { scrapping: -2_700 })
 
   expect record(@sam, "{b}/issues", "2025-12-20", 2).status() == 201
   expect @sam.get("/parts/{b}/movements").int_at("items.1.difference") == -1
   expect pieces(@line(b)) == [7, 7, -1, 0, 0] and @line(b).int_at("appraisal.used") == 2
-  expect amounts(@line(b)) == (7_000, 6_300, Changes { usage: -1_800, scrapping: -900 })
+  expect figures_of(@line(b)) == (7_000, 6_300, Changes { usage: -1_800, scrapping: -900 })
 }
 
 fn Firm.a_surplus_across_two_receipts(self) {
@@ -70,7 +70,7 @@ fn Firm.a_surplus_across_two_receipts(self) {
     expect line.int_at("appraisal.lots.{at}.quantity") == quantity
   }
 
-  expect amounts(line) == (3_000, 1_900, Changes { usage: -9_000, scrapping: 1_100, aging: 800 })
+  expect figures_of(line) == (3_000, 1_900, Changes { usage: -9_000, scrapping: 1_100, aging: 800 })
 }
 
 fn Firm.out_on_the_day(self) {
@@ -79,7 +79,7 @@ fn Firm.out_on_the_day(self) {
   expect record(@sam, "{e}/returns", "2026-01-05", 4, ",\"issue_id\":{issue_id}").status() == 201
   expect @sam.get("/parts/{e}/movements").int_at("items.2.difference") == 0
   expect pieces(@line(e)) == [10, 6, 0, 0, 0]
-  expect amounts(@line(e)) == (10_000, 9_000, Changes {})
+  expect figures_of(@line(e)) == (10_000, 9_000, Changes {})
 }
 
 fn Firm.a_recount(self) {
@@ -90,18 +90,18 @@ fn Firm.a_recount(self) {
   expect is_conflict(@count(f, "2025-05-01", 11), "overdrawn")
   expect difference(@count(f, "2025-05-01", 13)) == 1
   expect pieces(@line(f)) == [1, 1, 3, 0, 0]
-  expect amounts(@line(f)) == (1_000, 900, Changes { usage: -9_000, scrapping: 900 })
+  expect figures_of(@line(f)) == (1_000, 900, Changes { usage: -9_000, scrapping: 900 })
 }
 
 fn Firm.lost_and_found_after_the_close(self) {
   expect difference(@count(c, "2025-06-30", 0)) == -10
   expect pieces(@line(c)) == [0, 0, -10, 0, 0]
-  expect amounts(@line(c)) == (0, 0, Changes { scrapping: -9_000 })
+  expect figures_of(@line(c)) == (0, 0, Changes { scrapping: -9_000 })
   @close(2025, 31_000, 27_100, Changes { usage: -19_800, scrapping: -7_900, aging: 800 })
 
   expect record(@sam, "{c}/receipts", "2026-10-01", 5, `,"cost":6000`).status() == 201
   expect difference(@count(c, "2026-12-31", 15)) == 10
-  expect amounts(@line(c, 2026)) == (16_000, 9_000, Changes { scrapping: 9_000 })
+  expect figures_of(@line(c, 2026)) == (16_000, 9_000, Changes { scrapping: 9_000 })
   expect pieces(@line(c)) == [0, 0, -10, 0, 0]
   expect pieces(@line(a, 2026)) == [10, 10, 0, 10, 0]
   expect pieces(@line(a, 2024)) == [10, 10, 0, 10, 0]
@@ -164,8 +164,8 @@ test "a surplus in a part's first year is aging, in the preview as after last ye
     expect difference(office.count(a, "2026-12-31", 0)) == -10
     expect difference(office.count(a, "2027-01-07", 2)) == 2
 
-    expect amounts(office.line(g, 2027)) == (80, 40, Changes { aging: 40 })
-    expect amounts(office.line(a, 2027)) == (2_000, 1_000, Changes { scrapping: 1_000 })
+    expect figures_of(office.line(g, 2027)) == (80, 40, Changes { aging: 40 })
+    expect figures_of(office.line(a, 2027)) == (2_000, 1_000, Changes { scrapping: 1_000 })
     preview = office.ada.get("/years/2027/parts").body
     firm.close(office.ada, 2026)
     expect office.ada.get("/years/2027/parts").body == preview

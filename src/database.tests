@@ -3,9 +3,9 @@ import keys
 import sql
 import server/scenarios
 import server/test_db
+import ./amounts { Euros }
 import ./firm { storekeeper, test_keys, with_server }
 import ./histories
-import ./ledger { Euros }
 import ./main
 
 with scenarios

@@ -4,11 +4,12 @@
 // net shortage, while a net surplus is scrapping in reverse, at this year's rates. The other pieces
 // in stock are then compared at both years' rates, and the difference is aging or recovery.
 import time { Year }
+import ./amounts { Euros }
 import ./appraisal {
   Appraisal, Lot, cents_on_newest, pieces_in, reduced_cents, reduction_on, remove_oldest,
 }
 import ./figures { Changes, Figures }
-import ./ledger { Euros, Movement }
+import ./ledger { Movement }
 import ./shuffling { Cause, Outflow }
 import ./stock
 

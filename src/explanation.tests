@@ -1,6 +1,6 @@
+import ./amounts { Cost, Euros }
 import ./appraisal { appraise }
 import ./bands { Band, Policy }
-import ./ledger { Cost, Euros }
 import ./histories { History, Period, Step, possible_history }
 import ./model
 

@@ -2,7 +2,7 @@
 // the whole firm, is a Figures, so the rules on this type cover them all.
 import json { Json }
 import sql { Row }
-import ./ledger { Euros }
+import ./amounts { Euros }
 
 // Each is a change in the reduction, so a negative one raises the value.
 pub data Changes is Json, Row {

@@ -7,9 +7,9 @@ import time
 import server/db { Schema }
 import server/scenarios { Reply, TestClient, as_user, checkpoint, move_clock }
 import server/test_db
+import ./amounts { Euros }
 import ./database
 import ./figures { Changes, Figures }
-import ./ledger { Euros }
 import ./main
 
 const admin_token: Str = "the admin's token for tests"
@@ -162,11 +162,11 @@ pub fn Firm.line(self, part_id: Int, year: Int = 2025) -> Reply {
 pub fn Firm.close(self, year: Int, cost: Euros, reduction: Euros, changes: Changes) {
   body = json.object().put("cost", cost).put("reduction", reduction).put("changes", changes)
   expect @ada.post("/years/{year}/close", body.finish()).status() == 200
-  expect amounts(@ada.get("/years/{year}")) == (cost, reduction, changes)
+  expect figures_of(@ada.get("/years/{year}")) == (cost, reduction, changes)
 }
 
 // The cost, the reduction and the changes.
-pub fn amounts(line: Reply) -> (Euros, Euros, Changes) {
+pub fn figures_of(line: Reply) -> (Euros, Euros, Changes) {
   figures = json.decode<Figures>(line.json_at("figures"))
   (figures.cost, figures.reduction, figures.changes)
 }

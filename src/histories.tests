@@ -1,7 +1,8 @@
 // Builds the movements of one part, for tests of the rules.
 import time { Date }
+import ./amounts { Cost, Euros, Pieces, Quantity }
 import ./bands { Band, Percent, Policy }
-import ./ledger { Action, Cost, Euros, Movement, Pieces, Quantity }
+import ./ledger { Action, Movement }
 import ./stock
 
 pub fn day(text: Str) -> Date { Date.parse(text) else panic("a test's dates are valid") }

@@ -4,7 +4,8 @@ import sql { Row }
 import time { Date }
 import server/db { Tx }
 import ./access
-import ./ledger { Action, Cost, Movement, Pieces }
+import ./amounts { Cost, Pieces }
+import ./ledger { Action, Movement }
 
 pub type Kind = receipt | issue | issue_return | transfer | scrap | count
 pub Kind is Json

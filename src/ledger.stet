@@ -1,17 +1,9 @@
 // The movements of one part, and whether they could really have happened.
 import json { Json }
 import time { Date, Year }
+import ./amounts { Cost, Pieces }
 
 part proofs/ledger
-
-pub type Euros = Decimal(2)
-
-// Generous limits on one movement, which keep every total far from overflow.
-pub type Quantity = Int where 1 <= it <= 1_000_000
-pub type Cost = Euros where 0 <= it <= 100_000_000
-
-// A count may find an empty shelf, or what many receipts have brought.
-pub type Pieces = Int where 0 <= it <= 1_000_000_000
 
 pub data Movement { id: Int, date: Date, store_id: Int, quantity: Pieces, action: Action }
   where action is :count(_) or 1 <= quantity <= 1_000_000

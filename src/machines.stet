@@ -9,9 +9,9 @@ import server/row
 import server/row_ids { Id }
 import server/verbs { Verbs }
 import ./access { Bearer, Engineer, Machines }
+import ./amounts { Quantity }
 import ./calendar { EnteredDate }
 import ./catalog { Identifier, Name, Paging }
-import ./ledger { Quantity }
 
 pub fn add_routes(edit router: http.Router<Bearer>) {
   router.read("GET /machines", list_machines)

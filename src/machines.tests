@@ -2,7 +2,7 @@ import keys
 import tasks
 import server/scenarios
 import ./figures { Changes }
-import ./firm { Firm, amounts, d, hire, is_bad_field, storekeeper, test_keys, with_server }
+import ./firm { Firm, d, figures_of, hire, is_bad_field, storekeeper, test_keys, with_server }
 
 with scenarios
 with Keys, keys.KeyChecks = test_keys()
@@ -38,13 +38,13 @@ test "correcting a retired machine's customer doesn't bring its needs back" {
     expect office.eva.put("/machines/1/needs/{d}", `{"quantity":10}`).status() == 200
 
     corrected = office.eva.put("/machines/1", `{"serial":"M-1","customer":"Müller"}`)
-    expect amounts(office.line(d)) == (10_000, 9_000, Changes {})
+    expect figures_of(office.line(d)) == (10_000, 9_000, Changes {})
     expect corrected.status() == 200 and corrected.text_at("customer") == "Müller"
     expect corrected.text_at("in_service_until") == "2020-12-31"
 
     in_service = `{"serial":"M-1","customer":"Müller","in_service_until":null}`
     expect office.eva.put("/machines/1", in_service).status() == 200
-    expect amounts(office.line(d)) == (10_000, 1_000, Changes { recovery: -8_000 })
+    expect figures_of(office.line(d)) == (10_000, 1_000, Changes { recovery: -8_000 })
   })
 }
 

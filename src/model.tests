@@ -1,8 +1,9 @@
 // A slow valuation that follows every single piece. It's written from README.md and NOTES.md, and
 // mustn't call the code that it checks.
+import ./amounts { Euros }
 import ./bands { Policy }
 import ./figures { Changes, Figures }
-import ./ledger { Euros, Movement }
+import ./ledger { Movement }
 
 // `place` counts from the first piece that the firm ever received.
 data Piece { place: Int, receipt: Movement, percent: Int, scrap_value: Euros }

@@ -10,11 +10,11 @@ import server/row
 import server/row_ids { Id }
 import server/verbs { Verbs }
 import ./access { Bearer, Movements, Storekeeper }
-import ./amounts { EnteredCost }
+import ./amounts { Cost, EnteredCost, Pieces, Quantity }
 import ./calendar { EnteredDate }
 import ./catalog { Name, Paging, Part, Store }
 import ./journal { Kind }
-import ./ledger { Cost, Movement, Pieces, Quantity, Balance }
+import ./ledger { Balance, Movement }
 
 pub fn add_routes(edit router: http.Router<Bearer>) {
   // Each of these may read the part's whole history.

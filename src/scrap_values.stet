@@ -5,9 +5,8 @@ import server/db { Tx }
 import server/http
 import server/verbs { Verbs }
 import ./access { Accountant, Bearer }
-import ./amounts { EnteredCost }
+import ./amounts { Cost, EnteredCost }
 import ./catalog
-import ./ledger { Cost }
 
 pub fn add_routes(edit router: http.Router<Bearer>) {
   router.change("PUT /parts/:id/scrap-value", set_scrap_value)

@@ -1,9 +1,9 @@
 // A scrap value from the accountant's entry to the close. Each case goes on from the last.
 import keys
 import server/scenarios { Reply, TestClient }
+import ./amounts { Euros }
 import ./figures { Changes }
-import ./firm { Firm, a, amounts, b, c, d, e, is_bad_field, record, test_keys, with_server }
-import ./ledger { Euros }
+import ./firm { Firm, a, b, c, d, e, figures_of, is_bad_field, record, test_keys, with_server }
 
 with scenarios
 with Keys, keys.KeyChecks = test_keys()
@@ -37,41 +37,42 @@ fn Firm.valued(self, part_id: Int, scrap_value: Euros, year: Int = 2025) -> Repl
 }
 
 fn Firm.the_motor(self) {
-  expect amounts(@valued(a, scrap_value: 0)) == (10_000, 9_000, Changes {})
+  expect figures_of(@valued(a, scrap_value: 0)) == (10_000, 9_000, Changes {})
   @set(a, 250)
-  expect amounts(@valued(a, scrap_value: 250)) == (10_000, 7_500, Changes { recovery: -1_500 })
+  expect figures_of(@valued(a, scrap_value: 250)) == (10_000, 7_500, Changes { recovery: -1_500 })
   expect euros_at(@line(a), "figures.value") == 2_500
   expect @line(a).int_at("appraisal.lots.0.percent") == 90
 }
 
 fn Firm.at_the_edge(self) {
   @set(b, 100)
-  expect amounts(@valued(b, scrap_value: 100)) == (10_000, 9_000, Changes {})
+  expect figures_of(@valued(b, scrap_value: 100)) == (10_000, 9_000, Changes {})
   @set(b, 100.01)
-  expect amounts(@valued(b, scrap_value: 100.01)) == (10_000, 8_999.90, Changes { recovery: -0.10 })
+  expect figures_of(@valued(b, scrap_value: 100.01))
+    == (10_000, 8_999.90, Changes { recovery: -0.10 })
   @set(b, 0)
-  expect amounts(@valued(b, scrap_value: 0)) == (10_000, 9_000, Changes {})
+  expect figures_of(@valued(b, scrap_value: 0)) == (10_000, 9_000, Changes {})
 }
 
 fn Firm.piece_by_piece(self) {
   @set(c, 150)
   expect euros_at(@line(c), "appraisal.lots.0.reduction") == 2_000
   expect euros_at(@line(c), "appraisal.lots.1.reduction") == 8_500
-  expect amounts(@valued(c, scrap_value: 150)) == (14_000, 10_500, Changes { aging: 1_500 })
+  expect figures_of(@valued(c, scrap_value: 150)) == (14_000, 10_500, Changes { aging: 1_500 })
 }
 
 fn Firm.with_a_need(self) {
   expect @eva.post("/machines", `{"serial":"A","customer":"C"}`).status() == 201
   expect @eva.put("/machines/1/needs/{d}", `{"quantity":4}`).status() == 200
   @set(d, 250)
-  expect amounts(@valued(d, scrap_value: 250)) == (10_000, 4_900, Changes { recovery: -4_100 })
+  expect figures_of(@valued(d, scrap_value: 250)) == (10_000, 4_900, Changes { recovery: -4_100 })
   expect @line(d).int_at("appraisal.lots.0.needed_percent") == 10
 }
 
 fn Firm.cents(self) {
   expect record(@sam, "{e}/issues", "2025-05-01", 1).status() == 201
   @set(e, 50)
-  expect amounts(@valued(e, scrap_value: 50))
+  expect figures_of(@valued(e, scrap_value: 50))
     == (666.67, 566.67, Changes { usage: -300, recovery: -33.33 })
   expect euros_at(@line(e), "figures.value") == 100
 }
@@ -81,7 +82,7 @@ fn Firm.the_next_year(self) {
   @close(2025, 44_666.67, 32_466.67, Changes { usage: -300, aging: 1_500, recovery: -5_633.33 })
   @set(a, 200)
   expect record(@sam, "{a}/scrappings", "2026-03-01", 4).status() == 201
-  expect amounts(@valued(a, scrap_value: 200, year: 2026))
+  expect figures_of(@valued(a, scrap_value: 200, year: 2026))
     == (6_000, 4_800, Changes { scrapping: -3_000, aging: 300 })
   expect euros_at(@line(a), "scrap_value") == 250 and euros_at(@line(a, 2024), "scrap_value") == 0
   expect @ada.get("/years/2025/parts").body == proposed
@@ -117,7 +118,7 @@ test "the largest scrap value leaves a part at its cost, and taking it away leav
     office = stocked()
     before = office.line(a).body
     office.set(a, 100_000_000)
-    expect amounts(office.valued(a, scrap_value: 100_000_000))
+    expect figures_of(office.valued(a, scrap_value: 100_000_000))
       == (10_000, 0, Changes { recovery: -9_000 })
     office.set(a, 0)
     expect office.line(a).body == before
@@ -132,8 +133,8 @@ test "a line keeps its scrap value even if no piece is left, or none has a cost"
     for id in [a, b] { office.set(id, 250) }
     firm.close(office.ada, 2025)
     for id in [a, b] { office.set(id, 0) }
-    expect amounts(office.valued(a, scrap_value: 250)) == (0, 0, Changes { scrapping: -9_000 })
-    expect amounts(office.valued(b, scrap_value: 250))
+    expect figures_of(office.valued(a, scrap_value: 250)) == (0, 0, Changes { scrapping: -9_000 })
+    expect figures_of(office.valued(b, scrap_value: 250))
       == (10_000, 7_500, Changes { recovery: -1_500 })
   })
 }
@@ -144,7 +145,7 @@ test "this year's preview starts from last year's proposal with the scrap value 
     firm.close(office.ada, 2025)
     office.set(a, 250)
     expect record(office.sam, "{a}/issues", "2027-01-05", 4).status() == 201
-    expect amounts(office.valued(a, scrap_value: 250, year: 2027))
+    expect figures_of(office.valued(a, scrap_value: 250, year: 2027))
       == (6_000, 4_500, Changes { usage: -3_000 })
     preview = office.ada.get("/years/2027/parts").body
     firm.close(office.ada, 2026)
@@ -159,7 +160,7 @@ test "a scrap value may be set before the part's first receipt" {
     office.set(id, 60)
     expect record(office.sam, "{id}/receipts", "2025-03-01", 1, `,"cost":100`).status() == 201
     firm.close(office.ada, 2025)
-    expect amounts(office.valued(id, scrap_value: 60, year: 2026))
+    expect figures_of(office.valued(id, scrap_value: 60, year: 2026))
       == (100, 40, Changes { aging: 40 })
   })
 }

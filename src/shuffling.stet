@@ -1,6 +1,7 @@
 // Tells what really left the firm from what was only moved between stores, or issued and returned.
 import time { Date, Year }
-import ./ledger { Movement, Quantity, returned }
+import ./amounts { Quantity }
+import ./ledger { Movement, returned }
 
 pub type Cause = usage | scrapping
 

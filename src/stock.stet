@@ -5,7 +5,8 @@
 // changes a count's difference.
 import json { Json }
 import time { Date, Year }
-import ./ledger { Cost, Movement, Quantity, is_issue, returned, returns_match_issues }
+import ./amounts { Cost, Quantity }
+import ./ledger { Movement, is_issue, returned, returns_match_issues }
 import ./shuffling { all_outflows, differ_only_by_shuffling, gone_between, outflow_of }
 
 part proofs/stock

@@ -5,13 +5,14 @@ import sql { Row }
 import time { Year }
 import server/db { Tx }
 import ./access { Accountant, LockedBooks, Parts }
+import ./amounts { Cost }
 import ./appraisal { Appraisal }
 import ./bands { Policy }
 import ./catalog { Part }
 import ./explanation
 import ./figures { Figures }
 import ./journal
-import ./ledger { Cost, Movement }
+import ./ledger { Movement }
 import ./machines
 import ./scrap_values
 import ./stock

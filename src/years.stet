@@ -7,10 +7,10 @@ import server/db { Page, Tx }
 import server/http
 import server/verbs { Verbs }
 import ./access { Accountant, Bearer }
+import ./amounts { Euros }
 import ./calendar
 import ./catalog { Paging, Part }
 import ./figures { Changes, Figures }
-import ./ledger { Euros }
 import ./policies
 import ./valuation { Basis, Line, Start }
 

@@ -3,7 +3,7 @@ import tasks
 import server/scenarios { TestClient }
 import server/test_db
 import ./firm {
-  accountant, amounts, approval, close, hire, is_conflict, record, storekeeper, test_keys,
+  accountant, approval, close, figures_of, hire, is_conflict, record, storekeeper, test_keys,
   with_server,
 }
 
@@ -204,20 +204,20 @@ test "before the first close, this year's preview starts from last year's propos
     expect record(sam, "1/receipts", "2017-03-01", 10, `,"cost":10000`).status() == 201
     expect record(sam, "1/issues", "2027-01-04", 2).status() == 201
     expect ada.put("/years/2027/policy", firm.band_for_idle_parts).status() == 200
-    expect amounts(ada.get("/years/2027")) == (8_000, 7_200, Changes { aging: 7_200 })
+    expect figures_of(ada.get("/years/2027")) == (8_000, 7_200, Changes { aging: 7_200 })
     expect ada.get("/years/2027").json_at("figures.last_reduction") == "0.00"
 
     expect ada.put("/years/2025/policy", firm.band_for_idle_parts).status() == 200
     (totals, line) = (ada.get("/years/2027"), ada.get("/years/2027/parts/1"))
     for preview in [totals, line] {
-      expect amounts(preview) == (8_000, 7_200, Changes { usage: -1_800 })
+      expect figures_of(preview) == (8_000, 7_200, Changes { usage: -1_800 })
       expect preview.json_at("figures.last_reduction") == "9000.00"
     }
 
     // A year that has ended starts from zero, though the one before it has bands.
     expect ada.get("/years/2026").json_at("figures.last_reduction") == "0.00"
     close(ada, 2026)
-    expect amounts(ada.get("/years/2026")) == (10_000, 9_000, Changes { aging: 9_000 })
+    expect figures_of(ada.get("/years/2026")) == (10_000, 9_000, Changes { aging: 9_000 })
     expect ada.get("/years/2027").body == totals.body
     expect ada.get("/years/2027/parts/1").body == line.body
   })

@@ -2,6 +2,7 @@
 import json { Json }
 import time { Date, Year }
 import ./amounts { Cost, Euros, Quantity }
+import ./balances
 import ./bands { Percent, Policy }
 import ./ledger { Movement }
 import ./shuffling
@@ -430,7 +431,7 @@ pub proof fn covers_what_is_on_hand(
   require ledger.returns_match_issues(history), ledger.returns_follow_issues(history)
 
   claim if appraise(history, year, policy, needed, scrap_value) returns valued {
-    ledger.on_hand(history, year) <= valued.quantity
+    balances.on_hand(history, year) <= valued.quantity
   }
 
   stock.covers_what_is_on_hand(history, year)

@@ -1,3 +1,4 @@
+import ./balances { Balance }
 import ./histories { Entry, History, Step, day }
 import ./model
 
@@ -6,7 +7,7 @@ test "a store can't give more than it holds, whatever another holds" {
   history.receive("2025-01-10", 5, 50)
   _ = history.add("2025-02-01", 3, :transfer(2))
   expect fault(history.movements) is none
-  expect store_balances(history.movements)
+  expect balances.by_store(history.movements)
     == [Balance { store_id: 1, quantity: 2 }, Balance { store_id: 2, quantity: 3 }]
 
   history.issue("2025-03-01", 3)
@@ -54,9 +55,9 @@ test "a count stands, and its difference follows what's recorded or canceled bef
 
   _ = history.add("2025-12-31", 2, :transfer(2))
   expect differences(history) == [-1, -1]
-  expect store_balances(history.settled())
+  expect balances.by_store(history.settled())
     == [Balance { store_id: 1, quantity: 7 }, Balance { store_id: 2, quantity: 1 }]
-  expect on_hand(history.settled(), 2025) == 8
+  expect balances.on_hand(history.settled(), 2025) == 8
 
   history.count("2025-06-30", 0, store_id: 2)
   history.count("2025-12-31", 9)
@@ -119,7 +120,7 @@ test "exactly the impossible movements are refused" (steps: List<Step>) {
     if is_possible { history = next }
   }
 
-  for balance in store_balances(history.movements) {
+  for balance in balances.by_store(history.movements) {
     expect balance.quantity == plainly_held(history.movements, balance.store_id, day("2026-12-31"))
   }
 }
@@ -136,7 +137,7 @@ test "a counted day ends as its last count says, whatever is recorded or cancele
       last =
         counts.last_where(other => (other.date, other.store_id) == (count.date, count.store_id))
       by_then = next.settled().filter(movement => movement.date <= count.date)
-      held = store_balances(by_then).first_where(store => store.store_id == count.store_id)
+      held = balances.by_store(by_then).first_where(store => store.store_id == count.store_id)
       expect (held?.quantity else 0) == last?.quantity
     }
 

@@ -11,10 +11,11 @@ import server/row_ids { Id }
 import server/verbs { Verbs }
 import ./access { Bearer, Movements, Storekeeper }
 import ./amounts { Cost, EnteredCost, Pieces, Quantity }
+import ./balances { Balance }
 import ./calendar { EnteredDate }
 import ./catalog { Name, Paging, Part, Store }
 import ./journal { Kind }
-import ./ledger { Balance, Movement }
+import ./ledger { Movement }
 
 pub fn add_routes(edit router: http.Router<Bearer>) {
   // Each of these may read the part's whole history.
@@ -237,6 +238,6 @@ data PartStock is Json { part: Part, quantity: Int, stores: List<Balance> }
 
 fn show_stock(_: SignedIn<Bearer>, edit tx: Tx, id: Int) -> PartStock {
   part = catalog.find_part(edit tx, id)
-  stores = ledger.store_balances(journal.history(edit tx, id))
+  stores = balances.by_store(journal.history(edit tx, id))
   PartStock { part, quantity: stores.sum(store => store.quantity), stores }
 }

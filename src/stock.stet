@@ -6,6 +6,7 @@
 import json { Json }
 import time { Date, Year }
 import ./amounts { Cost, Quantity }
+import ./balances
 import ./ledger { Movement, is_issue, returned, returns_match_issues }
 import ./shuffling { all_outflows, differ_only_by_shuffling, gone_between, outflow_of }
 
@@ -249,7 +250,7 @@ pub fn Stock.years_of_supply(self) -> YearsOfSupply? {
 pub proof fn covers_what_is_on_hand(history: [Movement], year: Year) {
   require ledger.returns_follow_issues(history)
 
-  claim ledger.on_hand(history, year) <= quantity_through(history, year)
+  claim balances.on_hand(history, year) <= quantity_through(history, year)
 }
 
 // No shuffling changes which pieces are left, their ages, or the usage.

@@ -7,6 +7,7 @@ import server/db { Tx }
 import ./access { Accountant, LockedBooks, Parts }
 import ./amounts { Cost }
 import ./appraisal { Appraisal }
+import ./balances
 import ./bands { Policy }
 import ./catalog { Part }
 import ./explanation
@@ -40,10 +41,10 @@ fn Line.new(
   Line {
     part,
     figures,
-    on_hand: ledger.on_hand(history, year),
+    on_hand: balances.on_hand(history, year),
     scrap_value: appraisal.scrap_value,
     count_difference: stock.count_difference(history, year),
-    uncounted: ledger.uncounted(history, year),
+    uncounted: balances.uncounted(history, year),
     without_cost: appraisal.without_cost(),
     appraisal,
   }

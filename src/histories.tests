@@ -2,6 +2,7 @@
 import time { Date }
 import ./amounts { Cost, Euros, Pieces, Quantity }
 import ./bands { Band, Percent, Policy }
+import ./counts
 import ./ledger { Action, Movement }
 import ./stock
 
@@ -40,7 +41,7 @@ pub fn History.count(edit self, date: Str, quantity: Pieces, store_id: Int = 1) 
 }
 
 // The movements as the journal would give them to the rules.
-pub fn History.settled(self) -> List<Movement> { ledger.settled(@movements) }
+pub fn History.settled(self) -> List<Movement> { counts.settled(@movements) }
 
 // Few days, stores and pieces, so that generated movements often meet.
 const days: List<Text> = [

@@ -5,6 +5,7 @@ import time { Date }
 import server/db { Tx }
 import ./access
 import ./amounts { Cost, Pieces }
+import ./counts
 import ./ledger { Action, Movement }
 
 pub type Kind = receipt | issue | issue_return | transfer | scrap | count
@@ -57,7 +58,7 @@ pub fn histories(edit tx: Tx, part_ids: [Int]) -> Map<Int, List<Movement>> {
     })
   }
 
-  for _, edit history in found { history = ledger.settled(history) }
+  for _, edit history in found { history = counts.settled(history) }
   found
 }
 

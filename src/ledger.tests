@@ -39,43 +39,6 @@ test "a return follows its issue, and is no larger" {
   expect fault(history.movements) == :returned_too_many(2)
 }
 
-fn differences(history: History) -> List<Int> {
-  history.settled().filter_map(movement => {
-    :count(difference) = movement.action else return none
-    difference
-  })
-}
-
-test "a count stands, and its difference follows what's recorded or canceled before it" {
-  var history = History {}
-  history.receive("2025-01-10", 10, 50)
-  history.count("2025-12-31", 7)
-  history.count("2025-12-31", 1, store_id: 2)
-  expect differences(history) == [-3, 1]
-
-  _ = history.add("2025-12-31", 2, :transfer(2))
-  expect differences(history) == [-1, -1]
-  expect balances.by_store(history.settled())
-    == [Balance { store_id: 1, quantity: 7 }, Balance { store_id: 2, quantity: 1 }]
-  expect balances.on_hand(history.settled(), 2025) == 8
-
-  history.count("2025-06-30", 0, store_id: 2)
-  history.count("2025-12-31", 9)
-  expect differences(history) == [0, -1, -1, 2]
-}
-
-test "a count can't leave too few for what comes later, and makes up for its own day" {
-  var history = History {}
-  history.receive("2025-01-10", 10, 50)
-  history.issue("2025-05-01", 11)
-  history.count("2025-05-01", 3)
-  history.issue("2025-06-01", 3)
-  expect fault(history.settled()) is none and differences(history) == [4]
-
-  history.count("2025-05-01", 2)
-  expect fault(history.settled()) == :overdrawn(1, day("2025-06-01"))
-}
-
 test "a count needs a receipt by its day, in any store" {
   var history = History {}
   history.count("2025-05-01", 0, store_id: 2)

@@ -14,6 +14,7 @@ import ./amounts { Cost, EnteredCost, Pieces, Quantity }
 import ./balances { Balance }
 import ./calendar { EnteredDate }
 import ./catalog { Name, Paging, Part, Store }
+import ./counts
 import ./journal { Kind }
 import ./ledger { Movement }
 
@@ -88,7 +89,7 @@ data Entry is Json, Row {
 data EntryView is Json { entry: format.Flat<Entry>, difference: Int? }
 
 fn Entry.view(self, history: [Movement]) -> EntryView {
-  EntryView { entry: format.Flat(self), difference: ledger.difference_of(history, @id.value) }
+  EntryView { entry: format.Flat(self), difference: counts.difference_of(history, @id.value) }
 }
 
 fn add_receipt(keeper: Storekeeper, edit tx: Tx, id: Int, new: NewReceipt) -> Created<EntryView> {
@@ -196,13 +197,13 @@ fn refuse_if_impossible(edit tx: Tx, part_id: Int, new_id: Int? = none) -> List<
   claim if succeeds {
     any journal.history(_, asked) returned history {
       asked == part_id and ledger.fault(history) is none and every new in history {
-        if new.id == new_id { not ledger.is_on_a_counted_day(history, new) }
+        if new.id == new_id { not counts.is_on_a_counted_day(history, new) }
       }
     }
   }
 
   changed = journal.history(edit tx, part_id)
-  if changed.any(new => new.id == new_id and ledger.is_on_a_counted_day(changed, new)) {
+  if changed.any(new => new.id == new_id and counts.is_on_a_counted_day(changed, new)) {
     fail error.conflict(
       "that day is already counted, so cancel the count, record this, and count again",
       code: "day_counted",

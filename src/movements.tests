@@ -182,9 +182,9 @@ test "when a store is counted and issued from at once, no issue follows a count,
       firm.record(sam, if i % 2 == 0 { "1/counts" } else { "1/issues" }, "2025-02-01", i)
     }))
 
-    counts = [0, 2, 4].map(i => (replies[i].int_at("id"), i))
+    counted = [0, 2, 4].map(i => (replies[i].int_at("id"), i))
     expect replies.all(reply => reply.status() == 201 or firm.is_conflict(reply, "day_counted"))
-    expect sam.get("/parts/1/stock").int_at("quantity") == counts.max()?.1
+    expect sam.get("/parts/1/stock").int_at("quantity") == counted.max()?.1
 
     // Each count is still listed with the difference that its reply gave.
     saved = replies.filter(reply => reply.status() == 201).sorted_by(reply => reply.int_at("id"))

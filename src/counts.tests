@@ -2,6 +2,7 @@ import json
 import keys
 import server/scenarios { Reply, TestClient }
 import ./balances { Balance }
+import ./faults
 import ./figures { Changes }
 import ./firm {
   Firm, a, b, c, d, difference, e, f, figures_of, g, is_bad_field, is_conflict, record, test_keys,
@@ -43,10 +44,10 @@ test "a count can't leave too few for what comes later, and makes up for its own
   history.issue("2025-05-01", 11)
   history.count("2025-05-01", 3)
   history.issue("2025-06-01", 3)
-  expect ledger.fault(history.settled()) is none and differences(history) == [4]
+  expect faults.fault(history.settled()) is none and differences(history) == [4]
 
   history.count("2025-05-01", 2)
-  expect ledger.fault(history.settled()) == :overdrawn(1, day("2025-06-01"))
+  expect faults.fault(history.settled()) == :overdrawn(1, day("2025-06-01"))
 }
 
 // ## From the storekeeper's entry to the accountant's close

@@ -1,6 +1,7 @@
 import ./amounts { Cost, Euros }
 import ./appraisal { appraise }
 import ./bands { Band, Policy }
+import ./faults
 import ./histories { History, Period, Step, possible_history }
 import ./model
 
@@ -206,7 +207,7 @@ test "three closes match following each piece, whatever is recorded or canceled 
     for entry in period.entries.filter(entry => is_counted or entry is not :count(_, _, _)) {
       var next = copy history
       _ = next.enter(entry, if last is none { 0 } else { year })
-      if ledger.fault(next.settled()) is none { history = next }
+      if faults.fault(next.settled()) is none { history = next }
     }
 
     scrap_value: Cost = if has_scrap_value { period.scrap_value() } else { 0 }

@@ -3,6 +3,7 @@ import time { Date }
 import ./amounts { Cost, Euros, Pieces, Quantity }
 import ./bands { Band, Percent, Policy }
 import ./counts
+import ./faults
 import ./ledger { Action, Movement }
 import ./stock
 
@@ -84,7 +85,7 @@ pub fn possible_history(steps: [Step]) -> History {
 pub fn History.take_step_if_possible(edit self, step: Step) {
   size = @movements.size
   @take_step(step)
-  if ledger.fault(@movements) is not none { @movements.truncate(size) }
+  if faults.fault(@movements) is not none { @movements.truncate(size) }
 }
 
 // A part of an issue that comes back.
@@ -114,7 +115,7 @@ pub fn History.shuffle_if_possible(edit self, shuffle: Shuffle) {
     }
   }
 
-  if ledger.fault(@movements) is not none { @movements.truncate(size) }
+  if faults.fault(@movements) is not none { @movements.truncate(size) }
 }
 
 // Two receipts at costs that don't divide evenly, and issues whose returns straddle the ends of

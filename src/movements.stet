@@ -15,6 +15,7 @@ import ./balances { Balance }
 import ./calendar { EnteredDate }
 import ./catalog { Name, Paging, Part, Store }
 import ./counts
+import ./faults
 import ./journal { Kind }
 import ./ledger { Movement }
 
@@ -196,7 +197,7 @@ fn cancel(keeper: Storekeeper, edit tx: Tx, id: Int) -> Entry {
 fn refuse_if_impossible(edit tx: Tx, part_id: Int, new_id: Int? = none) -> List<Movement> {
   claim if succeeds {
     any journal.history(_, asked) returned history {
-      asked == part_id and ledger.fault(history) is none and every new in history {
+      asked == part_id and faults.fault(history) is none and every new in history {
         if new.id == new_id { not counts.is_on_a_counted_day(history, new) }
       }
     }
@@ -210,7 +211,7 @@ fn refuse_if_impossible(edit tx: Tx, part_id: Int, new_id: Int? = none) -> List<
     )
   }
 
-  fault = ledger.fault(changed) else return changed
+  fault = faults.fault(changed) else return changed
   fail match fault {
     :overdrawn(store_id, date) => error.conflict(
       "store {store_id} would hold less than nothing on {date.day}.{date.month}.{date.year}",

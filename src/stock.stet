@@ -58,7 +58,7 @@ spec fn pieces_since(receipts: [Receipt], day: Date) -> Int {
 // The months from that of `day` to December of `year`, counting both.
 spec fn months_since(day: Date, year: Year) -> Int { 12 * (year + 1 - day.year) - (day.month - 1) }
 
-// `history` may be in any order, and may go on past the year, but must have no `ledger.fault`.
+// `history` may be in any order, and may go on past the year, but must have no `faults.fault`.
 pub fn at_year_end(history: [Movement], year: Year, usage_years: UsageYears) -> Stock {
   claim every holding in result.holdings { is_recorded(holding.receipt, history) }
   claim result.pieces() == quantity_through(history, year)

@@ -2,6 +2,7 @@
 // that the server saves and finds the right ones.
 import keys
 import server/scenarios { Reply, TestClient }
+import ./faults
 import ./firm { test_keys, with_server }
 import ./histories { Entry, History, Period }
 import ./ledger { Movement }
@@ -45,7 +46,7 @@ fn enter_in_both(
 
   is_closed = movement.date.year < first_open
   is_counted = entry is not :cancel(_) and model.is_day_counted(history.movements, movement)
-  if is_closed or is_counted or ledger.fault(next.settled()) is not none {
+  if is_closed or is_counted or faults.fault(next.settled()) is not none {
     expect reply.status() == 409
     expect (reply.text_at("code") == "year_closed") == is_closed
     expect (reply.text_at("code") == "day_counted") == (is_counted and not is_closed)

@@ -1,5 +1,5 @@
-// The lemmas behind ledger.stet's claims.
-part of ledger
+// The lemmas behind faults.stet's claims.
+part of faults
 
 // The next run of a sorted history is the rest of one day's movements.
 proof fn next_day(by_date: [Movement], done: Int, day: [Movement]) {

@@ -34,39 +34,25 @@ pub fn add_routes(edit router: http.Router<Bearer>) {
   })
 }
 
-// What every kind of movement but a count has.
-data Basics is Json {
-  date: EnteredDate,
-  store_id: Int,
-  quantity: Quantity,
-  reference: Name? = none,
-}
+// What every kind of movement has. Only the limits of the quantity differ.
+data Basics<Q> { date: EnteredDate, store_id: Int, quantity: Q, reference: Name? = none }
 
-data NewReceipt is Json { basics: format.Flat<Basics>, cost: EnteredCost }
-data NewReturn is Json { basics: format.Flat<Basics>, issue_id: Int }
-data NewTransfer is Json { basics: format.Flat<Basics>, to_store_id: Int }
+Basics<Q: Json> is Json
 
-data NewCount is Json {
-  date: EnteredDate,
-  store_id: Int,
-  quantity: Pieces,
-  reference: Name? = none,
-}
+type Moved = Basics<Quantity>
+type Counted = Basics<Pieces>
+
+data NewReceipt is Json { basics: format.Flat<Moved>, cost: EnteredCost }
+data NewReturn is Json { basics: format.Flat<Moved>, issue_id: Int }
+data NewTransfer is Json { basics: format.Flat<Moved>, to_store_id: Int }
 
 // A movement of any kind that's about to be recorded.
-data Draft {
+data Draft<Q> {
   kind: Kind,
-  date: EnteredDate,
-  store_id: Int,
-  quantity: Pieces,
-  reference: Name?,
+  basics: Basics<Q>,
   cost: Cost? = none,
   to_store_id: Int? = none,
   issue_id: Int? = none,
-}
-
-fn Basics.draft(self, kind: Kind) -> Draft {
-  Draft { kind, date: @date, store_id: @store_id, quantity: @quantity, reference: @reference }
 }
 
 data Entry is Json, Row {
@@ -94,37 +80,38 @@ fn Entry.view(self, history: [Movement]) -> EntryView {
 }
 
 fn add_receipt(keeper: Storekeeper, edit tx: Tx, id: Int, new: NewReceipt) -> Created<EntryView> {
-  record(keeper, edit tx, id, Draft { ..new.basics.value.draft(:receipt), cost: new.cost.value })
+  draft = Draft { kind: :receipt, basics: new.basics.value, cost: new.cost.value }
+  record(keeper, edit tx, id, draft)
 }
 
-fn add_issue(keeper: Storekeeper, edit tx: Tx, id: Int, new: Basics) -> Created<EntryView> {
-  record(keeper, edit tx, id, new.draft(:issue))
+fn add_issue(keeper: Storekeeper, edit tx: Tx, id: Int, new: Moved) -> Created<EntryView> {
+  record(keeper, edit tx, id, Draft { kind: :issue, basics: new })
 }
 
 fn add_return(keeper: Storekeeper, edit tx: Tx, id: Int, new: NewReturn) -> Created<EntryView> {
-  record(keeper, edit tx, id, Draft {
-    ..new.basics.value.draft(:issue_return),
-    issue_id: new.issue_id,
-  })
+  draft = Draft { kind: :issue_return, basics: new.basics.value, issue_id: new.issue_id }
+  record(keeper, edit tx, id, draft)
 }
 
 fn add_transfer(keeper: Storekeeper, edit tx: Tx, id: Int, new: NewTransfer) -> Created<EntryView> {
-  record(keeper, edit tx, id, Draft {
-    ..new.basics.value.draft(:transfer),
-    to_store_id: new.to_store_id,
-  })
+  draft = Draft { kind: :transfer, basics: new.basics.value, to_store_id: new.to_store_id }
+  record(keeper, edit tx, id, draft)
 }
 
-fn add_scrapping(keeper: Storekeeper, edit tx: Tx, id: Int, new: Basics) -> Created<EntryView> {
-  record(keeper, edit tx, id, new.draft(:scrap))
+fn add_scrapping(keeper: Storekeeper, edit tx: Tx, id: Int, new: Moved) -> Created<EntryView> {
+  record(keeper, edit tx, id, Draft { kind: :scrap, basics: new })
 }
 
-fn add_count(keeper: Storekeeper, edit tx: Tx, id: Int, new: NewCount) -> Created<EntryView> {
-  NewCount { date, store_id, quantity, reference } = new
-  record(keeper, edit tx, id, Draft { kind: :count, date, store_id, quantity, reference })
+fn add_count(keeper: Storekeeper, edit tx: Tx, id: Int, new: Counted) -> Created<EntryView> {
+  record(keeper, edit tx, id, Draft { kind: :count, basics: new })
 }
 
-fn record(keeper: Storekeeper, edit tx: Tx, part_id: Int, new: Draft) -> Created<EntryView> {
+fn record<Q: sql.Hole>(
+  keeper: Storekeeper,
+  edit tx: Tx,
+  part_id: Int,
+  new: Draft<Q>,
+) -> Created<EntryView> {
   claim if succeeds {
     after Tx.execute_one<Entry>(_, _) returned added {
       refuse_if_impossible(_, part_id, added?.id.value) returned _
@@ -133,12 +120,12 @@ fn record(keeper: Storekeeper, edit tx: Tx, part_id: Int, new: Draft) -> Created
 
   check_fields(edit tx, part_id, new)
   books = access.lock_books(edit tx)
-  books.refuse_if_closed(new.date.year)
+  books.refuse_if_closed(new.basics.date.year)
   entry = row.required(tx.execute_one<Entry>("""
     insert into {access.movements_to_change(keeper, books)}
       (part_id, kind, date, store_id, quantity, cost, to_store_id, issue_id, reference, recorded_by)
-    values ({part_id}, {new.kind}, {new.date}, {new.store_id}, {new.quantity}, {new.cost},
-      {new.to_store_id}, {new.issue_id}, {new.reference}, {keeper.account_id})
+    values ({part_id}, {new.kind}, {new.basics.date}, {new.basics.store_id}, {new.basics.quantity},
+      {new.cost}, {new.to_store_id}, {new.issue_id}, {new.basics.reference}, {keeper.account_id})
     returning *
     """))
 
@@ -146,15 +133,16 @@ fn record(keeper: Storekeeper, edit tx: Tx, part_id: Int, new: Draft) -> Created
   Created(entry.view(history))
 }
 
-fn check_fields(edit tx: Tx, part_id: Int, new: Draft) {
+fn check_fields<Q>(edit tx: Tx, part_id: Int, new: Draft<Q>) {
   _ = catalog.find_part(edit tx, part_id)
-  if new.date > calendar.today() { fail bad_field("date", "is in the future") }
-  if tx.find<Store>(access.stores(), new.store_id) is none {
+  if new.basics.date > calendar.today() { fail bad_field("date", "is in the future") }
+  if tx.find<Store>(access.stores(), new.basics.store_id) is none {
     fail bad_field("store_id", "isn't a store")
   }
 
   if new.to_store_id is some(to_store_id)
-      and (to_store_id == new.store_id or tx.find<Store>(access.stores(), to_store_id) is none) {
+      and (to_store_id == new.basics.store_id
+        or tx.find<Store>(access.stores(), to_store_id) is none) {
     fail bad_field("to_store_id", "isn't another store")
   }
 

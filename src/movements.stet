@@ -114,7 +114,11 @@ fn record<Q: sql.Hole>(
 ) -> Created<EntryView> {
   claim if succeeds {
     after Tx.execute_one<Entry>(_, _) returned added {
-      refuse_if_impossible(_, part_id, added?.id.value) returned _
+      any journal.history(_, asked) returned history {
+        asked == part_id and faults.fault(history) is none and every movement in history {
+          if movement.id == added?.id.value { not counts.is_on_a_counted_day(history, movement) }
+        }
+      }
     }
   }
 
@@ -129,8 +133,11 @@ fn record<Q: sql.Hole>(
     returning *
     """))
 
-  history = refuse_if_impossible(edit tx, part_id, new_id: entry.id.value)
-  Created(entry.view(history))
+  // A refusal rolls the insert back.
+  changed = journal.history(edit tx, part_id)
+  refuse_if_day_is_counted(changed, entry.id.value)
+  refuse_if_impossible(changed)
+  Created(entry.view(changed))
 }
 
 fn check_fields<Q>(edit tx: Tx, part_id: Int, new: Draft<Q>) {
@@ -163,7 +170,9 @@ fn bad_field(field: Literal, problem: Literal) -> error.Error {
 fn cancel(keeper: Storekeeper, edit tx: Tx, id: Int) -> Entry {
   claim if succeeds {
     after Tx.execute_one<Entry>(_, _) returned some(canceled) {
-      refuse_if_impossible(_, canceled.part_id, _) returned _
+      any journal.history(_, asked) returned history {
+        asked == canceled.part_id and faults.fault(history) is none
+      }
     }
   }
 
@@ -175,31 +184,23 @@ fn cancel(keeper: Storekeeper, edit tx: Tx, id: Int) -> Entry {
     """)
     else return error.found(tx.find<Entry>(access.movements(), id))
 
+  // A refusal rolls the update back.
   books.refuse_if_closed(entry.date.year)
-  _ = refuse_if_impossible(edit tx, entry.part_id)
+  refuse_if_impossible(journal.history(edit tx, entry.part_id))
   entry
 }
 
-// Checks the part's history as this transaction has changed it, and returns it. A failure rolls the
-// change back. `new_id` is the movement that it added, if any.
-fn refuse_if_impossible(edit tx: Tx, part_id: Int, new_id: Int? = none) -> List<Movement> {
-  claim if succeeds {
-    any journal.history(_, asked) returned history {
-      asked == part_id and faults.fault(history) is none and every new in history {
-        if new.id == new_id { not counts.is_on_a_counted_day(history, new) }
-      }
-    }
-  }
-
-  changed = journal.history(edit tx, part_id)
-  if changed.any(new => new.id == new_id and counts.is_on_a_counted_day(changed, new)) {
+fn refuse_if_day_is_counted(history: [Movement], new_id: Int) {
+  if history.any(new => new.id == new_id and counts.is_on_a_counted_day(history, new)) {
     fail error.conflict(
       "that day is already counted, so cancel the count, record this, and count again",
       code: "day_counted",
     )
   }
+}
 
-  fault = faults.fault(changed) else return changed
+fn refuse_if_impossible(history: [Movement]) {
+  fault = faults.fault(history) else return
   fail match fault {
     :overdrawn(store_id, date) => error.conflict(
       "store {store_id} would hold less than nothing on {date.day}.{date.month}.{date.year}",

@@ -91,7 +91,9 @@ pub fn at_year_end(history: [Movement], year: Year, usage_years: UsageYears) -> 
     movement.action is :receipt(_) and result.usage_months <= months_since(movement.date, year)
   }
 
-  Totals { receipts, quantity, used } = totals(history, year, usage_years)
+  receipts = history.filter_map(movement => receipt_through(movement, year))
+  quantity = quantity_through(history, year)
+  used = history.sum(movement => use_between(movement, year - usage_years + 1, year))
   prove every day: Date {
     pieces_since(receipts, day) == received_since(history, day, year)
   } by {
@@ -117,18 +119,6 @@ pub fn at_year_end(history: [Movement], year: Year, usage_years: UsageYears) -> 
 
   (holdings, without_cost) = newest_pieces(oldest_first, quantity)
   Stock { holdings, without_cost, used, usage_months: min(months_stocked, usage_years * 12) }
-}
-
-// All that `at_year_end` takes from the movements. The proofs at the end of this file are about
-// these.
-data Totals { receipts: List<Receipt>, quantity: Int, used: Int }
-
-fn totals(history: [Movement], year: Year, usage_years: UsageYears) -> Totals {
-  Totals {
-    receipts: history.filter_map(movement => receipt_through(movement, year)),
-    quantity: quantity_through(history, year),
-    used: history.sum(movement => use_between(movement, year - usage_years + 1, year)),
-  }
 }
 
 fn receipt_through(movement: Movement, year: Year) -> Receipt? {
@@ -253,7 +243,8 @@ pub proof fn covers_what_is_on_hand(history: [Movement], year: Year) {
   claim balances.on_hand(history, year) <= quantity_through(history, year)
 }
 
-// No shuffling changes which pieces are left, their ages, or the usage.
+// No shuffling changes which pieces are left, their ages, or the usage. For what that covers, see
+// `shuffling.transfers_and_reversed_issues_are_shuffling`.
 pub proof fn ignores_shuffling(
   plain: [Movement],
   shuffled: [Movement],
@@ -272,49 +263,4 @@ pub proof fn ignores_shuffling(
   only_receipts_are_received(shuffled, year)
   usage_is_real(plain, year - usage_years + 1, year)
   usage_is_real(shuffled, year - usage_years + 1, year)
-}
-
-// Wherever a transfer comes in a history, it changes no piece's age and no figure for usage, so
-// long as the counts' differences stay the same.
-pub proof fn transfer_leaves_no_trace(
-  plain: [Movement],
-  shuffled: [Movement],
-  before: [Movement],
-  transfer: Movement,
-  after: [Movement],
-  year: Year,
-  usage_years: UsageYears,
-) {
-  require transfer.action is :transfer(_)
-  require plain == before + after, shuffled == before + [transfer] + after
-
-  claim totals(shuffled, year, usage_years) == totals(plain, year, usage_years)
-}
-
-// Nor does an issue that's returned, whatever happens in between, and in whichever years and
-// stores.
-pub proof fn reversed_issue_leaves_no_trace(
-  plain: [Movement],
-  shuffled: [Movement],
-  before: [Movement],
-  issue: Movement,
-  between: [Movement],
-  back: Movement,
-  after: [Movement],
-  year: Year,
-  usage_years: UsageYears,
-) {
-  require issue.action is :issue
-  require back.action == :issue_return(issue.id, issue.date), back.quantity == issue.quantity
-  require plain == before + between + after
-  require shuffled == before + [issue] + between + [back] + after
-
-  claim totals(shuffled, year, usage_years) == totals(plain, year, usage_years)
-
-  prove shuffled.filter_map(movement => receipt_through(movement, year))
-    == plain.filter_map(movement => receipt_through(movement, year))
-  prove shuffled.sum(movement => gain_through(movement, year))
-    == plain.sum(movement => gain_through(movement, year))
-  prove shuffled.sum(movement => use_between(movement, year - usage_years + 1, year))
-    == plain.sum(movement => use_between(movement, year - usage_years + 1, year))
 }

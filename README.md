@@ -127,8 +127,9 @@ A request that breaks one of these gets 400.
 - **A part that was missed before the first close can only be booked as new.**
 - **A machine has no first day,** so a new one's needs count in every open year.
 - **A close approves the firm's totals, and not each line.** Late changes to movements, needs or scrap values aren't noticed if they cancel out between parts.
-- **Copies that share a database have to be upgraded together.** A build from before counts can't read a counted part, and one from before scrap values would ignore them, so upgrade them all before the first of either.
-- **The admin hands out tokens,** and so can act as any account.
+- **A closed year shows each part under its present number and name.** The ones that it had at the close aren't kept.
+- **Copies that share a database have to be upgraded together.** A build from before counts can't read a counted part, and one from before scrap values would ignore them, even in a close. Nothing stops such a build from starting, so upgrade them all before the first of either.
+- **The admin hands out tokens,** and so can act as any account. What's saved then names that account, whose only sign is that its old token has stopped working.
 
 ## What's proved, and what's tested
 ### Proved
@@ -183,4 +184,10 @@ It doesn't check that a part's movements are possible, so no other program may w
 - **A proposal stays about as quick** when every part is counted (test/year_end.py), and when Postgres's statistics are old or missing (test/query_plans.py).
 
 ## Speed
-Measured on four cores: with 50,000 parts and a million movements, a proposal takes 2 to 5 s and a close 4 to 8 s, depending on the machine. Six yearly counts of every part add about a quarter, as that many other movements would. Movements wait while a year is being closed, and if more than a dozen are waiting, so do reads of a part's stock. Parts are valued 100 at a time, and those 100 can have about three million movements between them before a request reaches its 1 GB of memory. A closed year's lines read their parts' movements too, for the numbers of pieces, and so does a page of movements that has a count.
+These were measured on four cores, and depend on the machine.
+- With 50,000 parts and a million movements, a proposal takes 2 to 6 s, and a close 4 to 11 s. Six yearly counts of every part add about a quarter, as that many other movements would.
+- Reading all 500 pages of those lines takes about 6 s. Straight after a large import, it can take 50 s until Postgres has run `analyze`. A closed year's lines read their parts' movements too, and so does a page of movements that has a count.
+- Movements wait while a year is being closed. If more than a dozen are waiting, so do reads of a part's stock.
+- Revoking or replacing a token waits for any write or valuation that's already running with it. With 50 proposals running or waiting, that took 20 s.
+- Parts are valued 100 at a time. Those 100 can have about three million movements between them, which take about 30 s, before a request reaches its 1 GB of memory.
+- A part with 600,000 movements takes 1 to 2 s for each new one. With a million, its writes and reads of its stock fail on the memory limit, but it's still valued.

@@ -80,7 +80,7 @@ The first close may be of any year that has ended, and shuts all earlier ones to
 | A year that has ended, if none is closed | Zero, so all of its reduction is `aging` |
 | Any other year that has begun, and has no close of its own | It has no proposal, and gets 409 `not_next_year` |
 
-To bring in a firm's existing stock, record it as receipts with their original dates. Record past issues too, or they won't count as usage. To start from a real figure instead of zero, close the year before.
+A movement may be backdated into any open year. So to bring in a firm's existing stock, record it as receipts with their original dates. Record past issues too, or they won't count as usage. To start from a real figure instead of zero, close the year before.
 
 ## Routes
 Bodies are JSON, amounts are euros, and a field with a ? may be left out. Lists take `limit` (up to 100) and `after`, which is the last page's `next`. A write that's repeated within a day with the same `Idempotency-Key` header is done once, apart from issuing a token. A refusal is `{"error": …}`, often with a `code` or a `field`.
@@ -113,7 +113,7 @@ A request that breaks one of these gets 400.
 - Quantities are whole pieces. A movement or a need has 1 to 1,000,000 of them, but a count may be of 0 to 1,000,000,000.
 - A receipt's `cost` or a `scrap_value` is 0 to 100,000,000. It can't be written with more than two digits after the point, even zeros, quoted or not. In Germany, "12.500" is twelve and a half thousand.
 - A policy has at most 200 bands, with whole percentages, and `usage_years` is 1 to 30.
-- A movement may be backdated into any open year, but can't be dated after today in Germany.
+- A movement can't be dated after today in Germany.
 - A movement's `date`, a machine's `in_service_until`, a policy's year and the year of the first close can't be before 1900.
 - A part's `number`, a store's `name` or a machine's `serial` can't begin or end with white space, as Unicode defines it, or have one of Unicode's default ignorable characters anywhere. It has to be in its composed form (NFC).
 
